@@ -27,7 +27,7 @@ fn are_clear(a: Box?, b: Box?) -> Bool {
 
 // The furthest that a corner may go in a second, across plus down. Without a limit, a car could
 // hop over another between two poses.
-pub const longest_step = 30
+pub const longest_step = 36
 
 fn is_small_step(from: Box, to: Box) -> Bool {
   from.center.blocks_to(to.center) + from.ahead.blocks_to(to.ahead) + from.aside.blocks_to(to.aside)
@@ -112,7 +112,10 @@ fn meets(leg: Leg, legs: [Leg]) -> Bool {
 
   // Once both cars have stopped or gone, every second is like the one before.
   settled = max(leg.end(), last.end()) + 1
-  prove every time: Int { time < settled or pose_at(legs, time) == pose_at(legs, settled) }
+  prove every time: Int {
+    time < settled or pose_at(legs, time) == pose_at(legs, settled)
+  }
+
   prove every time: Int { time < settled or leg.pose_at(time) == leg.pose_at(settled) }
 
   for time in leg.start..settled + 1 {

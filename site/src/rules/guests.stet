@@ -1,0 +1,105 @@
+// Who comes, in what, and when they come and go.
+import random { Rng }
+import ./evening { at, minute }
+import ./lot { Layout }
+import ./remarks { Remark, remarks }
+
+// `early` guests are all in the hall before anyone leaves, and `late` ones come during the rush.
+pub table Occasion | title: Str              | layout: Layout                                   | doors_open: Int | early: Int | late: Int {
+  dinner           | "The Retirement Dinner" | Layout { rows: 3, west_depth: 1, east_depth: 3 } | at(6, 15)       | 14         | 2
+  wedding          | "The Wedding"           | Layout { rows: 4, west_depth: 2, east_depth: 3 } | at(5, 45)       | 23         | 3
+  gala             | "The Mayor's Gala"      | Layout { rows: 4, west_depth: 3, east_depth: 4 } | at(5, 15)       | 31         | 4
+}
+
+// There are always more cars than fit with the aisle clear.
+claim every occasion: Occasion { occasion.early > occasion.layout.stall_count() }
+
+pub table Model | label: Str    | best_tip: Int {
+  hatchback     | "hatchback"   | 6
+  wagon         | "wagon"       | 8
+  pickup        | "pickup"      | 8
+  sedan         | "sedan"       | 10
+  convertible   | "convertible" | 15
+}
+
+pub table Paint | color: Literal {
+  red           | "#c8403a"
+  blue          | "#3a6cc0"
+  white         | "#e9e7e0"
+  black         | "#23252d"
+  silver        | "#a6adb8"
+  green         | "#2f8062"
+  gold          | "#c9a24a"
+  plum          | "#84487f"
+}
+
+pub data Car { paint: Paint, model: Model }
+
+pub fn Car.words(self) -> Text { "{@paint.name} {@model.label}" }
+
+// Nothing can change `leaves_at` once the guest is made, so nobody's plans depend on the parking.
+pub type Guest {
+  pub readonly name: Text,
+  pub readonly car: Car,
+  pub readonly remark: Remark,
+  pub readonly arrives_at: Int,
+  pub readonly leaves_at: Int,
+}
+  claim @remark.span.from <= @leaves_at <= @remark.span.to
+
+// `whim` is any number, and picks the second of the span at which the guest leaves.
+pub fn Guest.new(name: Str, car: Car, remark: Remark, arrives_at: Int, whim: u32) -> Guest {
+  span = remark.span
+  Guest { name, car, remark, arrives_at, leaves_at: span.from + whim % (span.to - span.from + 1) }
+}
+
+// Whether the guest has left the hall to ask for the car.
+pub fn Guest.has_left(self, time: Int) -> Bool {
+  claim if time < @remark.span.from { not result }
+  claim if time >= @remark.span.to { result }
+
+  time >= @leaves_at
+}
+
+const shortest_visit = 30 * minute
+
+const names: List<Text> = [
+  "Mrs. Abara", "Mr. Bellamy", "Dr. Chaudhry", "Ms. Delacroix", "Judge Eklund", "Mr. Fontaine",
+  "Ms. Guerrero", "Col. Hastings", "Mrs. Ivanova", "Mr. Jimenez", "Dr. Kowalski", "Ms. Lindqvist",
+  "Mr. Moreau", "Mrs. Nakamura", "Prof. Okafor", "Ms. Pemberton", "Mr. Quigley", "Mrs. Rossi",
+  "Dr. Sandoval", "Mr. Thackeray", "Ms. Ueda", "Capt. Vance", "Mrs. Whitlock", "Mr. Xiang",
+  "Ms. Yilmaz", "Dr. Zielinski", "Aunt Bea", "Uncle Mort", "Rev. Adeyemi", "Ms. Castellano",
+  "Mr. Dunleavy", "Mrs. Farouk", "Coach Gunnarsson", "Ms. Halloran", "Mr. Papadakis", "Cousin Lou",
+]
+
+// The guests, in the order that they arrive. No two share a name, a car or a remark.
+pub fn guest_list(occasion: Occasion, seed: Int) -> List<Guest> {
+  var rng = random.new(seed), unused = remarks, guests = List<Guest>()
+  times = arrival_times(occasion, edit rng)
+  chosen_names = rng.sample(names, times.size)
+  cars = rng.sample(
+    Paint.all.flat_map(paint => Model.all.map(model => Car { paint, model })),
+    times.size,
+  )
+  rng.shuffle(edit unused)
+
+  // Latecomers choose first, since fewer remarks make sense for them.
+  for i, time in reverse times {
+    fitting = unused.find_where(remark => remark.span.from >= time + shortest_visit)
+      else panic("there are too few remarks")
+    guests.push(Guest(chosen_names[i], cars[i], unused.remove(fitting), time, u32.wrap(rng.next())))
+  }
+
+  guests.reversed()
+}
+
+fn arrival_times(occasion: Occasion, edit rng: Rng) -> List<Int> {
+  spread(occasion.early, occasion.doors_open, at(7, 50), edit rng)
+    + spread(occasion.late, at(8, 20), at(9, 50), edit rng)
+}
+
+// The first time is `from`, and each of the others falls somewhere in its share of the stretch.
+fn spread(count: Int, from: Int, to: Int, edit rng: Rng) -> List<Int> {
+  share = (to - from) / count
+  List.filled_by(count, i => if i == 0 { from } else { from + i * share + rng.below(share) })
+}

@@ -1,0 +1,32 @@
+import ./evening { Span, at, clock }
+
+expect clock(at(9, 5) + 59) == "9:05"
+expect clock(at(12, 30)) == "12:30"
+expect clock(at(13, 0)) == "1:00"
+
+test "a guest can leave at either end of the span, and not a second outside it" {
+  remark = Remark { words: "Soon.", span: Span { from: 100, to: 110 } }
+  car = Car { paint: :red, model: :sedan }
+  times = [u32(0), 10, 11].map(whim => Guest("Ann", car, remark, 0, whim).leaves_at)
+  expect times == [100, 110, 100]
+}
+
+test "every guest is different, and arrives in turn and well before leaving" (
+  occasion: Occasion,
+  seed: Int,
+) {
+  guests = guest_list(occasion, seed)
+  expect guests.size == occasion.early + occasion.late
+  expect Set.of(guests.map(guest => guest.name)).size == guests.size
+  expect Set.of(guests.map(guest => guest.car.words())).size == guests.size
+  expect Set.of(guests.map(guest => guest.remark.words)).size == guests.size
+  expect every i in 1..guests.size { guests[i - 1].arrives_at < guests[i].arrives_at }
+  expect guests.all(guest => guest.leaves_at >= guest.arrives_at + 30 * 60)
+}
+
+test "just before eight, there are more cars than stalls" (occasion: Occasion, seed: Int) {
+  time = at(7, 59)
+  inside =
+    guest_list(occasion, seed).count(guest => guest.arrives_at <= time and not guest.has_left(time))
+  expect inside > occasion.layout.stall_count()
+}

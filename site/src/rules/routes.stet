@@ -4,7 +4,8 @@ import ./roads { Road, RoadMap }
 import ./steering { Gear, Move, Node }
 
 // `blockers` has the taken spaces that the car's body would cross, in the order that it meets them.
-pub data Route { moves: List<Move>, blockers: List<Int> }
+// `crosses` has the empty ones too.
+pub data Route { moves: List<Move>, blockers: List<Int>, crosses: List<Int> }
 
 pub fn Route.is_clear(self) -> Bool { @blockers.is_empty() }
 
@@ -67,14 +68,19 @@ pub fn Routes.to(self, map: RoadMap, goal: Node) -> Route {
   ends = Gear.all.map(gear => state_of(map.numbers[goal], gear))
   var state = ends.min_by(end => @arrivals[end]?.cost else Int.max_value()) else panic("no gears")
   blockers = @arrival(state).blockers
-  var moves = List<Move>()
+  var taken = List<Road>()
   while @arrival(state).previous != state {
     arrival = @arrival(state)
-    moves.push(map.roads[arrival.previous / 2][arrival.road].move)
+    taken.push(map.roads[arrival.previous / 2][arrival.road])
     state = arrival.previous
   }
 
-  Route { moves: moves.reversed(), blockers }
+  taken.reverse()
+  Route {
+    moves: taken.map(road => road.move),
+    blockers,
+    crosses: taken.flat_map(road => road.crosses),
+  }
 }
 
 fn Routes.arrival(self, state: Int) -> Arrival {

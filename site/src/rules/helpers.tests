@@ -1,0 +1,33 @@
+// A small night whose guests come and go at times that a test chooses.
+import ./evening { Span, at }
+import ./guests { Car, Guest }
+import ./lot { Layout }
+import ./night { Night }
+import ./remarks { Remark }
+
+// Each visit is when a guest arrives, and when that guest leaves.
+pub fn night_of(visits: [(Int, Int)]) -> Night {
+  guests = visits.map(((arrives, leaves)) => {
+    remark = Remark { words: "Soon.", span: Span { from: leaves, to: leaves + 60 } }
+    Guest("Ann", Car { paint: :red, model: :sedan }, remark, arrives, 0)
+  })
+
+  Night(Layout { rows: 3, west_depth: 1, east_depth: 3 }, guests, at(5, 0))
+}
+
+pub fn space_named(night: Night, name: Str) -> Int {
+  night.spaces().find_where(space => space.name == name) else panic("no such space")
+}
+
+// Cars 0 to 8 fill the three deep lanes, from the back. Car 0 is in D3, and is wanted at nine.
+pub fn packed_night() -> Night {
+  var night = night_of(
+    List.filled_by(9, car => (at(6, 5 * car), if car == 0 { at(9, 0) } else { at(11, car) }))
+  )
+  for car, name in ["D3", "D2", "D1", "E3", "E2", "E1", "F3", "F2", "F1"] {
+    _ = night.advance_to(at(6, 5 * car))
+    if not night.park(car, space_named(night, name)) { panic("{name} can't be reached") }
+  }
+
+  night
+}

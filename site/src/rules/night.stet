@@ -1,0 +1,217 @@
+// One night at the hall. Whatever the valets are asked to do is planned and booked there and then,
+// so nothing has to be worked out between one arrival, departure or order and the next.
+import ./box { Box }
+import ./crew { Job, Valet }
+import ./guests { Guest }
+import ./line
+import ./lot { Layout, Space }
+import ./roads { RoadMap }
+import ./routes { Route, Routes }
+import ./steering { Move, Node, drive }
+import ./tickets { Ticket, TicketBook }
+import ./traffic { Leg, Traffic }
+
+const seconds_to_get_in = 15
+const seconds_to_hand_over = 45
+
+// How much later a leg is tried, each time that other cars are in its way.
+const seconds_between_tries = 12
+
+// Where a car will be once it has driven all the legs that are booked for it. A place in the line
+// is never 0, since the stand is a space.
+pub type Berth = expected | in_line(place: Int) | in_space(Int) | sent_home(handed_over: Int)
+
+// A car that's wanted and can't get out, with the cars that are in its way, nearest first.
+pub data Jam { car: Int, blockers: List<Int>, route: Route }
+
+// A free space, and the best way to it.
+pub data Option { space: Int, route: Route, blockers: List<Int> }
+
+// A car has the same number as the guest who came in it.
+pub type Night {
+  pub readonly guests: List<Guest>,
+  pub readonly now: Int,
+  pub readonly berths: List<Berth>,
+  pub readonly traffic: Traffic,
+  pub readonly valets: List<Valet>,
+  pub readonly tickets: TicketBook,
+  pub readonly jams: List<Jam> = [],
+  map: Frozen<RoadMap>,
+}
+
+pub fn Night.new(layout: Layout, guests: [Guest], start: Int) -> Night {
+  Night {
+    guests,
+    now: start,
+    berths: guests.map(_ => Berth.expected),
+    traffic: Traffic(layout.walls().map(wall => wall.box()), guests.size),
+    valets: crew.hire(),
+    tickets: TicketBook(),
+    map: Frozen.of(RoadMap(layout)),
+  }
+}
+
+pub fn Night.spaces(self) -> [Space] { @map.spaces }
+
+pub fn Night.car_in(self, space: Int) -> Int? { @berths.find(:in_space(space)) }
+
+pub fn Night.space_of(self, car: Int) -> Int? {
+  if @berths[car] is :in_space(space) { space } else { none }
+}
+
+pub fn Night.handed_over_at(self, car: Int) -> Int? {
+  if @berths[car] is :sent_home(time) { time } else { none }
+}
+
+// The last second at which a car is due to move.
+pub fn Night.last_move(self) -> Int {
+  List.filled_by(@guests.size, car => @traffic.free_from(car)).max() else 0
+}
+
+pub fn Night.is_over(self) -> Bool {
+  @berths.all(berth => berth is :sent_home(_)) and @now >= @last_move()
+}
+
+// The next time that a guest comes or leaves.
+pub fn Night.next_event(self) -> Int? {
+  @guests.flat_map(guest => [guest.arrives_at, guest.leaves_at]).filter(time => time > @now).min()
+}
+
+// Returns whether anyone came or left. The night turns out the same whatever size its steps are.
+pub fn Night.advance_to(edit self, time: Int) -> Bool {
+  var is_changed = false
+  while @next_event() is some(next) and next <= time {
+    @now = next
+    @admit_arrivals()
+    @fetch_cars()
+    is_changed = true
+  }
+
+  @now = max(@now, time)
+  is_changed
+}
+
+// The free spaces that this car could be sent to, whether or not the way is clear.
+pub fn Night.options(self, car: Int) -> List<Option> {
+  origin = @space_of(car) else return []
+  routes = @routes_from(origin)
+  var options = List<Option>()
+  for space, place in @spaces() {
+    if space == lot.stand_space or @car_in(space) is not none { continue }
+    route = routes.to(@map, place.node)
+    options.push(Option { space, route, blockers: @cars_on(route) })
+  }
+
+  options
+}
+
+// Has a valet move the car. It returns false, and does nothing, unless there's a clear way there.
+pub fn Night.park(edit self, car: Int, space: Int) -> Bool {
+  option = @options(car).first_where(option => option.space == space) else return false
+  if not option.route.is_clear() { return false }
+  poses = drive(option.route.moves)
+  _ = @assign(car, space, poses, poses.size - 1)
+  @berths[car] = :in_space(space)
+  @roll_line()
+  @fetch_cars()
+  true
+}
+
+fn Night.routes_from(self, origin: Int) -> Routes {
+  Routes(@map, origin, List.filled_by(@spaces().size, space => @car_in(space) is not none))
+}
+
+fn Night.cars_on(self, route: Route) -> List<Int> {
+  route.blockers.filter_map(space => @car_in(space))
+}
+
+fn Night.admit_arrivals(edit self) {
+  for car in 0..@guests.size {
+    if @berths[car] != :expected or @guests[car].arrives_at > @now { continue }
+    _ = @tickets.issue(car)
+    @berths[car] = :in_line(line.place_count)
+  }
+
+  @roll_line()
+}
+
+// The cars at the stand and behind it, from front to back.
+pub fn Night.line(self) -> List<Int> {
+  List
+    .filled_by(@guests.size, car => car)
+    .filter(car => @berths[car] is :in_line(_) or @berths[car] == :in_space(lot.stand_space))
+}
+
+fn Night.roll_line(edit self) {
+  for place, car in @line() {
+    :in_line(from) = @berths[car] else continue
+    if place >= from { continue }
+    _ = @book_soonest(car, Leg { start: @now, poses: drive(line.roll_forward(from, place)) })
+    @berths[car] = if place == 0 { :in_space(lot.stand_space) } else { :in_line(place) }
+  }
+}
+
+// The tickets of the guests whose cars haven't been sent for, starting with the longest wait.
+fn Night.tickets_handed_in(self) -> List<Ticket> {
+  List
+    .filled_by(@guests.size, guest => guest)
+    .filter(guest => @guests[guest].has_left(@now) and @berths[guest] is not :sent_home(_))
+    .sorted_by(guest => @guests[guest].leaves_at)
+    .filter_map(guest => @tickets.ticket_for(guest))
+}
+
+// Sends for every wanted car that can get out. One that leaves may free another.
+fn Night.fetch_cars(edit self) {
+  loop {
+    wanted = @tickets_handed_in().filter_map(ticket => @tickets.car_for(ticket))
+    @jams = wanted.map(car => @way_out(car))
+    free = copy @jams.first_where(jam => jam.blockers.is_empty()) else return
+    @send_home(free.car, free.route.moves)
+  }
+}
+
+fn Night.way_out(self, car: Int) -> Jam {
+  origin = @space_of(car) else {
+    ahead = @line().filter(other => other < car).reversed()
+    return Jam { car, blockers: ahead, route: Route { moves: [], blockers: [], crosses: [] } }
+  }
+
+  route = @routes_from(origin).to(@map, lot.curb)
+  Jam { car, blockers: @cars_on(route), route }
+}
+
+// The whole way home is one leg, so a car never holds up the curb for longer than was planned.
+fn Night.send_home(edit self, car: Int, moves: [Move]) {
+  var poses = drive(moves)
+  seconds_driven = poses.size - 1
+  poses.grow_by(seconds_to_hand_over, lot.curb.pose())
+  poses.append(drive(lot.way_home))
+  @berths[car] = :sent_home(@assign(car, none, poses, seconds_driven))
+  @roll_line()
+}
+
+// Gives the drive to the valet who can get to the car first, and returns when the valet gets out.
+fn Night.assign(edit self, car: Int, space: Int?, poses: [Box], seconds_driven: Int) -> Int {
+  approaches = @valets.map(valet => valet.approach(poses[0], @now))
+  soonest = approaches.min_by(walk => walk.end()) else panic("there are no valets")
+  number = approaches.find(soonest) else panic("the walk is nobody's")
+  earliest = soonest.end() + seconds_to_get_in
+  starts = @book_soonest(car, Leg { start: earliest, poses, is_farewell: space is none })
+  ends = starts + seconds_driven
+  way_back = @valets[number].way_back(poses[seconds_driven], ends)
+  @valets[number].jobs.push(Job { car, space, approach: soonest, starts, ends, way_back })
+  ends
+}
+
+// Returns when the leg will start. Routes are planned round the cars' berths, so one always fits
+// by the time that all the others have stopped.
+fn Night.book_soonest(edit self, car: Int, take leg: Leg) -> Int {
+  quiet = @last_move()
+  leg.start = max(leg.start, @traffic.free_from(car))
+  while not @traffic.book(car, leg) {
+    if leg.start > quiet { panic("a route that was planned as clear isn't") }
+    leg.start += seconds_between_tries
+  }
+
+  leg.start
+}

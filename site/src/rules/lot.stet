@@ -11,6 +11,7 @@ pub const drive_north = 6
 pub const drive_south = 11
 pub const lanes_north = 12
 pub const aisle_west = 19
+pub const aisle_middle = 22
 pub const aisle_east = 25
 
 // Arrivals wait for a space at the stand, and guests get their cars back at the curb.

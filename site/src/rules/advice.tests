@@ -1,0 +1,79 @@
+import random
+import ./box { are_apart }
+import ./evening { at }
+import ./guests { Occasion, guest_list }
+import ./helpers { night_of, packed_night, space_named }
+
+test "a blocker comes before an arrival, and the outer blocker before the inner one" {
+  var night = packed_night()
+  expect most_pressing(night) is none
+  _ = night.advance_to(at(9, 0))
+  expect most_pressing(night) == 2
+  expect night.park(2, space_named(night, "A1"))
+  expect most_pressing(night) == 1
+  expect is_in_the_way(night, 1, space_named(night, "D1"))
+  expect not is_in_the_way(night, 1, space_named(night, "B1"))
+}
+
+test "left to themselves, the valets fill a lane from the back" {
+  var night = night_of([(at(6, 0), at(9, 0))])
+  _ = night.advance_to(at(6, 0))
+  expect valets_choice(night, 0) == space_named(night, "D3")
+}
+
+fn new_night(occasion: Occasion, seed: Int) -> Night {
+  Night(occasion.layout, guest_list(occasion, seed), occasion.doors_open - 1)
+}
+
+// Checks a finished night against the brief, second by second, as someone watching it would.
+fn expect_rules_kept(night: Night) {
+  expect night.is_over()
+  for car, guest in night.guests {
+    handed_over = night.handed_over_at(car) else panic("a car was left behind")
+    expect night.traffic.pose_of(car, handed_over) == lot.curb.pose()
+    expect night.tickets.car_for(night.tickets.ticket_for(car) else panic("no ticket")) == car
+    expect handed_over > guest.leaves_at and guest.remark.span.has(guest.leaves_at)
+  }
+
+  for valet in night.valets {
+    expect every i in 1..valet.jobs.size { valet.jobs[i - 1].ends < valet.jobs[i].approach.start }
+    expect valet.jobs.all(job => job.approach.end() < job.starts)
+  }
+
+  for time in at(5, 0)..night.now by 7 {
+    poses = List
+      .filled_by(night.guests.size, car => night.traffic.pose_of(car, time))
+      .filter_map(pose => pose)
+    for i, pose in poses { expect poses[..i].all(other => are_apart(pose, other)) }
+  }
+}
+
+test "the valets get everyone home" {
+  set_time_limit(120s)
+  var night = new_night(Occasion.all[each(0..3)], each(1, 2, 3))
+  while night.next_event() is some(time) {
+    _ = night.advance_to(time)
+    leave_it_to_the_valets(edit night)
+  }
+
+  _ = night.advance_to(night.last_move())
+  expect_rules_kept(night)
+}
+
+test "so does a player who does nothing, or sends any car anywhere" {
+  set_time_limit(120s)
+  (seed, orders_per_event) = (each(0..4), each(0, 1, 3))
+  var night = new_night(Occasion.all[seed % 3], seed), rng = random.new(seed)
+  while night.next_event() is some(time) {
+    _ = night.advance_to(time)
+    for _ in 0..orders_per_event {
+      anyone = rng.below(night.guests.size)
+      car = if rng.chance(0.7) { night.car_in(lot.stand_space) else anyone } else { anyone }
+      option = rng.choice(night.options(car)) else continue
+      expect night.park(car, option.space) == option.blockers.is_empty()
+    }
+  }
+
+  _ = night.advance_to(night.last_move())
+  expect_rules_kept(night)
+}

@@ -18,7 +18,7 @@ pub fn most_pressing(night: Night) -> Int? {
 // that `car` is blocking. Heeding the later ones too could leave nowhere to go.
 pub fn is_in_the_way(night: Night, car: Int, space: Int) -> Bool {
   count = 1 + (night.jams.find_where(jam => jam.blockers.has(car)) else night.jams.size - 1)
-  night.jams[..count].any(jam => jam.car != car and jam.route.crosses.has(space))
+  night.jams[..count].any(jam => jam.car != car and jam.crosses.has(space))
 }
 
 // The spaces that the car can get to, and where it would be out of the way.

@@ -21,8 +21,9 @@ const seconds_between_tries = 12
 // is never 0, since the stand is a space.
 pub type Berth = expected | in_line(place: Int) | in_space(Int) | sent_home(handed_over: Int)
 
-// A car that's wanted and can't get out, with the cars that are in its way, nearest first.
-pub data Jam { car: Int, blockers: List<Int>, route: Route }
+// A car that's wanted and can't get out, with the cars that are in its way, nearest first. `moves`
+// is the way that it would take, and `crosses` has the spaces that it and its blockers need empty.
+pub data Jam { car: Int, blockers: List<Int>, moves: List<Move> = [], crosses: List<Int> = [] }
 
 // A free space, and the best way to it.
 pub data Option { space: Int, route: Route, blockers: List<Int> }
@@ -166,18 +167,32 @@ fn Night.fetch_cars(edit self) {
     wanted = @tickets_handed_in().filter_map(ticket => @tickets.car_for(ticket))
     @jams = wanted.map(car => @way_out(car))
     free = copy @jams.first_where(jam => jam.blockers.is_empty()) else return
-    @send_home(free.car, free.route.moves)
+    @send_home(free.car, free.moves)
   }
 }
 
 fn Night.way_out(self, car: Int) -> Jam {
-  origin = @space_of(car) else {
-    ahead = @line().filter(other => other < car).reversed()
-    return Jam { car, blockers: ahead, route: Route { moves: [], blockers: [], crosses: [] } }
+  if @space_of(car) is none {
+    return Jam { car, blockers: @line().filter(other => other < car).reversed() }
   }
 
-  route = @routes_from(origin).to(@map, lot.curb)
-  Jam { car, blockers: @cars_on(route), route }
+  route = @route_to_curb(car)
+  var blockers = @cars_on(route), crosses = route.crosses, checked = 0
+
+  // A blocker may be hemmed in by a car that the wanted one could have squeezed past.
+  while checked < blockers.size {
+    theirs = @route_to_curb(blockers[checked])
+    blockers.append(@cars_on(theirs).filter(other => other != car and not blockers.has(other)))
+    crosses.extend(theirs.crosses)
+    checked += 1
+  }
+
+  Jam { car, blockers, moves: route.moves, crosses }
+}
+
+fn Night.route_to_curb(self, car: Int) -> Route {
+  origin = @space_of(car) else panic("only a car in a space has a route")
+  @routes_from(origin).to(@map, lot.curb)
 }
 
 // The whole way home is one leg, so a car never holds up the curb for longer than was planned.

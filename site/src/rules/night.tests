@@ -65,3 +65,13 @@ test "with four cars to move at once, all three valets drive and the fourth car 
   expect jobs[1].starts < jobs[0].ends
   expect jobs[3].starts > jobs[0].ends
 }
+
+test "a car that only hems in the blocker is marked too" {
+  var night =
+    night_of(List.filled_by(4, car => (at(6, car), if car == 0 { at(9, 0) } else { at(11, 0) })))
+  _ = night.advance_to(at(7, 0))
+  for car, name in ["D3", "D2", "D1", "E3"] { expect night.park(car, space_named(night, name)) }
+  _ = night.advance_to(at(9, 0))
+  expect night.cars_on(night.route_to_curb(0)) == [1]
+  expect night.jams.map(jam => jam.blockers) == [[1, 2]]
+}

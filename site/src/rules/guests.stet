@@ -98,8 +98,16 @@ fn arrival_times(occasion: Occasion, edit rng: Rng) -> List<Int> {
     + spread(occasion.late, at(8, 20), at(9, 50), edit rng)
 }
 
-// The first time is `from`, and each of the others falls somewhere in its share of the stretch.
+// The first time is `from`. After that, a guest is either on the bumper of the one before, or
+// somewhere in a fair share of the stretch.
 fn spread(count: Int, from: Int, to: Int, edit rng: Rng) -> List<Int> {
   share = (to - from) / count
-  List.filled_by(count, i => if i == 0 { from } else { from + i * share + rng.below(share) })
+  var times: List<Int> = [from]
+  for i in 1..count {
+    times.push(
+      if rng.chance(0.45) { times[i - 1] + 45 } else { from + i * share + rng.below(share) }
+    )
+  }
+
+  times
 }

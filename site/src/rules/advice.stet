@@ -29,7 +29,7 @@ pub fn useful_options(night: Night, car: Int) -> List<Option> {
 
 // The space that's furthest in, so that no empty one gets shut off. The fire lane comes last.
 pub fn valets_choice(night: Night, car: Int) -> Int? {
-  best = useful_options(night, car).min_by(option => {
+  best = try useful_options(night, car).min_by(option => {
     space = night.spaces()[option.space]
     depth = if space.kind == :stall {
       (space.node.x - lot.aisle_middle).abs()
@@ -40,7 +40,7 @@ pub fn valets_choice(night: Night, car: Int) -> Int? {
     (Int(space.kind), -depth)
   })
 
-  best?.space
+  best.space
 }
 
 // Makes every choice that can be made now. The limit is for two jams that undo each other's work.

@@ -1,0 +1,32 @@
+// The view from overhead. What seldom changes has a layer of its own, so that a moving car doesn't
+// make the browser paint the garden again.
+import ../game
+import ../rules/evening { at }
+import ./cars { CarBody, Headlights, placement_at }
+import ./grounds { Ground, Nightfall, height, width }
+
+pub view Scene() {
+  live dusk = F64(game.second - at(6, 0)) / F64(at(8, 0) - at(6, 0))
+  live darkness = (@dusk.clamp(0.0, 1.0) * 40.0).round() / 40.0
+
+  <div class="scene">
+    <svg viewBox="0 0 {width} {height}" aria-hidden="true">
+      <Ground layout={game.occasion.layout}/>
+      <Nightfall layout={game.occasion.layout} darkness={@darkness}/>
+    </svg>
+    <svg class="action" viewBox="0 0 {width} {height}" role="group" aria-label="The lot">
+      <Headlights/>
+      for car in 0..game.night.guests.size { <Vehicle car={car}/> }
+    </svg>
+  </div>
+}
+
+view Vehicle(car: Int) {
+  live placement = placement_at(game.night.traffic, car, game.time)
+
+  if @placement is some(at) {
+    <g class="car" transform="translate({at.x.to_fixed(0)} {at.y.to_fixed(0)}) rotate({at.degrees.to_fixed(1)})">
+      <CarBody car={game.night.guests[car].car} motion={at.motion}/>
+    </g>
+  }
+}

@@ -1,9 +1,11 @@
 // The view from overhead. What seldom changes has a layer of its own, so that a moving car doesn't
 // make the browser paint the garden again.
 import ../game
-import ../rules/evening { at }
+import ../rules/evening { Highlight, at }
 import ./cars { CarBody, Headlights, placement_at }
 import ./grounds { Ground, Nightfall, height, width }
+import ./hall { Hall }
+import ./people { People }
 
 pub view Scene() {
   live dusk = F64(game.second - at(6, 0)) / F64(at(8, 0) - at(6, 0))
@@ -13,10 +15,12 @@ pub view Scene() {
     <svg viewBox="0 0 {width} {height}" aria-hidden="true">
       <Ground layout={game.occasion.layout}/>
       <Nightfall layout={game.occasion.layout} darkness={@darkness}/>
+      <Hall is_cake_cut={game.second >= Highlight.cake.time} is_band_playing={Highlight.band.time <= game.second < Highlight.lights_up.time}/>
     </svg>
     <svg class="action" viewBox="0 0 {width} {height}" role="group" aria-label="The lot">
       <Headlights/>
       for car in 0..game.night.guests.size { <Vehicle car={car}/> }
+      <People/>
     </svg>
   </div>
 }

@@ -1,0 +1,54 @@
+// Where a guest is on foot: going in, in the hall, or waiting by the curb.
+import ./box { Point }
+import ./footpath { Walk, drivers_door }
+import ./lot
+import ./night { Night }
+import ./steering { cell }
+
+pub const hall_door = Point { x: lot.aisle_middle * cell, y: 4 * cell }
+
+const strolling_speed = 14
+const hurrying_speed = 26
+const terrace = 9 * cell / 2
+const waiting_spots = 10
+
+pub type Whereabouts = away | going_in(Point) | inside | waiting(Point) | getting_in(Point)
+
+pub fn whereabouts(night: Night, guest: Int, time: Int) -> Whereabouts {
+  if night.guests[guest].has_left(time) { return on_the_way_home(night, guest, time) }
+
+  // A guest steps out wherever the line first stops, and leaves the car to the valets.
+  first_leg = night.traffic.tracks[guest].first() else return :away
+  walk = walk_in(drivers_door(first_leg.last_pose()), first_leg.end())
+  if time < walk.start {
+    :away
+  } else if time < walk.end() {
+    :going_in(walk.point_at(time))
+  } else {
+    :inside
+  }
+}
+
+fn walk_in(from: Point, start: Int) -> Walk {
+  x = max(from.x, lot.street_east * cell + 50)
+  corners = [
+    from,
+    Point { x, y: from.y },
+    Point { x, y: terrace },
+    Point { x: hall_door.x, y: terrace },
+    hall_door,
+  ]
+  Walk { start, corners, speed: strolling_speed }
+}
+
+fn on_the_way_home(night: Night, guest: Int, time: Int) -> Whereabouts {
+  leaves_at = night.guests[guest].leaves_at
+  turn = night.guests.count(other => other.leaves_at < leaves_at)
+  spot = Point { x: 25 * cell + turn % waiting_spots * 170, y: 11 * cell / 2 }
+  if night.handed_over_at(guest) is some(handed_over) and handed_over <= time {
+    walk = Walk.along(spot.x, spot, drivers_door(lot.curb.pose()), handed_over, hurrying_speed)
+    return if time < walk.end() { :getting_in(walk.point_at(time)) } else { :away }
+  }
+
+  :waiting(Walk.along(hall_door.x, hall_door, spot, leaves_at, strolling_speed).point_at(time))
+}

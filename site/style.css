@@ -1,3 +1,28 @@
 @import "stet/look";
 
 @palette { color: #e9b949; gray: cool }
+
+:root {
+  --font-heading: "Iowan Old Style", "Palatino Linotype", Palatino, Georgia, serif;
+  --panel: #1a1e30;
+  --gold: #f0c566;
+  background: #0e111e;
+}
+
+body { background: none }
+
+/* The lot is as large as it can be with all of it in the window, and the desk goes beside it. */
+.page {
+  display: grid;
+  grid-template-columns: minmax(0, max(640px, calc((100dvh - 130px) * 1.72))) 320px;
+  justify-content: center;
+  align-content: start;
+  gap: 14px 18px;
+  min-height: 100dvh;
+  padding: 12px 18px 18px;
+  background: none;
+  outline: none;
+}
+
+.masthead { grid-column: 1 / -1 }
+.desk { display: grid; align-content: start; gap: 14px; min-width: 0 }

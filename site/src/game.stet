@@ -1,20 +1,56 @@
-// The page's state: which night is on show, and what time it is there.
+// The page's state: which night is on show, what time it is there, and what the player is holding.
+import router
 import ./rules/advice
 import ./rules/evening { at }
 import ./rules/guests { Occasion, guest_list }
+import ./rules/hand { Hand, next_hand }
+import ./rules/lot
 import ./rules/night { Night }
 
-pub var occasion = Occasion.wedding
-pub var night = night_in_full_swing()
+// Behind the menu, the valets work a night by themselves.
+pub type Phase = menu | playing
+
+// How many seconds of the evening go by in a real one.
+const thinking_pace = 30.0
+const driving_pace = 70.0
+const idle_pace = 320.0
+
+const sample_occasion = Occasion.wedding
+const sample_start = at(7, 20)
+
+pub var phase = Phase.menu
+pub var occasion = sample_occasion
+pub var night = sample_night()
 
 // The night is only brought up to this time when something happens, since that redraws a lot.
-pub var time = F64(at(7, 20))
+pub var time = F64(sample_start)
 pub live second = @time.to_int_clamped()
 
-fn night_in_full_swing() -> Night {
-  shown = Occasion.wedding
-  var sample = Night(shown.layout, guest_list(shown, 3), shown.doors_open - 1)
-  while sample.next_event() is some(next) and next < at(7, 20) {
+pub var hand: Hand? = none
+pub var is_paused = false
+pub var is_hurrying = false
+
+// The space that the pointer or the focus is on, and the last one that couldn't be reached.
+pub var pointed_space: Int? = none
+pub var refused_space: Int? = none
+
+live next_event = @night.next_event()
+live last_move = @night.last_move()
+live is_deciding = @hand is some(held) and held.has_somewhere_to_go()
+
+// A newcomer gets as long as it takes to read the first ticket.
+pub live is_waiting_for_first_choice = @phase == :playing
+  and @night.space_of(0) == lot.stand_space
+  and @second >= @night.traffic.free_from(0)
+  and not @is_hurrying
+
+fn new_night(chosen: Occasion, seed: Int) -> Night {
+  Night(chosen.layout, guest_list(chosen, seed), chosen.doors_open - 1)
+}
+
+fn sample_night() -> Night {
+  var sample = new_night(sample_occasion, 3)
+  while sample.next_event() is some(next) and next < sample_start {
     _ = sample.advance_to(next)
     advice.leave_it_to_the_valets(edit sample)
   }
@@ -22,17 +58,100 @@ fn night_in_full_swing() -> Night {
   sample
 }
 
+pub fn show_menu() { show(:menu, sample_occasion, sample_night(), sample_start) }
+
+// An address that ends in ?guests=12 always brings the same guests.
+pub fn start(chosen: Occasion) {
+  seed = router.query("guests")?.to_int() else Random.below(1_000_000)
+  show(:playing, chosen, new_night(chosen, seed), chosen.doors_open)
+  catch_up()
+}
+
+fn show(next_phase: Phase, chosen: Occasion, take shown: Night, from: Int) {
+  @phase = next_phase
+  @occasion = chosen
+  @night = shown
+  @time = F64(from)
+  @hand = none
+  @is_paused = false
+  @is_hurrying = false
+  @pointed_space = none
+  @refused_space = none
+}
+
 task run_clock {
+  run while not @is_paused
+
   var last_frame = await Window.next_frame()
   loop {
     frame = await Window.next_frame()
 
     // A hidden tab gets no frames, so a long gap counts as a short one.
-    @time += min(frame - last_frame, 250.0) / 1000.0 * 60.0
+    pass_time(min(frame - last_frame, 250.0) / 1000.0 * pace())
     last_frame = frame
-    if @night.next_event() is some(next) and next <= @second {
-      _ = @night.advance_to(@second)
-      advice.leave_it_to_the_valets(edit @night)
-    }
   }
 }
+
+fn pace() -> F64 {
+  if @is_waiting_for_first_choice { return 0.0 }
+  if @is_hurrying { return idle_pace }
+  if @is_deciding { return thinking_pace }
+  if @second < @last_move { driving_pace } else { idle_pace }
+}
+
+fn pass_time(seconds: F64) {
+  // Stopping at the next event keeps a fast clock from running on into a guest's wait.
+  @time = min(@time + seconds, F64(@next_event else Int.max_value()))
+  if @next_event == @second { catch_up() }
+  if @phase == :menu and @next_event is none and @second >= @last_move { show_menu() }
+}
+
+fn catch_up() {
+  _ = @night.advance_to(@second)
+  if @phase == :menu {
+    advice.leave_it_to_the_valets(edit @night)
+  } else {
+    hold(next_hand(@night, @hand))
+  }
+}
+
+fn hold(take held: Hand?) {
+  if held?.car != @hand?.car { @refused_space = none }
+  @hand = held
+}
+
+// A car can't be picked while it's on its way to a space, so a double click doesn't undo an order.
+pub fn can_pick(car: Int) -> Bool {
+  space = @night.space_of(car) else return false
+  space == lot.stand_space or @second >= @night.traffic.free_from(car)
+}
+
+pub fn pick(car: Int) { hold(Hand.of(@night, car, true)) }
+
+pub fn put_down() { hold(next_hand(@night, none)) }
+
+pub fn point_at(space: Int?) { @pointed_space = space }
+
+// A taken space picks up its car, or puts it down again. A free one is where to park the one in
+// hand.
+pub fn choose(space: Int) {
+  car = @night.car_in(space) else return park_in(space)
+  if car == @hand?.car { put_down() } else if can_pick(car) { pick(car) }
+}
+
+fn park_in(space: Int) {
+  car = @hand?.car else return
+  _ = @night.advance_to(@second)
+  is_parked = @night.park(car, space)
+  @refused_space = if is_parked { none } else { space }
+  if is_parked { put_down() }
+}
+
+pub fn let_valet_choose() {
+  car = @hand?.car else return
+  if advice.valets_choice(@night, car) is some(space) { park_in(space) }
+}
+
+pub fn toggle_pause() { @is_paused = not @is_paused }
+
+pub fn toggle_hurry() { @is_hurrying = not @is_hurrying }

@@ -16,7 +16,9 @@ pub fn placement_at(traffic: Traffic, car: Int, time: F64) -> Placement? {
   some(Placement {
     x: between(from.center.x, to.center.x, part),
     y: between(from.center.y, to.center.y, part),
-    degrees: between(from.ahead.y, to.ahead.y, part).atan2(between(from.ahead.x, to.ahead.x, part)).to_degrees(),
+    degrees: between(from.ahead.y, to.ahead.y, part)
+      .atan2(between(from.ahead.x, to.ahead.x, part))
+      .to_degrees(),
     motion: motion_between(from, to),
   })
 }
@@ -55,14 +57,25 @@ pub view Headlights() {
 pub view CarBody(car: Car, motion: Motion = :still) {
   shape = shape_of(car.model)
   (back, front) = (shape.back, shape.front)
+
   if motion != :still {
     <path class="beam" fill="url(#beam)" d="M {front - 16} -66 l 480 -110 v 352 l -480 -110 Z"/>
   }
   <path class="shadow" d={outline(back, front)}/>
   <rect fill={car.paint.color} x={shape.glass.1 - 44} y="-88" width="20" height="176" rx="8"/>
   <path class="body" fill={car.paint.color} d={outline(back, front)}/>
-  <path class="creases" d="M {shape.glass.1 + 8} -44 L {front - 26} -32 M {shape.glass.1 + 8} 44 L {front - 26} 32"/>
-  <rect class="glass" x={shape.glass.0} y="-68" width={shape.glass.1 - shape.glass.0} height="136" rx="34"/>
+  <path
+    class="creases"
+    d="M {shape.glass.1 + 8} -44 L {front - 26} -32 M {shape.glass.1 + 8} 44 L {front - 26} 32"
+  />
+  <rect
+    class="glass"
+    x={shape.glass.0}
+    y="-68"
+    width={shape.glass.1 - shape.glass.0}
+    height="136"
+    rx="34"
+  />
   <Top car={car} from={shape.roof.0} to={shape.roof.1}/>
   <path class="headlamps" d="M {front - 30} -62 l 16 18 M {front - 30} 62 l 16 -18"/>
   <path class="tail-lamps {motion.name}" d="M {back + 8} -58 v 24 M {back + 8} 58 v -24"/>

@@ -42,14 +42,22 @@ pub view Ground(layout: Layout) {
 
 view Markings(layout: Layout) {
   for space in layout.spaces() key space.name {
-    <Patch class="bay-{space.kind.name}" area={space.area()} inset={if space.kind == :stall { 0 } else { 16 }}/>
+    <Patch
+      class="bay-{space.kind.name}"
+      area={space.area()}
+      inset={if space.kind == :stall { 0 } else { 16 }}
+    />
     if space.kind == :fire_lane {
-      <text class="paint fire" x={space.node.pose().center.x} y={space.node.y * cell}>"FIRE LANE"</text>
+      <text class="paint fire" x={space.node.pose().center.x} y={space.node.y * cell}>
+        "FIRE LANE"
+      </text>
     }
   }
   <text class="paint" x={lot.stand.pose().center.x} y={lot.stand.y * cell}>"VALET"</text>
   <text class="paint" x={lot.curb.pose().center.x} y={lot.curb.y * cell}>"PICK UP"</text>
-  for x in [8, 38] { <path class="arrow" d="M {x * cell} {8 * cell} h 240 m -70 -55 l 70 55 l -70 55"/> }
+  for x in [8, 38] {
+    <path class="arrow" d="M {x * cell} {8 * cell} h 240 m -70 -55 l 70 55 l -70 55"/>
+  }
 }
 
 data Tree { x: Int, y: Int, radius: Int, shade: Int }
@@ -65,7 +73,10 @@ fn plant_trees(layout: Layout) -> List<Tree> {
       shade: rng.below(3),
     }
 
-    is_crowded = trees.any(other => F64(other.x - tree.x).hypot(F64(other.y - tree.y)) < F64(other.radius + tree.radius + 40))
+    is_crowded = trees.any(
+      other => F64(other.x - tree.x).hypot(F64(other.y - tree.y))
+        < F64(other.radius + tree.radius + 40)
+    )
     if not is_crowded and not is_near_pavement(layout, tree) { trees.push(tree) }
   }
 
@@ -76,20 +87,25 @@ fn is_near_pavement(layout: Layout, tree: Tree) -> Bool {
   street = Area { left: 0, top: 0, right: lot.street_east, bottom: 99 }
   drive = Area { left: 0, top: 0, right: 99, bottom: lot.drive_south }
   gap = tree.radius + 70
-  [street, drive, layout.lanes(), layout.aisle()].any(area =>
-    area.left * cell - gap < tree.x < area.right * cell + gap
-      and area.top * cell - gap < tree.y < area.bottom * cell + gap)
+  [street, drive, layout.lanes(), layout.aisle()].any(
+    area => area.left * cell - gap < tree.x < area.right * cell + gap
+      and area.top * cell - gap < tree.y < area.bottom * cell + gap
+  )
 }
 
 view Garden(layout: Layout) {
   lanes = layout.lanes()
+
   for (from, to) in [(lanes.left, lot.aisle_west), (lot.aisle_east, lanes.right)] key from {
     hedge = "M {from * cell + 70} {lot.drive_south * cell + 65} H {to * cell - 70}"
     <path class="hedge" d={hedge}/>
     <path class="hedge-leaves" d={hedge}/>
   }
   for i, tree in plant_trees(layout) key i {
-    <g class="tree-{tree.shade}" transform="translate({tree.x} {tree.y}) scale({F64(tree.radius) / 100.0})">
+    <g
+      class="tree-{tree.shade}"
+      transform="translate({tree.x} {tree.y}) scale({F64(tree.radius) / 100.0})"
+    >
       <circle fill="#0004" cx="14" cy="18" r="100"/>
       <g transform="rotate({i * 47})">
         <path class="crown" d={crown}/>
@@ -107,10 +123,20 @@ const crown = "M 85 0 A 38 38 0 0 1 53 66 A 38 38 0 0 1 -19 83 A 38 38 0 0 1 -77
 pub view Nightfall(layout: Layout, darkness: F64) {
   lanes = layout.lanes()
   lamps = [
-    (lot.street_east, 2), (lot.street_east, 13), (lot.street_east, 22), (12, 6), (22, 5), (31, 6), (40, 6),
-    (lot.aisle_west, lanes.bottom), (lot.aisle_east, lanes.bottom), (lanes.left, lanes.top),
-    (lanes.right, lanes.top), (lanes.right, lanes.bottom),
+    (lot.street_east, 2),
+    (lot.street_east, 13),
+    (lot.street_east, 22),
+    (12, 6),
+    (22, 5),
+    (31, 6),
+    (40, 6),
+    (lot.aisle_west, lanes.bottom),
+    (lot.aisle_east, lanes.bottom),
+    (lanes.left, lanes.top),
+    (lanes.right, lanes.top),
+    (lanes.right, lanes.bottom),
   ]
+
   <radialGradient id="lamplight">
     <stop offset="0" stop-color="#ffd489" stop-opacity="0.42"/>
     <stop offset="0.4" stop-color="#ffc56e" stop-opacity="0.15"/>

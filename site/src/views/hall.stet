@@ -21,7 +21,15 @@ pub view Hall(is_cake_cut: Bool, is_band_playing: Bool) {
     <rect fill="#c08f58" width="120" height="120"/>
     <path fill="#b6834d" d="M 0 0 h 60 v 120 h 60 v -60 h -120 Z"/>
   </pattern>
-  <rect fill="url(#parquet)" stroke="#2b2229" stroke-width="44" x="1020" y="-60" width="4180" height="570"/>
+  <rect
+    fill="url(#parquet)"
+    stroke="#2b2229"
+    stroke-width="44"
+    x="1020"
+    y="-60"
+    width="4180"
+    height="570"
+  />
   <path class="windows" d="M 1130 510 H 2600 M 3120 510 H 5120"/>
   <rect fill="#a3242f" x={hall_door.x - 120} y="300" width="240" height="470"/>
   <path class="ropes" d="M {hall_door.x - 120} 530 v 240 M {hall_door.x + 120} 530 v 240"/>
@@ -48,7 +56,13 @@ view Cake(is_cut: Bool) {
 view DanceFloor(is_lit: Bool) {
   for tile in 0..18 {
     <rect
-      fill={if is_lit { "hsl({tile * 100 % 360} 42% 58%)" } else { "hsl(25 30% {30 + (tile + tile / 6) % 2 * 40}%)" }}
+      fill={
+        if is_lit {
+          "hsl({tile * 100 % 360} 42% 58%)"
+        } else {
+          "hsl(25 30% {30 + (tile + tile / 6) % 2 * 40}%)"
+        }
+      }
       x={3960 + tile % 6 * 120}
       y={70 + tile / 6 * 120}
       width="116"

@@ -5,7 +5,10 @@ import ../rules/strolls { whereabouts }
 import ../rules/takings { has_tipped, tip_of }
 import ./hall { seat_of }
 
-const outfits: List<Literal> = ["#1d2438", "#2f8f83", "#7b4fb0", "#33363f", "#d9799b", "#3f73c9", "#e2c36b"]
+const outfits: List<Literal> = [
+  "#1d2438", "#2f8f83", "#7b4fb0", "#33363f", "#d9799b", "#3f73c9", "#e2c36b",
+]
+
 const hair: List<Literal> = ["#2a1b14", "#d8b26a", "#dcdcdc", "#6b3a1e", "#111"]
 
 pub view People() {
@@ -62,7 +65,13 @@ view Thanks(guest: Int) {
   if @is_fresh {
     age = F64(game.second - (game.night.handed_over_at(guest) else 0)) / F64(seconds_of_thanks)
     tip = tip_of(game.night, guest, game.second)
-    <text class="thanks" class.stingy={tip == 0} x="4330" y={(1000.0 - age * 150.0).round()} opacity={min(3.0 - 3.0 * age, 1.0)}>
+    <text
+      class="thanks"
+      class.stingy={tip == 0}
+      x="4330"
+      y={(1000.0 - age * 150.0).round()}
+      opacity={min(3.0 - 3.0 * age, 1.0)}
+    >
       if tip == 0 { "No tip!" } else { "+${tip}" }
     </text>
   }

@@ -6,6 +6,7 @@ import ./cars { CarBody, Headlights, placement_at }
 import ./grounds { Ground, Nightfall, height, width }
 import ./hall { Hall }
 import ./people { People }
+import ./spaces { Spaces }
 
 pub view Scene() {
   live dusk = F64(game.second - at(6, 0)) / F64(at(8, 0) - at(6, 0))
@@ -15,10 +16,14 @@ pub view Scene() {
     <svg viewBox="0 0 {width} {height}" aria-hidden="true">
       <Ground layout={game.occasion.layout}/>
       <Nightfall layout={game.occasion.layout} darkness={@darkness}/>
-      <Hall is_cake_cut={game.second >= Highlight.cake.time} is_band_playing={Highlight.band.time <= game.second < Highlight.lights_up.time}/>
+      <Hall
+        is_cake_cut={game.second >= Highlight.cake.time}
+        is_band_playing={Highlight.band.time <= game.second < Highlight.lights_up.time}
+      />
     </svg>
     <svg class="action" viewBox="0 0 {width} {height}" role="group" aria-label="The lot">
       <Headlights/>
+      if game.phase == :playing { <Spaces/> }
       for car in 0..game.night.guests.size { <Vehicle car={car}/> }
       <People/>
     </svg>
@@ -29,7 +34,10 @@ view Vehicle(car: Int) {
   live placement = placement_at(game.night.traffic, car, game.time)
 
   if @placement is some(at) {
-    <g class="car" transform="translate({at.x.to_fixed(0)} {at.y.to_fixed(0)}) rotate({at.degrees.to_fixed(1)})">
+    <g
+      class="car" data-ticket={game.night.tickets.ticket_for(car)}
+      transform="translate({at.x.to_fixed(0)} {at.y.to_fixed(0)}) rotate({at.degrees.to_fixed(1)})"
+    >
       <CarBody car={game.night.guests[car].car} motion={at.motion}/>
     </g>
   }

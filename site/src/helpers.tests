@@ -1,0 +1,28 @@
+// Most page tests play the Retirement Dinner with guest list 1, which begins like this.
+//
+//   No.  Guest          Car               Arrives  Remark means  Leaves
+//   1    Prof. Okafor   red sedan         6:15     8:30–9:00     8:50
+//   2    Mrs. Ivanova   red wagon         6:25     11:30–11:55   11:43
+//   3    Ms. Pemberton  silver hatchback  6:31     8:00–8:15     8:09
+//   4    Mrs. Farouk    green wagon       6:36     8:00–11:30    8:41
+//   5    Rev. Adeyemi   black hatchback   6:37     9:45–10:15    10:07
+import test_tabs { BrowserTab, becomes_true, css, open_tab }
+
+pub fn start_dinner() -> BrowserTab {
+  tab = open_tab("/?guests=1")
+  tab.set_frame_rate(4)
+  tab.click("The Retirement Dinner")
+  tab
+}
+
+pub fn wait_for_ticket(tab: BrowserTab, name: Str) {
+  expect becomes_true(2m, () => tab.texts(css(".ticket h2")) == [name])
+}
+
+// Parks each guest's car as it comes.
+pub fn park_arrivals(tab: BrowserTab, orders: [(Str, Str)]) {
+  for (name, space) in orders {
+    wait_for_ticket(tab, name)
+    tab.click("Park in {space}")
+  }
+}

@@ -1,0 +1,71 @@
+// The ticket for the car in hand, with its owner's remark and what to do about it.
+import ../game
+import ../rules/advice
+import ../rules/guests { Car }
+import ../rules/hand { Hand }
+import ../rules/lot
+import ./cars { CarBody }
+
+pub view CarPicture(car: Car) {
+  <svg class="car-picture" viewBox="-250 -110 500 220" aria-hidden="true"><CarBody car={car}/></svg>
+}
+
+pub view Ticket(hand: Hand) {
+  live guest = game.night.guests[hand.car]
+  live is_arriving = game.night.space_of(hand.car) == lot.stand_space
+  live can_delegate = advice.valets_choice(game.night, hand.car) is not none
+
+  <article class="ticket" aria-label="Ticket" key={hand.car}>
+    <header>
+      <div>
+        <span class="serial">
+          "No. {(game.night.tickets.ticket_for(hand.car) else 0).zero_pad(3)}"
+        </span>
+        <h2>{@guest.name}</h2>
+        <small>"{@guest.car.words()}, tips up to ${@guest.car.model.best_tip}"</small>
+      </div>
+      <CarPicture car={@guest.car}/>
+    </header>
+    <blockquote>"“{@guest.remark.words}”"</blockquote>
+    if not @is_arriving { <p class="pencil">"Leaves {@guest.remark.span.words()}"</p> }
+    <footer>
+      <p role="status" class.refused={refusal(hand) is not none}>
+        {refusal(hand) else instruction(hand)}
+      </p>
+      <div class="row">
+        <button class="small" disabled={not @can_delegate} on.click={game.let_valet_choose()}>
+          "Valet's choice"
+        </button>
+        if hand.is_picked {
+          <button class="small" on.click={game.put_down()}>"Never mind"</button>
+        }
+      </div>
+    </footer>
+  </article>
+}
+
+fn instruction(hand: Hand) -> Text {
+  if not hand.has_somewhere_to_go() { return "It can't get to any space. Move another car first." }
+  if game.night.jams.first_where(jam => jam.blockers.has(hand.car)) is some(jam) {
+    return "It's blocking {game.night.guests[jam.car].name}. Choose a space out of the way."
+  }
+
+  if game.night.space_of(hand.car) == lot.stand_space {
+    "When will they leave? Choose a space."
+  } else {
+    "Choose a new space for it."
+  }
+}
+
+fn refusal(hand: Hand) -> Text? {
+  option = try hand.option_for(try game.refused_space)
+  if option.blockers.is_empty() { return none }
+  "No way through to {game.night.spaces()[option.space].name}, because of {car_list(option.blockers)}."
+}
+
+// "the red sedan, the blue wagon and the gold pickup"
+pub fn car_list(cars: [Int]) -> Text {
+  names = cars.map(car => "the {game.night.guests[car].car.words()}")
+  if names.size < 2 { return names.join("") }
+  "{names[..names.size - 1].join(", ")} and {names[names.size - 1]}"
+}

@@ -1,7 +1,7 @@
 import ./game
+import ./views/desk { Desk }
 import ./views/menu { Menu }
 import ./views/scene { Scene }
-import ./views/ticket { Ticket }
 
 view Page() {
   <main class="dark page">
@@ -10,7 +10,7 @@ view Page() {
     <aside class="desk">
       match game.phase {
         :menu => <Menu/>
-        :playing => if game.hand is some(hand) { <Ticket hand={hand}/> }
+        :playing => <Desk/>
       }
     </aside>
   </main>

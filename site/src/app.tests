@@ -1,5 +1,5 @@
-import test_tabs { css, open_tab, wait }
-import ./helpers { park_arrivals, start_dinner, wait_for_ticket }
+import test_tabs { BrowserTab, becomes_true, css, open_tab, wait }
+import ./helpers { park_arrivals, reach_first_jam, start_dinner, wait_for_ticket }
 
 with test_tabs
 
@@ -57,4 +57,68 @@ test "a double click parks one car, and leaves the next in hand" {
   wait(30s)
   tab.double_click("Park in E3")
   expect tab.texts(css(".ticket h2")) == ["Ms. Pemberton"]
+}
+
+fn crossed_tickets(tab: BrowserTab) -> List<Int> {
+  List
+    .filled_by(16, i => i + 1)
+    .filter(ticket => tab.count(css(".tag[data-ticket='{ticket}'] .cross")) == 1)
+}
+
+test "pointing at a space shows the way there, and marks any car that's on it" {
+  tab = start_dinner()
+  park_arrivals(tab, [("Prof. Okafor", "aisle 1")])
+  wait(10s)
+  tab.hover("Park in F3")
+  way = tab.attribute(css(".preview polyline"), "points") else ""
+  expect way.starts_with("2080,1040 ") and way.ends_with(" 4550,2210")
+  expect crossed_tickets(tab) == [] and tab.count(css(".preview.blocked")) == 0
+  tab.hover("Park in B1, which is cut off")
+  expect crossed_tickets(tab) == [1] and tab.count(css(".preview.blocked")) == 1
+}
+
+test "a car's time is penciled in once it's parked, or at once for a player who asks" {
+  tab = start_dinner()
+  wait(5s)
+  expect tab.count(css(".tag text")) == 0
+  park_arrivals(tab, [
+    ("Prof. Okafor", "A1"), ("Mrs. Ivanova", "B1"), ("Ms. Pemberton", "C1"), ("Mrs. Farouk", "D3"),
+  ])
+  expect tab.texts(css(".tag text")) == ["8:30", "11:30", "8:00", "8:00+"]
+
+  tab.reload()
+  tab.click("Tell me what each remark means")
+  tab.click("The Retirement Dinner")
+  expect tab.texts(css(".pencil")) == ["Leaves 8:30–9:00"]
+}
+
+test "the desk lists the line's next remarks, and what each valet is doing" {
+  tab = start_dinner()
+  wait(5s)
+  tab.click("Park in E3")
+  expect tab.texts(css(".valets li"))
+    == ["Ada is free", "Bo is free", "Cy is getting the red sedan"]
+  wait(2s)
+  expect tab.texts(css(".valets li"))[2] == "Cy is parking in E3"
+
+  expect becomes_true(1m, () => tab.is_visible("In line: 4"))
+  expect tab.texts(css(".line q")) == [
+    "I came for the dinner. I will not sit through speeches.",
+    "I'm on call from eight. It could be any minute, or not all night.",
+  ]
+}
+
+test "a buried car is dug out by moving its marked blockers, outermost first" {
+  tab = start_dinner()
+  reach_first_jam(tab)
+  expect tab.texts(css(".curb li"))
+    == ["Ms. Pemberton Blocked by the green wagon and the black hatchback $6 0 min"]
+  expect crossed_tickets(tab) == [4, 5]
+  expect tab.is_visible("It's blocking Ms. Pemberton. Choose a space out of the way.")
+
+  tab.click("Park in fire lane 2")
+  expect crossed_tickets(tab) == [4] and tab.texts(css(".ticket h2")) == ["Mrs. Farouk"]
+  expect tab.is_visible("Park in D1, in the way of a wanted car")
+  tab.click("Park in fire lane 3")
+  expect crossed_tickets(tab) == [] and tab.has_text(css(".curb li"), "On its way")
 }

@@ -5,7 +5,7 @@ import ./rules/evening { at }
 import ./rules/guests { Occasion, guest_list }
 import ./rules/hand { Hand, next_hand }
 import ./rules/lot
-import ./rules/night { Night }
+import ./rules/night { Night, Option }
 
 // Behind the menu, the valets work a night by themselves.
 pub type Phase = menu | playing
@@ -27,12 +27,19 @@ pub var time = F64(sample_start)
 pub live second = @time.to_int_clamped()
 
 pub var hand: Hand? = none
+// Whether a ticket says what the remark means before the car has been parked.
+pub var shows_times = false
 pub var is_paused = false
 pub var is_hurrying = false
 
 // The space that the pointer or the focus is on, and the last one that couldn't be reached.
-pub var pointed_space: Int? = none
+var pointed_space: Int? = none
 pub var refused_space: Int? = none
+
+// The route to draw, which is the one being pointed at, or else the one that was just refused.
+pub live previewed: Option? = option_for(@pointed_space) else option_for(@refused_space)
+
+fn option_for(space: Int?) -> Option? { (try @hand).option_for(try space) }
 
 live next_event = @night.next_event()
 live last_move = @night.last_move()
@@ -151,6 +158,8 @@ pub fn let_valet_choose() {
   car = @hand?.car else return
   if advice.valets_choice(@night, car) is some(space) { park_in(space) }
 }
+
+pub fn set_shows_times(is_on: Bool) { @shows_times = is_on }
 
 pub fn toggle_pause() { @is_paused = not @is_paused }
 

@@ -7,20 +7,27 @@ pub type Motion = still | forward | backward
 
 pub data Placement { x: F64, y: F64, degrees: F64, motion: Motion }
 
+pub fn Placement.transform(self) -> Text {
+  "translate({@x.to_fixed(0)} {@y.to_fixed(0)}) rotate({@degrees.to_fixed(1)})"
+}
+
 // Poses are a second apart, and a frame usually falls between two of them.
 pub fn placement_at(traffic: Traffic, car: Int, time: F64) -> Placement? {
   second = time.to_int_clamped()
   from = try traffic.pose_of(car, second)
-  to = traffic.pose_of(car, second + 1) else from
-  part = time - F64(second)
-  some(Placement {
+  blend(from, traffic.pose_of(car, second + 1) else from, time - F64(second))
+}
+
+pub fn placed_at(pose: Box) -> Placement { blend(pose, pose, 0.0) }
+
+fn blend(from: Box, to: Box, part: F64) -> Placement {
+  (east, south) = (between(from.ahead.x, to.ahead.x, part), between(from.ahead.y, to.ahead.y, part))
+  Placement {
     x: between(from.center.x, to.center.x, part),
     y: between(from.center.y, to.center.y, part),
-    degrees: between(from.ahead.y, to.ahead.y, part)
-      .atan2(between(from.ahead.x, to.ahead.x, part))
-      .to_degrees(),
+    degrees: south.atan2(east).to_degrees(),
     motion: motion_between(from, to),
-  })
+  }
 }
 
 fn between(from: Int, to: Int, part: F64) -> F64 { F64(from) + F64(to - from) * part }

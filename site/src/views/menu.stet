@@ -15,5 +15,9 @@ pub view Menu() {
         </small>
       </button>
     }
+    <label>
+      <input type="checkbox" checked={game.shows_times} on.change={game.set_shows_times(checked)}/>
+      "Tell me what each remark means"
+    </label>
   </section>
 }

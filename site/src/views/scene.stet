@@ -5,8 +5,10 @@ import ../rules/evening { Highlight, at }
 import ./cars { CarBody, Headlights, placement_at }
 import ./grounds { Ground, Nightfall, height, width }
 import ./hall { Hall }
+import ./paths { Paths }
 import ./people { People }
 import ./spaces { Spaces }
+import ./tags { Tags }
 
 pub view Scene() {
   live dusk = F64(game.second - at(6, 0)) / F64(at(8, 0) - at(6, 0))
@@ -25,7 +27,9 @@ pub view Scene() {
       <Headlights/>
       if game.phase == :playing { <Spaces/> }
       for car in 0..game.night.guests.size { <Vehicle car={car}/> }
+      <Paths/>
       <People/>
+      <Tags/>
     </svg>
   </div>
 }
@@ -36,7 +40,7 @@ view Vehicle(car: Int) {
   if @placement is some(at) {
     <g
       class="car" data-ticket={game.night.tickets.ticket_for(car)}
-      transform="translate({at.x.to_fixed(0)} {at.y.to_fixed(0)}) rotate({at.degrees.to_fixed(1)})"
+      transform={at.transform()}
     >
       <CarBody car={game.night.guests[car].car} motion={at.motion}/>
     </g>

@@ -5,6 +5,7 @@ import ../rules/guests { Car }
 import ../rules/hand { Hand }
 import ../rules/lot
 import ./cars { CarBody }
+import ./tags { is_time_known }
 
 pub view CarPicture(car: Car) {
   <svg class="car-picture" viewBox="-250 -110 500 220" aria-hidden="true"><CarBody car={car}/></svg>
@@ -12,7 +13,6 @@ pub view CarPicture(car: Car) {
 
 pub view Ticket(hand: Hand) {
   live guest = game.night.guests[hand.car]
-  live is_arriving = game.night.space_of(hand.car) == lot.stand_space
   live can_delegate = advice.valets_choice(game.night, hand.car) is not none
 
   <article class="ticket" aria-label="Ticket" key={hand.car}>
@@ -27,7 +27,7 @@ pub view Ticket(hand: Hand) {
       <CarPicture car={@guest.car}/>
     </header>
     <blockquote>"“{@guest.remark.words}”"</blockquote>
-    if not @is_arriving { <p class="pencil">"Leaves {@guest.remark.span.words()}"</p> }
+    if is_time_known(hand.car) { <p class="pencil">"Leaves {@guest.remark.span.words()}"</p> }
     <footer>
       <p role="status" class.refused={refusal(hand) is not none}>
         {refusal(hand) else instruction(hand)}

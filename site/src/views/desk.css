@@ -1,0 +1,16 @@
+h2 { margin: 0 0 6px; font: 700 0.72rem var(--font-sans); letter-spacing: 0.12em; text-transform: uppercase; color: var(--gold) }
+ul { display: grid; gap: 6px; margin: 0; padding: 0; list-style: none; font-size: 0.88rem }
+li { margin: 0 }
+small { display: block; color: var(--muted-foreground); line-height: 1.25 }
+q { font: italic 0.92rem/1.25 var(--font-heading) }
+
+.lull { display: grid; place-content: center; min-height: 9rem; margin: 0; padding: 16px 24px; text-align: center; color: var(--muted-foreground); border: 2px dashed #fff2; border-radius: 10px }
+
+.curb li, .line li { display: flex; align-items: center; gap: 10px; padding: 7px 10px; background: var(--panel); border-radius: 8px }
+.curb li.jammed { background: #45191d; box-shadow: inset 3px 0 #ff5548 }
+.curb li.jammed small { color: #f6c9c4 }
+li :global(.car-picture) { width: 48px }
+.meter { margin-inline-start: auto; text-align: end; white-space: nowrap; font-variant-numeric: tabular-nums }
+
+.valets { gap: 2px; color: var(--muted-foreground) }
+.valets b { color: var(--foreground) }

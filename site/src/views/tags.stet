@@ -1,0 +1,82 @@
+// What's written and drawn on top of the cars. It stays upright, however they turn.
+import ../game
+import ../rules/evening { Span, at, clock, minute }
+import ../rules/lot
+import ./cars { Placement, placed_at, placement_at }
+
+// Early times are warm, and late ones are cool.
+pub fn hue_of(time: Int) -> Int { 10 + ((time - at(8, 0)) / minute).clamp(0, 225) }
+
+// The earliest that the owner will leave, with a plus if it could be much later.
+fn shorthand(span: Span) -> Text {
+  if span.to - span.from > 45 * minute { "{clock(span.from)}+" } else { clock(span.from) }
+}
+
+// The valets pencil in the time once a car has been given a space.
+pub fn is_time_known(car: Int) -> Bool {
+  game.shows_times or (game.night.space_of(car) else lot.stand_space) != lot.stand_space
+}
+
+type Mark = plain | in_hand | wanted | blocker
+
+fn is_wanted(car: Int) -> Bool { game.night.jams.any(jam => jam.car == car) }
+
+fn is_blocker(car: Int) -> Bool {
+  game.night.jams.any(jam => jam.blockers.has(car))
+    or (game.previewed is some(option) and option.blockers.has(car))
+}
+
+fn mark_of(car: Int) -> Mark {
+  if game.hand?.car == car { return :in_hand }
+  if is_blocker(car) { :blocker } else if is_wanted(car) { :wanted } else { :plain }
+}
+
+pub view Tags() {
+  for car in 0..game.night.guests.size {
+    if game.night.handed_over_at(car) is none { <Tag car={car}/> }
+  }
+}
+
+view Tag(car: Int) {
+  live placement = placement_at(game.night.traffic, car, game.time)
+  live mark = mark_of(car)
+  live is_on_its_way = game.second < game.night.traffic.free_from(car)
+  live destination = game.night.space_of(car) else lot.stand_space
+
+  <g class="tag" data-ticket={game.night.tickets.ticket_for(car)}>
+    if @is_on_its_way and @destination != lot.stand_space {
+      berth = placed_at(game.night.spaces()[@destination].node.pose())
+      <Ring class="reserved" at={berth}/>
+      <g opacity="0.6"><Label car={car} at={berth}/></g>
+    }
+    if @placement is some(place) {
+      if @mark != :plain { <Ring class="ring {@mark.name}" at={place}/> }
+      if not @is_on_its_way or @destination == lot.stand_space { <Label car={car} at={place}/> }
+      if is_blocker(car) { <Cross at={place}/> }
+    }
+  </g>
+}
+
+view Ring(at: Placement, ...rect) {
+  <rect transform={at.transform()} x="-250" y="-112" width="500" height="224" rx="70" .../>
+}
+
+view Label(car: Int, at: Placement) {
+  span = game.night.guests[car].remark.span
+  <g transform="translate({at.x.round()} {at.y.round()})">
+    if is_wanted(car) {
+      <rect class="label" fill="#fff" x="-150" y="-50" width="300" height="100" rx="26"/>
+      <text class="call">"WANTED"</text>
+    } else if is_time_known(car) {
+      <rect class="label" fill="hsl({hue_of(span.middle())} 90% 76%)" x="-122" y="-50" width="244" height="100" rx="26"/>
+      <text>{shorthand(span)}</text>
+    }
+  </g>
+}
+
+view Cross(at: Placement) {
+  <g class="cross" transform="translate({at.x.round() + 128.0} {at.y.round() - 76.0})">
+    <circle r="50"/>
+    <path d="M -19 -19 L 19 19 M 19 -19 L -19 19"/>
+  </g>
+}

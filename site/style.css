@@ -15,6 +15,7 @@ body { background: none }
 .page {
   display: grid;
   grid-template-columns: minmax(0, max(640px, calc((100dvh - 130px) * 1.72))) 320px;
+  grid-template-areas: "masthead till" "stage desk";
   justify-content: center;
   align-content: start;
   gap: 14px 18px;
@@ -24,5 +25,16 @@ body { background: none }
   outline: none;
 }
 
-.masthead { grid-column: 1 / -1 }
-.desk { display: grid; align-content: start; gap: 14px; min-width: 0 }
+.masthead { grid-area: masthead }
+.till { grid-area: till }
+.stage { grid-area: stage }
+.desk { grid-area: desk; display: grid; align-content: start; gap: 14px; min-width: 0 }
+
+@media (max-width: 980px) {
+  .page {
+    grid-template-areas: "masthead" "till" "stage" "desk";
+    grid-template-columns: minmax(0, 1fr);
+    gap: 8px;
+    padding: 8px 10px 18px;
+  }
+}

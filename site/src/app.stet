@@ -1,17 +1,48 @@
+// A game of parking more cars than fit. The rules are in rules/, the state is in game.stet, and
+// the drawings and panels are in views/.
+import widgets/dialog
+import widgets/shortcuts
+import widgets/tooltips
 import ./game
 import ./views/desk { Desk }
+import ./views/masthead { Masthead, Till }
 import ./views/menu { Menu }
 import ./views/scene { Scene }
 
+type Command = pause | hurry | valets_choice | put_down
+
+const commands: List<shortcuts.Command<Command>> = [
+  shortcuts.Command { id: :pause, label: "Pause, and keep giving orders", keys: "p" },
+  shortcuts.Command { id: :hurry, label: "Hurry the clock", keys: "h" },
+  shortcuts.Command { id: :valets_choice, label: "Valet's choice", keys: "v" },
+  shortcuts.Command { id: :put_down, label: "Put down a car", keys: "escape" },
+]
+
+var listener = shortcuts.Listener()
+
+fn press(key: KeyEvent) {
+  if game.phase != :playing { return }
+  command = @listener.press(key, commands) else return
+  match command {
+    :pause => game.set_paused(not game.is_paused)
+    :hurry => game.toggle_hurry()
+    :valets_choice => game.let_valet_choose()
+    :put_down => game.put_down()
+  }
+}
+
 view Page() {
-  <main class="dark page">
-    <header class="masthead"><h1>"The Valet's Packed Lot"</h1></header>
-    <Scene/>
+  <main class="dark page" on.keydown={press(event)}>
+    <Masthead/>
+    if game.phase != :menu { <Till/> }
+    <div class="stage"><Scene/></div>
     <aside class="desk">
       match game.phase {
         :menu => <Menu/>
         :playing => <Desk/>
       }
     </aside>
+    <dialog.ConfirmDialog/>
+    <tooltips.Tooltips/>
   </main>
 }

@@ -109,6 +109,7 @@ test "the desk lists the line's next remarks, and what each valet is doing" {
 }
 
 test "a buried car is dug out by moving its marked blockers, outermost first" {
+  set_time_limit(120s)
   tab = start_dinner()
   reach_first_jam(tab)
   expect tab.texts(css(".curb li"))

@@ -161,6 +161,6 @@ pub fn let_valet_choose() {
 
 pub fn set_shows_times(is_on: Bool) { @shows_times = is_on }
 
-pub fn toggle_pause() { @is_paused = not @is_paused }
+pub fn set_paused(is_on: Bool) { @is_paused = is_on }
 
 pub fn toggle_hurry() { @is_hurrying = not @is_hurrying }

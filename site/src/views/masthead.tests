@@ -1,0 +1,67 @@
+import test_tabs { BrowserTab, becomes_true, css, open_tab, role, wait }
+import ../helpers { park_arrivals, reach_first_jam, start_dinner }
+
+with test_tabs
+
+fn time_on(tab: BrowserTab) -> Text { tab.texts(role(:timer)).join("") }
+
+test "the clock waits for the first choice, and then runs at half a minute a second while you think" {
+  tab = start_dinner()
+  wait(1m)
+  expect time_on(tab) == "6:19"
+  park_arrivals(tab, [("Prof. Okafor", "A1")])
+  expect becomes_true(20s, () => time_on(tab) == "6:30")
+
+  // The clock stops short at each of three arrivals, which loses part of a frame each time.
+  wait(21s)
+  expect time_on(tab) == "6:40"
+}
+
+test "orders can be given while the clock is paused, and are carried out when it runs" {
+  tab = start_dinner()
+  tab.press("p")
+  expect tab.attribute("Pause", "aria-pressed") == "true"
+  tab.press("v")
+  wait(1m)
+  expect time_on(tab) == "6:15" and tab.count(css(".reserved")) == 1
+  tab.click("Pause")
+  wait(15s)
+  expect tab.is_visible("Move the red sedan from D3")
+}
+
+test "walking out asks first, and stops the clock until it's answered" {
+  tab = start_dinner()
+  tab.click("Walk out")
+  wait(10s)
+  tab.click("Stay")
+  expect time_on(tab) == "6:15" and tab.attribute("Pause", "aria-pressed") == "false"
+  tab.click("Walk out")
+  tab.click("Leave")
+  tab.click("The Wedding")
+  expect time_on(tab) == "5:45" and tab.texts(css(".serial")) == ["No. 001"]
+}
+
+test "the program shows the span of the car in hand, in the right place" {
+  set_time_limit(120s)
+  tab = start_dinner()
+  reach_first_jam(tab)
+
+  // The strip runs for 355 minutes from 6:15, and Rev. Adeyemi leaves between 9:45 and 10:15.
+  style = tab.attribute(css(".penciled"), "style") else ""
+  expect style.contains("left: 59.2%") and style.contains("right: 32.4%")
+}
+
+test "a prompt car earns its whole tip, and a line in the street is fined" {
+  tab = start_dinner()
+  park_arrivals(tab, [("Prof. Okafor", "A1"), ("Mrs. Ivanova", "B1"), ("Ms. Pemberton", "C1")])
+  expect tab.texts(css(".till dd")) == ["$0", "$0"]
+  tab.click("Hurry")
+
+  // Cars 7 to 14 have been in the street for 61, 52, 47, 38, 37, 31, 30 and 14 minutes by eight,
+  // less about six that the first four spent pulling up.
+  expect becomes_true(1m, () => time_on(tab).starts_with("8:0"))
+  fines = tab.texts(css(".fines")).join("")[1..].to_int() else 0
+  expect 60 <= fines <= 62
+  expect becomes_true(1m, () => time_on(tab).starts_with("8:2"))
+  expect tab.texts(css(".tips")) == ["$6"]
+}

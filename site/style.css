@@ -27,7 +27,7 @@ body { background: none }
 
 .masthead { grid-area: masthead }
 .till { grid-area: till }
-.stage { grid-area: stage }
+.stage { grid-area: stage; display: grid; align-content: start; gap: 10px }
 .desk { grid-area: desk; display: grid; align-content: start; gap: 14px; min-width: 0 }
 
 @media (max-width: 980px) {

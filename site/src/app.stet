@@ -7,6 +7,8 @@ import ./game
 import ./views/desk { Desk }
 import ./views/masthead { Masthead, Till }
 import ./views/menu { Menu }
+import ./views/replay { ReplayControls }
+import ./views/results { Receipt, Stubs }
 import ./views/scene { Scene }
 
 type Command = pause | hurry | valets_choice | put_down
@@ -35,13 +37,18 @@ view Page() {
   <main class="dark page" on.keydown={press(event)}>
     <Masthead/>
     if game.phase != :menu { <Till/> }
-    <div class="stage"><Scene/></div>
+    <div class="stage">
+      <Scene/>
+      if game.phase == :replay { <ReplayControls/> }
+    </div>
     <aside class="desk">
       match game.phase {
         :menu => <Menu/>
         :playing => <Desk/>
+        :replay => <Receipt/>
       }
     </aside>
+    if game.phase == :replay { <Stubs/> }
     <dialog.ConfirmDialog/>
     <tooltips.Tooltips/>
   </main>

@@ -8,12 +8,13 @@ import ./rules/lot
 import ./rules/night { Night, Option }
 
 // Behind the menu, the valets work a night by themselves.
-pub type Phase = menu | playing
+pub type Phase = menu | playing | replay
 
 // How many seconds of the evening go by in a real one.
 const thinking_pace = 30.0
 const driving_pace = 70.0
 const idle_pace = 320.0
+const replay_pace = 480.0
 
 const sample_occasion = Occasion.wedding
 const sample_start = at(7, 20)
@@ -25,6 +26,8 @@ pub var night = sample_night()
 // The night is only brought up to this time when something happens, since that redraws a lot.
 pub var time = F64(sample_start)
 pub live second = @time.to_int_clamped()
+
+var seed = 0
 
 pub var hand: Hand? = none
 // Whether a ticket says what the remark means before the car has been parked.
@@ -69,8 +72,13 @@ pub fn show_menu() { show(:menu, sample_occasion, sample_night(), sample_start) 
 
 // An address that ends in ?guests=12 always brings the same guests.
 pub fn start(chosen: Occasion) {
-  seed = router.query("guests")?.to_int() else Random.below(1_000_000)
-  show(:playing, chosen, new_night(chosen, seed), chosen.doors_open)
+  @seed = router.query("guests")?.to_int() else Random.below(1_000_000)
+  @occasion = chosen
+  start_again()
+}
+
+pub fn start_again() {
+  show(:playing, @occasion, new_night(@occasion, @seed), @occasion.doors_open)
   catch_up()
 }
 
@@ -100,6 +108,7 @@ task run_clock {
 }
 
 fn pace() -> F64 {
+  if @phase == :replay { return replay_pace }
   if @is_waiting_for_first_choice { return 0.0 }
   if @is_hurrying { return idle_pace }
   if @is_deciding { return thinking_pace }
@@ -110,7 +119,26 @@ fn pass_time(seconds: F64) {
   // Stopping at the next event keeps a fast clock from running on into a guest's wait.
   @time = min(@time + seconds, F64(@next_event else Int.max_value()))
   if @next_event == @second { catch_up() }
-  if @phase == :menu and @next_event is none and @second >= @last_move { show_menu() }
+  if @night.is_over_at(@second) { end_night() }
+}
+
+fn end_night() {
+  match @phase {
+    :menu => show_menu()
+    :playing => show(:replay, @occasion, @night, @occasion.doors_open)
+    :replay => seek(@last_move)
+  }
+}
+
+pub fn seek(to: Int) {
+  @time = F64(to.clamp(@occasion.doors_open, @last_move))
+  @is_paused = true
+}
+
+// Playing from the end starts over.
+pub fn toggle_replay() {
+  if @second >= @last_move { seek(@occasion.doors_open) }
+  @is_paused = not @is_paused
 }
 
 fn catch_up() {

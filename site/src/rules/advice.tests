@@ -27,7 +27,7 @@ fn new_night(occasion: Occasion, seed: Int) -> Night {
 
 // Checks a finished night against the brief, second by second, as someone watching it would.
 fn expect_rules_kept(night: Night) {
-  expect night.is_over()
+  expect night.is_over_at(night.now)
   for car, guest in night.guests {
     handed_over = night.handed_over_at(car) else panic("a car was left behind")
     expect night.traffic.pose_of(car, handed_over) == lot.curb.pose()

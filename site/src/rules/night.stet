@@ -69,8 +69,8 @@ pub fn Night.last_move(self) -> Int {
   List.filled_by(@guests.size, car => @traffic.free_from(car)).max() else 0
 }
 
-pub fn Night.is_over(self) -> Bool {
-  @berths.all(berth => berth is :sent_home(_)) and @now >= @last_move()
+pub fn Night.is_over_at(self, time: Int) -> Bool {
+  @berths.all(berth => berth is :sent_home(_)) and time >= @last_move()
 }
 
 // The next time that a guest comes or leaves.

@@ -15,10 +15,10 @@ test "a car comes to the stand, is parked, and is brought to the curb when its o
 
   _ = night.advance_to(at(9, 0))
   handed_over = night.handed_over_at(0) else panic("the car wasn't sent for")
-  expect at(9, 3) < handed_over < at(9, 8) and not night.is_over()
+  expect at(9, 3) < handed_over < at(9, 8) and not night.is_over_at(night.now)
   expect night.traffic.pose_of(0, handed_over) == lot.curb.pose()
   _ = night.advance_to(at(9, 15))
-  expect night.is_over() and night.traffic.pose_of(0, night.now) is none
+  expect night.is_over_at(night.now) and night.traffic.pose_of(0, night.now) is none
 }
 
 test "a buried car stays put, with its blockers marked, until they've been moved" {

@@ -7,6 +7,7 @@ import ./grounds { Ground, Nightfall, height, width }
 import ./hall { Hall }
 import ./paths { Paths }
 import ./people { People }
+import ./replay { Trails }
 import ./spaces { Spaces }
 import ./tags { Tags }
 
@@ -25,6 +26,7 @@ pub view Scene() {
     </svg>
     <svg class="action" viewBox="0 0 {width} {height}" role="group" aria-label="The lot">
       <Headlights/>
+      if game.phase == :replay { <Trails/> }
       if game.phase == :playing { <Spaces/> }
       for car in 0..game.night.guests.size { <Vehicle car={car}/> }
       <Paths/>

@@ -1,0 +1,69 @@
+import test_tabs { BrowserTab, becomes_true, css, role, wait }
+import ../helpers { park_arrivals, start_dinner }
+
+with test_tabs
+
+// Parks the first three cars where nothing can block them, and leaves the rest in the line.
+fn finish_lazily() -> BrowserTab {
+  tab = start_dinner()
+  park_arrivals(tab, [("Prof. Okafor", "A1"), ("Mrs. Ivanova", "B1"), ("Ms. Pemberton", "C1")])
+  tab.click("Hurry")
+  wait(60s)
+  expect becomes_true(30s, () => tab.is_visible("Take-home"))
+  tab
+}
+
+fn stub(tab: BrowserTab, row: Int) -> List<Text> {
+  tab.texts(css("tbody tr:nth-of-type({row}) td"))
+}
+
+test "the receipt adds up the stubs, and the fines can swallow all the tips" {
+  set_time_limit(120s)
+  tab = finish_lazily()
+
+  // Ten cars stand in the street for about 1,540 minutes in all.
+  expect tab.texts(css(".receipt dd")) == ["$57", "−$307", "$0", "$0"]
+  expect tab.is_visible("Tips, of a possible $139") and tab.is_visible("The next star is at $70.")
+  expect tab.attribute(css(".receipt .stars"), "aria-label") == "0 of 3 stars"
+
+  tips = tab.texts(css("tbody td:last-child"))
+  expect tips.size == 16 and tips.sum(tip => tip[1..].cut(' ').0.to_int() else -99) == 57
+  expect stub(tab, 1) == [
+    "3",
+    "Ms. Pemberton",
+    "I came for the dinner. I will not sit through speeches.",
+    "8:00–8:15",
+    "8:09",
+    "5 min",
+    "$6 of $6",
+  ]
+  expect stub(tab, 12)[3..] == ["10:00–10:30", "10:24", "16 min", "$4 of $15"]
+
+  tab.click("Same guests again")
+  expect tab.texts(css(".ticket h2")) == ["Prof. Okafor"]
+    and tab.texts(css(".till dd")) == ["$0", "$0"]
+  expect tab.attribute("Hurry", "aria-pressed") == "false"
+}
+
+test "the replay runs by itself, can be wound to any time, and starts over from its end" {
+  set_time_limit(120s)
+  tab = finish_lazily()
+  wait(10s)
+  expect tab.texts(role(:timer)).join("").starts_with("7:3")
+
+  // At 6:45 the first three cars are parked and three more are in line. That's nine drives.
+  tab.type("Time in the replay", "405")
+  wait(2s)
+  expect tab.texts(role(:timer)) == ["6:45"]
+  expect tab.count(css(".car")) == 6 and tab.count(css(".trail")) == 9
+  expect tab.attribute(css(".car[data-ticket='2']"), "transform")
+    == "translate(2210 1950) rotate(0.0)"
+  tab.type("Time in the replay", "540")
+  expect tab.texts(css(".tips")) == ["$24"] and tab.count(css(".trail.homeward")) == 3
+
+  tab.click("Play the replay")
+  wait(30s)
+  expect tab.count(css(".car")) == 0 and tab.texts(css(".till dd")) == ["$57", "$307"]
+  tab.click("Play the replay")
+  expect tab.texts(role(:timer)) == ["6:15"]
+}

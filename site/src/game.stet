@@ -6,6 +6,8 @@ import ./rules/guests { Occasion, guest_list }
 import ./rules/hand { Hand, next_hand }
 import ./rules/lot
 import ./rules/night { Night, Option }
+import ./rules/takings { best_possible, stars, takings_at }
+import ./saved
 
 // Behind the menu, the valets work a night by themselves.
 pub type Phase = menu | playing | replay
@@ -30,8 +32,6 @@ pub live second = @time.to_int_clamped()
 var seed = 0
 
 pub var hand: Hand? = none
-// Whether a ticket says what the remark means before the car has been parked.
-pub var shows_times = false
 pub var is_paused = false
 pub var is_hurrying = false
 
@@ -125,7 +125,15 @@ fn pass_time(seconds: F64) {
 fn end_night() {
   match @phase {
     :menu => show_menu()
-    :playing => show(:replay, @occasion, @night, @occasion.doors_open)
+    :playing => {
+      dollars = takings_at(@night, @last_move).total()
+      saved.record(@occasion, saved.Best {
+        dollars,
+        stars: stars(@occasion, dollars, best_possible(@night)),
+      })
+
+      show(:replay, @occasion, @night, @occasion.doors_open)
+    }
     :replay => seek(@last_move)
   }
 }
@@ -186,8 +194,6 @@ pub fn let_valet_choose() {
   car = @hand?.car else return
   if advice.valets_choice(@night, car) is some(space) { park_in(space) }
 }
-
-pub fn set_shows_times(is_on: Bool) { @shows_times = is_on }
 
 pub fn set_paused(is_on: Bool) { @is_paused = is_on }
 

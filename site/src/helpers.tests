@@ -29,8 +29,14 @@ pub fn park_arrivals(tab: BrowserTab, orders: [(Str, Str)]) {
 
 // Buries Ms. Pemberton's car behind two others, leaves the rest to the valets, and waits for her.
 pub fn reach_first_jam(tab: BrowserTab) {
-  park_arrivals(tab, [("Prof. Okafor", "A1"), ("Mrs. Ivanova", "B1"), ("Ms. Pemberton", "D3"), ("Mrs. Farouk", "D2"), ("Rev. Adeyemi", "D1")])
-  for name in ["Cousin Lou", "Ms. Guerrero", "Coach Gunnarsson", "Mr. Thackeray", "Mr. Bellamy", "Aunt Bea", "Mr. Quigley", "Mrs. Rossi", "Col. Hastings"] {
+  park_arrivals(tab, [
+    ("Prof. Okafor", "A1"), ("Mrs. Ivanova", "B1"), ("Ms. Pemberton", "D3"), ("Mrs. Farouk", "D2"),
+    ("Rev. Adeyemi", "D1"),
+  ])
+  for name in [
+    "Cousin Lou", "Ms. Guerrero", "Coach Gunnarsson", "Mr. Thackeray", "Mr. Bellamy", "Aunt Bea",
+    "Mr. Quigley", "Mrs. Rossi", "Col. Hastings",
+  ] {
     wait_for_ticket(tab, name)
     tab.click("Valet's choice")
   }

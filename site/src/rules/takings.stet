@@ -1,6 +1,7 @@
 // Tips and fines, in dollars. They're worked out from the night's record, for any moment of it.
 import ./box { Box }
 import ./evening { minute }
+import ./guests { Occasion }
 import ./lot
 import ./night { Night }
 import ./steering { cell }
@@ -79,7 +80,14 @@ pub fn best_possible(night: Night) -> Int {
   night.guests.sum(guest => Int(guest.car.model.best_tip))
 }
 
-// The share of the best possible tips that earns each star, in percent.
-pub const star_marks = [50, 70, 90]
+// The share of the best possible tips that earns each star, in percent. A small lot forgives
+// careless parking, so it asks for more.
+pub table star_marks(occasion: Occasion) -> [Int; 3] {
+  :dinner  => [65, 85, 97]
+  :wedding => [55, 80, 94]
+  :gala    => [50, 70, 90]
+}
 
-pub fn stars(total: Int, best: Int) -> Int { star_marks.count(mark => total * 100 >= best * mark) }
+pub fn stars(occasion: Occasion, total: Int, best: Int) -> Int {
+  star_marks(occasion).count(mark => total * 100 >= best * mark)
+}

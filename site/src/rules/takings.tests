@@ -2,7 +2,7 @@ import ./evening { at }
 import ./helpers { night_of, packed_night, space_named }
 
 expect [0, 6, 13, 19, 20].map(minutes => tip_after(minutes * 60, 10)) == [10, 10, 5, 1, 0]
-expect [49, 50, 69, 70, 89, 90].map(total => stars(total, 100)) == [0, 1, 1, 2, 2, 3]
+expect [49, 50, 69, 70, 89, 90].map(total => stars(:gala, total, 100)) == [0, 1, 1, 2, 2, 3]
 expect Takings { tips: 3, street_fines: 2, fire_lane_fines: 2 }.total() == 0
 
 test "a tip melts while the guest waits, and counts only once the car has come" {

@@ -16,7 +16,9 @@ pub view Desk() {
   <section aria-label="Valets">
     <h2>"Valets"</h2>
     <ul class="valets">
-      for valet in game.night.valets key valet.name { <li><b>{valet.name}</b>" {doing(valet)}"</li> }
+      for valet in game.night.valets key valet.name {
+        <li><b>{valet.name}</b>" {doing(valet)}"</li>
+      }
     </ul>
   </section>
 }
@@ -35,14 +37,20 @@ fn doing(valet: Valet) -> Text {
 }
 
 view Curb() {
-  live waiting = List.filled_by(game.night.guests.size, guest => guest)
-    .filter(guest => game.night.guests[guest].has_left(game.second) and not has_tipped(game.night, guest, game.second))
+  live waiting = List
+    .filled_by(game.night.guests.size, guest => guest)
+    .filter(
+      guest => game.night.guests[guest].has_left(game.second)
+        and not has_tipped(game.night, guest, game.second)
+    )
     .sorted_by(guest => game.night.guests[guest].leaves_at)
 
   if not @waiting.is_empty() {
     <section aria-label="At the curb">
       <h2>"At the curb"</h2>
-      <ul class="curb">for guest in @waiting { <Waiting guest={guest}/> }</ul>
+      <ul class="curb">
+        for guest in @waiting { <Waiting guest={guest}/> }
+      </ul>
     </section>
   }
 }
@@ -55,7 +63,9 @@ view Waiting(guest: Int) {
     <CarPicture car={game.night.guests[guest].car}/>
     <div>
       <b>{game.night.guests[guest].name}</b>
-      <small>if @jam is some(jam) { "Blocked by {blockers_words(jam.blockers)}" } else { "On its way" }</small>
+      <small>
+        if @jam is some(jam) { "Blocked by {blockers_words(jam.blockers)}" } else { "On its way" }
+      </small>
     </div>
     <div class="meter">
       <b>"${tip_of(game.night, guest, game.second)}"</b>
@@ -64,7 +74,9 @@ view Waiting(guest: Int) {
   </li>
 }
 
-fn blockers_words(cars: [Int]) -> Text { if cars.size > 2 { "{cars.size} cars" } else { car_list(cars) } }
+fn blockers_words(cars: [Int]) -> Text {
+  if cars.size > 2 { "{cars.size} cars" } else { car_list(cars) }
+}
 
 const remarks_overheard = 2
 

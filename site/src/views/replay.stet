@@ -18,14 +18,23 @@ view Trail(leg: Leg) {
   live is_fresh = game.second < leg.end() + afterglow
 
   if @seconds_driven > 0 {
-    <polyline class="trail" class.fresh={@is_fresh} class.homeward={leg.is_farewell} points={trail(leg.poses[..@seconds_driven])}/>
+    <polyline
+      class="trail"
+      class.fresh={@is_fresh}
+      class.homeward={leg.is_farewell}
+      points={trail(leg.poses[..@seconds_driven])}
+    />
   }
 }
 
 pub view ReplayControls() {
   <div class="replay">
     <button on.click={game.toggle_replay()}>
-      if game.is_paused { <Icon name={icons.play}/>"Play the replay" } else { <Icon name={icons.pause}/>"Pause the replay" }
+      if game.is_paused {
+        <Icon name={icons.play}/>"Play the replay"
+      } else {
+        <Icon name={icons.pause}/>"Pause the replay"
+      }
     </button>
     <input
       type="range"

@@ -21,7 +21,7 @@ pub view Stars(count: Int) {
 pub view Receipt() {
   live takings = takings_at(game.night, game.night.last_move())
   live best = best_possible(game.night)
-  live star_count = stars(@takings.total(), @best)
+  live star_count = stars(game.occasion, @takings.total(), @best)
 
   <article class="receipt" aria-label="Receipt">
     <h2>{game.occasion.title}</h2>
@@ -33,7 +33,7 @@ pub view Receipt() {
       <div><dt>"Using the fire lane"</dt><dd>{charge(@takings.fire_lane_fines)}</dd></div>
       <div class="total"><dt>"Take-home"</dt><dd>"${@takings.total()}"</dd></div>
     </dl>
-    if star_marks.get(@star_count) is some(mark) {
+    if star_marks(game.occasion).get(@star_count) is some(mark) {
       <p class="next-star">"The next star is at ${(@best * mark).ceil_div(100)}."</p>
     }
   </article>

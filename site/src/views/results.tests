@@ -23,7 +23,7 @@ test "the receipt adds up the stubs, and the fines can swallow all the tips" {
 
   // Ten cars stand in the street for about 1,540 minutes in all.
   expect tab.texts(css(".receipt dd")) == ["$57", "−$307", "$0", "$0"]
-  expect tab.is_visible("Tips, of a possible $139") and tab.is_visible("The next star is at $70.")
+  expect tab.is_visible("Tips, of a possible $139") and tab.is_visible("The next star is at $91.")
   expect tab.attribute(css(".receipt .stars"), "aria-label") == "0 of 3 stars"
 
   tips = tab.texts(css("tbody td:last-child"))

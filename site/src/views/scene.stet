@@ -40,10 +40,7 @@ view Vehicle(car: Int) {
   live placement = placement_at(game.night.traffic, car, game.time)
 
   if @placement is some(at) {
-    <g
-      class="car" data-ticket={game.night.tickets.ticket_for(car)}
-      transform={at.transform()}
-    >
+    <g class="car" data-ticket={game.night.tickets.ticket_for(car)} transform={at.transform()}>
       <CarBody car={game.night.guests[car].car} motion={at.motion}/>
     </g>
   }

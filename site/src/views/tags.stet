@@ -2,6 +2,7 @@
 import ../game
 import ../rules/evening { Span, at, clock, minute }
 import ../rules/lot
+import ../saved
 import ./cars { Placement, placed_at, placement_at }
 
 // Early times are warm, and late ones are cool.
@@ -14,7 +15,7 @@ fn shorthand(span: Span) -> Text {
 
 // The valets pencil in the time once a car has been given a space.
 pub fn is_time_known(car: Int) -> Bool {
-  game.shows_times or (game.night.space_of(car) else lot.stand_space) != lot.stand_space
+  saved.shows_times or (game.night.space_of(car) else lot.stand_space) != lot.stand_space
 }
 
 type Mark = plain | in_hand | wanted | blocker
@@ -63,12 +64,21 @@ view Ring(at: Placement, ...rect) {
 
 view Label(car: Int, at: Placement) {
   span = game.night.guests[car].remark.span
+
   <g transform="translate({at.x.round()} {at.y.round()})">
     if is_wanted(car) {
       <rect class="label" fill="#fff" x="-150" y="-50" width="300" height="100" rx="26"/>
       <text class="call">"WANTED"</text>
     } else if is_time_known(car) {
-      <rect class="label" fill="hsl({hue_of(span.middle())} 90% 76%)" x="-122" y="-50" width="244" height="100" rx="26"/>
+      <rect
+        class="label"
+        fill="hsl({hue_of(span.middle())} 90% 76%)"
+        x="-122"
+        y="-50"
+        width="244"
+        height="100"
+        rx="26"
+      />
       <text>{shorthand(span)}</text>
     }
   </g>

@@ -6,33 +6,33 @@
   --font-heading: "Iowan Old Style", "Palatino Linotype", Palatino, Georgia, serif;
   --panel: #1a1e30;
   --gold: #f0c566;
-  background: #0e111e;
+  --background: #0e111e;
 }
-
-body { background: none }
 
 /* The lot is as large as it can be with all of it in the window, and the desk goes beside it. */
 .page {
   display: grid;
-  grid-template-columns: minmax(0, max(640px, calc((100dvh - 130px) * 1.72))) 320px;
-  grid-template-areas: "masthead till" "stage desk";
+  grid-template-columns: minmax(0, max(640px, calc((100dvh - 164px) * 1.72))) 320px;
+  grid-template-areas: "masthead till" "stage desk" "below desk";
+  grid-template-rows: auto auto 1fr;
   justify-content: center;
   align-content: start;
-  gap: 14px 18px;
+  gap: 12px 18px;
   min-height: 100dvh;
   padding: 12px 18px 18px;
-  background: none;
   outline: none;
 }
 
 .masthead { grid-area: masthead }
+.key { grid-area: below; align-self: start }
 .till { grid-area: till }
 .stage { grid-area: stage; display: grid; align-content: start; gap: 10px }
 .desk { grid-area: desk; display: grid; align-content: start; gap: 14px; min-width: 0 }
 
 @media (max-width: 980px) {
   .page {
-    grid-template-areas: "masthead" "till" "stage" "desk";
+    grid-template-areas: "masthead" "till" "stage" "desk" "below";
+    grid-template-rows: none;
     grid-template-columns: minmax(0, 1fr);
     gap: 8px;
     padding: 8px 10px 18px;

@@ -5,6 +5,7 @@ import widgets/shortcuts
 import widgets/tooltips
 import ./game
 import ./views/desk { Desk }
+import ./views/key { Key }
 import ./views/masthead { Masthead, Till }
 import ./views/menu { Menu }
 import ./views/replay { ReplayControls }
@@ -41,6 +42,7 @@ view Page() {
       <Scene/>
       if game.phase == :replay { <ReplayControls/> }
     </div>
+    if game.phase != :replay { <Key/> }
     <aside class="desk">
       match game.phase {
         :menu => <Menu/>

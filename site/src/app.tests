@@ -97,9 +97,9 @@ test "the desk lists the line's next remarks, and what each valet is doing" {
   wait(5s)
   tab.click("Park in E3")
   expect tab.texts(css(".valets li"))
-    == ["Ada is free", "Bo is free", "Cy is getting the red sedan"]
+    == ["Mo is free", "Pia is free", "Sam is getting the red sedan"]
   wait(2s)
-  expect tab.texts(css(".valets li"))[2] == "Cy is parking in E3"
+  expect tab.texts(css(".valets li"))[2] == "Sam is parking in E3"
 
   expect becomes_true(1m, () => tab.is_visible("In line: 4"))
   expect tab.texts(css(".line q")) == [
@@ -122,4 +122,23 @@ test "a buried car is dug out by moving its marked blockers, outermost first" {
   expect tab.is_visible("Park in D1, in the way of a wanted car")
   tab.click("Park in fire lane 3")
   expect crossed_tickets(tab) == [] and tab.has_text(css(".curb li"), "On its way")
+}
+
+test "on a phone, the page doesn't scroll sideways and every space is on the screen" {
+  tab = open_tab("/")
+  tab.resize(360, 740)
+  tab.click(each("The Retirement Dinner", "The Mayor's Gala"))
+  expect not tab.overflows_horizontally(css("html"))
+  spaces = tab.bounding_boxes(css(".space .target"))
+  expect spaces.size > 20
+    and spaces.all(space => space.x >= 10.0 and space.x + space.width <= 350.0)
+}
+
+test "clicking about at random breaks nothing" {
+  set_time_limit(120s)
+  tab = start_dinner()
+  tab.click("Hurry")
+  wait(8s)
+  tab.run_random_steps(80)
+  expect tab.is_visible("The Valet's Packed Lot")
 }

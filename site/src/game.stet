@@ -15,7 +15,8 @@ pub type Phase = menu | playing | replay
 // How many seconds of the evening go by in a real one.
 const thinking_pace = 30.0
 const driving_pace = 70.0
-const idle_pace = 320.0
+const idle_pace = 200.0
+const hurried_pace = 320.0
 const replay_pace = 480.0
 
 const sample_occasion = Occasion.wedding
@@ -46,7 +47,7 @@ fn option_for(space: Int?) -> Option? { (try @hand).option_for(try space) }
 
 live next_event = @night.next_event()
 live last_move = @night.last_move()
-live is_deciding = @hand is some(held) and held.has_somewhere_to_go()
+live is_deciding = @phase == :playing and (@hand is not none or not @night.jams.is_empty())
 
 // A newcomer gets as long as it takes to read the first ticket.
 pub live is_waiting_for_first_choice = @phase == :playing
@@ -110,7 +111,7 @@ task run_clock {
 fn pace() -> F64 {
   if @phase == :replay { return replay_pace }
   if @is_waiting_for_first_choice { return 0.0 }
-  if @is_hurrying { return idle_pace }
+  if @is_hurrying { return hurried_pace }
   if @is_deciding { return thinking_pace }
   if @second < @last_move { driving_pace } else { idle_pace }
 }

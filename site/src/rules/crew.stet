@@ -14,7 +14,7 @@ pub data Valet { name: Text, post: Point, jobs: List<Job> = [] }
 pub type Activity = resting | running_to(Job) | driving(Job) | returning
 
 pub fn hire() -> List<Valet> {
-  names = ["Ada", "Bo", "Cy"]
+  names = ["Mo", "Pia", "Sam"]
   List.filled_by(3, i => Valet {
     name: names[i],
     post: Point { x: 17 * cell + i * 110, y: 5 * cell + 50 },

@@ -26,7 +26,7 @@ pub table Paint | color: Literal {
   red           | "#c8403a"
   blue          | "#3a6cc0"
   white         | "#e9e7e0"
-  black         | "#23252d"
+  black         | "#33353d"
   silver        | "#a6adb8"
   green         | "#2f8062"
   gold          | "#c9a24a"

@@ -1,6 +1,6 @@
 .beam { pointer-events: none }
 .shadow { fill: #0005; stroke: #0003; stroke-width: 26 }
-.body { stroke: #fff4; stroke-width: 4 }
+.body { stroke: #fff6; stroke-width: 5 }
 .glass { fill: #141c2b }
 .creases { fill: none; stroke: #0003; stroke-width: 6; stroke-linecap: round }
 .headlamps { stroke: #fff6d6; stroke-width: 14; stroke-linecap: round }

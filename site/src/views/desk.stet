@@ -8,6 +8,10 @@ import ./ticket { CarPicture, Ticket, car_list }
 pub view Desk() {
   if game.hand is some(hand) {
     <Ticket hand={hand}/>
+  } else if not game.night.jams.is_empty() {
+    <p class="lull">
+      "There's nowhere to put the marked cars. Shuffle others to make room, or wait."
+    </p>
   } else {
     <p class="lull">"Nothing needs you just now. To get ahead, click a parked car and move it."</p>
   }

@@ -36,11 +36,10 @@ pub view Ground(layout: Layout) {
     <rect fill="#8d8a85" x="0" y="0" width="0.8" height={lot.height}/>
     <path class="center-line" d="M 2.85 -0.4 V {lot.height}"/>
   </g>
-  <Markings layout={layout}/>
   <Garden layout={layout}/>
 }
 
-view Markings(layout: Layout) {
+pub view Markings(layout: Layout) {
   for space in layout.spaces() key space.name {
     <Patch
       class="bay-{space.kind.name}"

@@ -3,7 +3,7 @@ hgroup { display: block; margin: 0 }
 h1 { margin: 0; font-size: 1rem; font-style: italic; color: var(--gold); white-space: nowrap }
 hgroup p { margin: 0; font: 700 2.1rem/1.1 var(--font-heading); font-variant-numeric: lining-nums tabular-nums; color: var(--foreground) }
 
-.program { position: relative; flex: 1 1 520px; height: 58px }
+.program { position: relative; flex: 1 1 520px; height: 58px; margin-right: 8px }
 .program > div { position: absolute }
 .band { inset: 26px 0 auto; height: 6px; background: #343a52 }
 .penciled { top: 22px; height: 14px; border: 2px solid #fff; border-radius: 5px }
@@ -29,9 +29,10 @@ button[aria-pressed="true"] { color: #1a1406; background: var(--gold) }
 @media (max-width: 600px) {
   hgroup { display: flex; flex: 1 0 100%; align-items: baseline; justify-content: space-between }
   hgroup p { font-size: 1.6rem }
-  .program { margin-left: -22px }
+  .program { margin-left: 6px }
+  li:first-child { display: none }
   li { font-size: 0.62rem }
-  li:nth-child(6) { translate: -62% }
-  li:nth-child(7) { translate: -28% }
+  li:nth-child(6) { translate: -64% }
+  li:nth-child(7) { translate: -30% }
   li::after { display: none }
 }

@@ -6,10 +6,15 @@ import ../rules/evening { Highlight, Span, at, clock }
 import ../rules/takings { takings_at }
 import ./tags { hue_of, is_time_known }
 
-const shown = Span { from: at(6, 15), to: at(12, 10) }
-
+// Nobody leaves before eight, so the hours up to then are squeezed into a fifth of the strip.
 fn percent(time: Int) -> F64 {
-  (F64(time - shown.from) * 100.0 / F64(shown.to - shown.from)).clamp(0.0, 100.0).round_to(1)
+  arrivals = Span { from: game.occasion.doors_open, to: at(8, 0) }
+  departures = Span { from: at(8, 0), to: at(12, 0) }
+  (20.0 * share(arrivals, time) + 80.0 * share(departures, time)).round_to(1)
+}
+
+fn share(span: Span, time: Int) -> F64 {
+  (F64(time - span.from) / F64(span.to - span.from)).clamp(0.0, 1.0)
 }
 
 pub view Masthead() {

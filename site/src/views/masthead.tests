@@ -9,6 +9,8 @@ test "the clock waits for the first choice, and then runs at half a minute a sec
   tab = start_dinner()
   wait(1m)
   expect time_on(tab) == "6:19"
+  expect tab.texts(css(".caption"))
+    == ["Click a green space. The clock will wait for this first one."]
   park_arrivals(tab, [("Prof. Okafor", "A1")])
   expect becomes_true(20s, () => time_on(tab) == "6:30")
 
@@ -21,6 +23,7 @@ test "orders can be given while the clock is paused, and are carried out when it
   tab = start_dinner()
   tab.press("p")
   expect tab.attribute("Pause", "aria-pressed") == "true"
+  expect tab.texts(css(".caption")) == ["Paused. You can still give orders."]
   tab.press("v")
   wait(1m)
   expect time_on(tab) == "6:15" and tab.count(css(".reserved")) == 1
@@ -46,9 +49,9 @@ test "the program shows the span of the car in hand, in the right place" {
   tab = start_dinner()
   reach_first_jam(tab)
 
-  // The strip runs for 355 minutes from 6:15, and Rev. Adeyemi leaves between 9:45 and 10:15.
+  // Each hour after eight is 20% of the strip, and Rev. Adeyemi leaves between 9:45 and 10:15.
   style = tab.attribute(css(".penciled"), "style") else ""
-  expect style.contains("left: 59.2%") and style.contains("right: 32.4%")
+  expect style.contains("left: 55%") and style.contains("right: 35%")
 }
 
 test "a prompt car earns its whole tip, and a line in the street is fined" {

@@ -38,7 +38,7 @@ pub view Receipt() {
     }
   </article>
   <div class="again">
-    <button class="primary" autofocus on.click={game.show_menu()}>"Work another night"</button>
+    <button class="primary" on.click={game.show_menu()}>"Work another night"</button>
     <button on.click={game.start_again()}>"Same guests again"</button>
   </div>
 }
@@ -78,13 +78,13 @@ fn stub_of(number: Int) -> Stub {
 pub view Stubs() {
   live stubs = List.filled_by(game.night.guests.size, stub_of)
   live columns = [
-    data_table.column("ticket", "No."),
-    data_table.column("name", "Guest", cell_class: "card-top"),
-    data_table.column("remark", "Said", sortable: false, cell_class: "wrap"),
-    data_table.column("meant", "Meant"),
-    data_table.column("left", "Left"),
-    data_table.column("waited", "Waited"),
-    data_table.column("tip", "Tip"),
+    data_table.column("ticket", "No.", width: 64),
+    data_table.column("name", "Guest", width: 170, cell_class: "card-top"),
+    data_table.column("remark", "Said", sortable: false, width: 480, cell_class: "wrap"),
+    data_table.column("meant", "Meant", width: 130),
+    data_table.column("left", "Left", width: 90),
+    data_table.column("waited", "Waited", width: 100),
+    data_table.column("tip", "Tip", width: 110),
   ]
   live table = data_table.table(
     @stubs,

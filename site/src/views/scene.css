@@ -1,4 +1,27 @@
-.scene { position: relative; border-radius: 12px; overflow: hidden; user-select: none }
-.scene > svg { display: block; width: 100%; height: auto; max-width: none }
-.scene > .action { position: absolute; inset: 0; will-change: transform }
+.scene { position: relative; display: grid; grid-template-columns: 100%; border-radius: 12px; overflow: clip; user-select: none }
+.scene > svg { grid-area: 1 / 1; width: 100%; max-width: none; height: auto }
+.action { will-change: transform }
 .car { pointer-events: none }
+
+.caption {
+  position: absolute;
+  inset: 10px 10px auto;
+  width: fit-content;
+  margin: 0 auto;
+  padding: 7px 16px;
+  font-weight: 600;
+  text-align: center;
+  background: #0e111eee;
+  border: 1px solid var(--gold);
+  border-radius: 18px;
+  pointer-events: none;
+}
+
+@media (max-width: 600px) {
+  .scene > svg {
+    width: calc(100% * var(--all-columns) / var(--columns));
+    margin-left: calc(-100% * var(--first-column) / var(--columns));
+  }
+
+  .caption { top: 4px; padding: 4px 10px; font-size: 0.75rem }
+}

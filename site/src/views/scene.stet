@@ -2,8 +2,9 @@
 // make the browser paint the garden again.
 import ../game
 import ../rules/evening { Highlight, at }
+import ../rules/lot
 import ./cars { CarBody, Headlights, placement_at }
-import ./grounds { Ground, Nightfall, height, width }
+import ./grounds { Ground, Markings, Nightfall, height, width }
 import ./hall { Hall }
 import ./paths { Paths }
 import ./people { People }
@@ -15,10 +16,20 @@ pub view Scene() {
   live dusk = F64(game.second - at(6, 0)) / F64(at(8, 0) - at(6, 0))
   live darkness = (@dusk.clamp(0.0, 1.0) * 40.0).round() / 40.0
 
-  <div class="scene">
+  // A phone shows only these columns of cells, which have all the spaces in them.
+  live first_column = min(game.occasion.layout.lanes().left, 9) - 1
+  live columns = max(game.occasion.layout.lanes().right, 37) + 1 - @first_column
+
+  <div
+    class="scene"
+    style.--columns={@columns}
+    style.--first-column={@first_column}
+    style.--all-columns={lot.width}
+  >
     <svg viewBox="0 0 {width} {height}" aria-hidden="true">
       <Ground layout={game.occasion.layout}/>
       <Nightfall layout={game.occasion.layout} darkness={@darkness}/>
+      <Markings layout={game.occasion.layout}/>
       <Hall
         is_cake_cut={game.second >= Highlight.cake.time}
         is_band_playing={Highlight.band.time <= game.second < Highlight.lights_up.time}
@@ -33,6 +44,11 @@ pub view Scene() {
       <People/>
       <Tags/>
     </svg>
+    if game.phase == :playing and game.is_paused {
+      <p class="caption">"Paused. You can still give orders."</p>
+    } else if game.is_waiting_for_first_choice {
+      <p class="caption">"Click a green space. The clock will wait for this first one."</p>
+    }
   </div>
 }
 

@@ -63,7 +63,9 @@ view SpaceButton(number: Int, space: Space) {
     <Patch class="target" area={space.area()}/>
     <Patch class="glow" area={space.area()} inset={22} rx="36"/>
     if space.kind != :fire_lane and @offer is :open | :in_the_way | :cut_off {
-      <text x={@middle.x} y={@middle.y}>{space.name}</text>
+      <text transform="translate({@middle.x} {@middle.y}) rotate({if space.kind == :aisle { -90 } else { 0 }})">
+        {space.name}
+      </text>
     }
   </g>
 }

@@ -11,3 +11,5 @@ text.call { font-size: 60px }
 
 .cross circle { fill: #e0362f; stroke: #fff; stroke-width: 7 }
 .cross path { stroke: #fff; stroke-width: 14; stroke-linecap: round }
+
+@media (max-width: 600px) { .label, text { scale: 1.45 } }

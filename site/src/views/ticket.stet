@@ -46,6 +46,10 @@ pub view Ticket(hand: Hand) {
 
 fn instruction(hand: Hand) -> Text {
   if not hand.has_somewhere_to_go() { return "It can't get to any space. Move another car first." }
+  if advice.useful_options(game.night, hand.car).is_empty() {
+    return "Every space that it can get to is in a wanted car's way. Make room, or wait for some."
+  }
+
   if game.night.jams.first_where(jam => jam.blockers.has(hand.car)) is some(jam) {
     return "It's blocking {game.night.guests[jam.car].name}. Choose a space out of the way."
   }

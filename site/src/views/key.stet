@@ -1,0 +1,19 @@
+// What the marks on the lot mean, and how the money works.
+import ../rules/evening { minute }
+import ../rules/takings { fire_lane_allowance, hopeless_wait, prompt_wait, street_allowance }
+
+pub view Key() {
+  <div class="key">
+    <ul>
+      <li><i class="open"></i>"Clear way in"</li>
+      <li><i class="in-the-way"></i>"On a wanted car's way out"</li>
+      <li><i class="cross">"✕"</i>"In the way"</li>
+      <li><i class="time">"9:15"</i>"The soonest it's wanted (+ if it could be much later)"</li>
+    </ul>
+    <p>
+      "Tips are whole for {prompt_wait / minute} minutes, and gone after {hopeless_wait / minute}. "
+      "A car costs $1 for every {street_allowance / minute} minutes in the street, "
+      "or {fire_lane_allowance / minute} in the fire lane."
+    </p>
+  </div>
+}

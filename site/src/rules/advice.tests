@@ -3,6 +3,7 @@ import ./box { are_apart }
 import ./evening { at }
 import ./guests { Occasion, guest_list }
 import ./helpers { night_of, packed_night, space_named }
+import ./strolls { whereabouts }
 
 test "a blocker comes before an arrival, and the outer blocker before the inner one" {
   var night = packed_night()
@@ -33,6 +34,9 @@ fn expect_rules_kept(night: Night) {
     expect night.traffic.pose_of(car, handed_over) == lot.curb.pose()
     expect night.tickets.car_for(night.tickets.ticket_for(car) else panic("no ticket")) == car
     expect handed_over > guest.leaves_at and guest.remark.span.has(guest.leaves_at)
+    expect whereabouts(night, car, guest.remark.span.from - 1) is not :waiting(_)
+    expect whereabouts(night, car, guest.leaves_at) is :waiting(_)
+    expect whereabouts(night, car, guest.remark.span.to) != :inside
   }
 
   for valet in night.valets {

@@ -165,23 +165,25 @@ fn Night.tickets_handed_in(self) -> List<Ticket> {
 fn Night.fetch_cars(edit self) {
   loop {
     wanted = @tickets_handed_in().filter_map(ticket => @tickets.car_for(ticket))
-    @jams = wanted.map(car => @way_out(car))
+    var known = Map<Int, Route>()
+    @jams = wanted.map(car => @way_out(car, edit known))
     free = copy @jams.first_where(jam => jam.blockers.is_empty()) else return
     @send_home(free.car, free.moves)
   }
 }
 
-fn Night.way_out(self, car: Int) -> Jam {
+// `known` has the routes to the curb that have been found so far, since jams often share blockers.
+fn Night.way_out(self, car: Int, edit known: Map<Int, Route>) -> Jam {
   if @space_of(car) is none {
     return Jam { car, blockers: @line().filter(other => other < car).reversed() }
   }
 
-  route = @route_to_curb(car)
+  route = @route_to_curb(car, edit known)
   var blockers = @cars_on(route), crosses = route.crosses, checked = 0
 
   // A blocker may be hemmed in by a car that the wanted one could have squeezed past.
   while checked < blockers.size {
-    theirs = @route_to_curb(blockers[checked])
+    theirs = @route_to_curb(blockers[checked], edit known)
     blockers.append(@cars_on(theirs).filter(other => other != car and not blockers.has(other)))
     crosses.extend(theirs.crosses)
     checked += 1
@@ -190,9 +192,10 @@ fn Night.way_out(self, car: Int) -> Jam {
   Jam { car, blockers, moves: route.moves, crosses }
 }
 
-fn Night.route_to_curb(self, car: Int) -> Route {
+fn Night.route_to_curb(self, car: Int, edit known: Map<Int, Route>) -> Route {
   origin = @space_of(car) else panic("only a car in a space has a route")
-  @routes_from(origin).to(@map, lot.curb)
+  if not known.has(car) { known[car] = @routes_from(origin).to(@map, lot.curb) }
+  known[car]
 }
 
 // The whole way home is one leg, so a car never holds up the curb for longer than was planned.

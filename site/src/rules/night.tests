@@ -72,6 +72,16 @@ test "a car that only hems in the blocker is marked too" {
   _ = night.advance_to(at(7, 0))
   for car, name in ["D3", "D2", "D1", "E3"] { expect night.park(car, space_named(night, name)) }
   _ = night.advance_to(at(9, 0))
-  expect night.cars_on(night.route_to_curb(0)) == [1]
+  own_way = night.routes_from(space_named(night, "D3")).to(night.map, lot.curb)
+  expect night.cars_on(own_way) == [1]
   expect night.jams.map(jam => jam.blockers) == [[1, 2]]
+}
+
+test "a night turns out the same in one step as in many" {
+  visits = List.filled_by(6, car => (at(6, car), at(9, 7 * (car % 4))))
+  var at_once = night_of(visits), bit_by_bit = night_of(visits)
+  _ = at_once.advance_to(at(10, 0))
+  for time in at(5, 0)..=at(10, 0) by 50 { _ = bit_by_bit.advance_to(time) }
+  expect at_once.traffic == bit_by_bit.traffic and at_once.valets == bit_by_bit.valets
+  expect at_once.is_over_at(at(10, 0))
 }

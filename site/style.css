@@ -6,11 +6,14 @@
   --font-heading: "Iowan Old Style", "Palatino Linotype", Palatino, Georgia, serif;
   --panel: #1a1e30;
   --gold: #f0c566;
-  --background: #0e111e;
+  --night: #0e111e;
 }
+
+:root, body { background: var(--night) }
 
 /* The lot is as large as it can be with all of it in the window, and the desk goes beside it. */
 .page {
+  --background: var(--night);
   display: grid;
   grid-template-columns: minmax(0, max(640px, calc((100dvh - 164px) * 1.72))) 320px;
   grid-template-areas: "masthead till" "stage desk" "below desk";

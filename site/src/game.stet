@@ -62,7 +62,7 @@ fn new_night(chosen: Occasion, seed: Int) -> Night {
 fn sample_night() -> Night {
   var sample = new_night(sample_occasion, 3)
   while sample.next_event() is some(next) and next < sample_start {
-    _ = sample.advance_to(next)
+    sample.advance_to(next)
     advice.leave_it_to_the_valets(edit sample)
   }
 
@@ -151,7 +151,7 @@ pub fn toggle_replay() {
 }
 
 fn catch_up() {
-  _ = @night.advance_to(@second)
+  @night.advance_to(@second)
   if @phase == :menu {
     advice.leave_it_to_the_valets(edit @night)
   } else {
@@ -185,7 +185,7 @@ pub fn choose(space: Int) {
 
 fn park_in(space: Int) {
   car = @hand?.car else return
-  _ = @night.advance_to(@second)
+  @night.advance_to(@second)
   is_parked = @night.park(car, space)
   @refused_space = if is_parked { none } else { space }
   if is_parked { put_down() }

@@ -8,7 +8,7 @@ import ./strolls { whereabouts }
 test "a blocker comes before an arrival, and the outer blocker before the inner one" {
   var night = packed_night()
   expect most_pressing(night) is none
-  _ = night.advance_to(at(9, 0))
+  night.advance_to(at(9, 0))
   expect most_pressing(night) == 2
   expect night.park(2, space_named(night, "A1"))
   expect most_pressing(night) == 1
@@ -18,7 +18,7 @@ test "a blocker comes before an arrival, and the outer blocker before the inner 
 
 test "left to themselves, the valets fill a lane from the back" {
   var night = night_of([(at(6, 0), at(9, 0))])
-  _ = night.advance_to(at(6, 0))
+  night.advance_to(at(6, 0))
   expect valets_choice(night, 0) == space_named(night, "D3")
 }
 
@@ -56,11 +56,11 @@ test "the valets get everyone home" {
   set_time_limit(120s)
   var night = new_night(Occasion.all[each(0..3)], each(1, 2, 3))
   while night.next_event() is some(time) {
-    _ = night.advance_to(time)
+    night.advance_to(time)
     leave_it_to_the_valets(edit night)
   }
 
-  _ = night.advance_to(night.last_move())
+  night.advance_to(night.last_move())
   expect_rules_kept(night)
 }
 
@@ -69,7 +69,7 @@ test "so does a player who does nothing, or sends any car anywhere" {
   (seed, orders_per_event) = (each(0..4), each(0, 1, 3))
   var night = new_night(Occasion.all[seed % 3], seed), rng = random.new(seed)
   while night.next_event() is some(time) {
-    _ = night.advance_to(time)
+    night.advance_to(time)
     for _ in 0..orders_per_event {
       anyone = rng.below(night.guests.size)
       car = if rng.chance(0.7) { night.car_in(lot.stand_space) else anyone } else { anyone }
@@ -78,6 +78,6 @@ test "so does a player who does nothing, or sends any car anywhere" {
     }
   }
 
-  _ = night.advance_to(night.last_move())
+  night.advance_to(night.last_move())
   expect_rules_kept(night)
 }

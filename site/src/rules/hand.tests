@@ -6,7 +6,7 @@ fn night_with_a_latecomer() -> Night {
   var night = night_of([
     (at(6, 0), at(9, 0)), (at(6, 1), at(11, 0)), (at(6, 2), at(9, 30)), (at(8, 59), at(11, 0)),
   ])
-  _ = night.advance_to(at(7, 0))
+  night.advance_to(at(7, 0))
   for car, name in ["D3", "D2", "D1"] { expect night.park(car, space_named(night, name)) }
   night
 }
@@ -14,9 +14,9 @@ fn night_with_a_latecomer() -> Night {
 test "an arrival stays in hand when a jam begins, and the blocker is offered next" {
   var night = night_with_a_latecomer()
   expect next_hand(night, none) is none
-  _ = night.advance_to(at(8, 59))
+  night.advance_to(at(8, 59))
   arrival = next_hand(night, none)
-  _ = night.advance_to(at(9, 0))
+  night.advance_to(at(9, 0))
   expect next_hand(night, arrival)?.car == 3
   expect night.park(3, space_named(night, "C1"))
   expect next_hand(night, none)?.car == 2
@@ -25,8 +25,8 @@ test "an arrival stays in hand when a jam begins, and the blocker is offered nex
 test "a car that the player picked stays in hand until its owner takes it" {
   var night = night_with_a_latecomer()
   picked = Hand.of(night, 2, true)
-  _ = night.advance_to(at(9, 29))
+  night.advance_to(at(9, 29))
   expect next_hand(night, picked)?.car == 2
-  _ = night.advance_to(at(9, 30))
+  night.advance_to(at(9, 30))
   expect next_hand(night, picked)?.car == 1
 }

@@ -25,7 +25,7 @@ pub fn packed_night() -> Night {
     List.filled_by(9, car => (at(6, 5 * car), if car == 0 { at(9, 0) } else { at(11, car) }))
   )
   for car, name in ["D3", "D2", "D1", "E3", "E2", "E1", "F3", "F2", "F1"] {
-    _ = night.advance_to(at(6, 5 * car))
+    night.advance_to(at(6, 5 * car))
     if not night.park(car, space_named(night, name)) { panic("{name} can't be reached") }
   }
 

@@ -78,18 +78,15 @@ pub fn Night.next_event(self) -> Int? {
   @guests.flat_map(guest => [guest.arrives_at, guest.leaves_at]).filter(time => time > @now).min()
 }
 
-// Returns whether anyone came or left. The night turns out the same whatever size its steps are.
-pub fn Night.advance_to(edit self, time: Int) -> Bool {
-  var is_changed = false
+// The night turns out the same whatever size its steps are.
+pub fn Night.advance_to(edit self, time: Int) {
   while @next_event() is some(next) and next <= time {
     @now = next
     @admit_arrivals()
     @fetch_cars()
-    is_changed = true
   }
 
   @now = max(@now, time)
-  is_changed
 }
 
 // The free spaces that this car could be sent to, whether or not the way is clear.

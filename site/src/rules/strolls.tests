@@ -3,7 +3,7 @@ import ./helpers { night_of }
 
 test "a guest walks in, stays until the second that was fixed, and waits for the car" {
   var night = night_of([(at(6, 0), at(9, 0))])
-  _ = night.advance_to(at(10, 0))
+  night.advance_to(at(10, 0))
   handed_over = night.handed_over_at(0) else panic("the car wasn't sent for")
   expect whereabouts(night, 0, at(6, 1)) == :away
   expect whereabouts(night, 0, at(6, 5)) is :going_in(_)
@@ -15,7 +15,7 @@ test "a guest walks in, stays until the second that was fixed, and waits for the
 
 test "whichever spot they waited on, guests are in the car before it pulls away" {
   var night = night_of(List.filled_by(10, car => (at(6, car), at(8, 10 * car))))
-  _ = night.advance_to(at(11, 0))
+  night.advance_to(at(11, 0))
   for guest in 0..10 {
     handed_over = night.handed_over_at(guest) else panic("the car wasn't sent for")
     expect night.traffic.pose_of(guest, handed_over + 45) == lot.curb.pose()

@@ -7,11 +7,11 @@ hgroup p { margin: 0; font: 700 2.1rem/1.1 var(--font-heading); font-variant-num
 .program > div { position: absolute }
 .band { inset: 26px 0 auto; height: 6px; background: #343a52 }
 .penciled { top: 22px; height: 14px; border: 2px solid #fff; border-radius: 5px }
-.needle { top: 21px; width: 16px; height: 16px; translate: -50%; border: 3px solid #0e111e; border-radius: 50%; background: #fff }
+.needle { top: 21px; width: 16px; height: 16px; translate: -50%; border: 3px solid var(--night); border-radius: 50%; background: #fff }
 
 ol { margin: 0; padding: 0; list-style: none }
 li { position: absolute; top: 3px; display: grid; gap: 14px; margin: 0; translate: -50%; font-size: 0.76rem; line-height: 19px; text-align: center; white-space: nowrap }
-li::after { content: ""; position: absolute; left: calc(50% - 1px); top: 20px; width: 2px; height: 12px; background: #0e111e; box-shadow: 0 0 0 1px #fff8 }
+li::after { content: ""; position: absolute; left: calc(50% - 1px); top: 20px; width: 2px; height: 12px; background: var(--night); box-shadow: 0 0 0 1px #fff8 }
 li b { font-weight: 600 }
 li span { color: var(--muted-foreground) }
 

@@ -7,6 +7,9 @@
   --panel: #1a1e30;
   --gold: #f0c566;
   --night: #0e111e;
+
+  /* A long list of waiting guests mustn't nudge the lot sideways under the pointer. */
+  scrollbar-gutter: stable;
 }
 
 :root, body { background: var(--night) }

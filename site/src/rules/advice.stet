@@ -1,7 +1,7 @@
 // Which car needs a decision next, and what a valet would do with it if left to choose. The valets
 // pay no attention to remarks, so a player who does can beat them.
 import ./lot
-import ./night { Night, Option }
+import ./night { Jam, Night, Option }
 
 // The car that most needs a space: one that's in a waiting guest's way, or else the one at the
 // stand.
@@ -14,20 +14,22 @@ pub fn most_pressing(night: Night) -> Int? {
   night.car_in(lot.stand_space)
 }
 
-// Whether a car in this space would be on the way out of a wanted car that's waited as long as any
-// that `car` is blocking. Heeding the later ones too could leave nowhere to go.
-pub fn is_in_the_way(night: Night, car: Int, space: Int) -> Bool {
-  count = 1 + (night.jams.find_where(jam => jam.blockers.has(car)) else night.jams.size - 1)
-  night.jams[..count].any(jam => jam.car != car and jam.crosses.has(space))
+// Whether the car would be on another's way out, in this space.
+pub fn is_in_the_way(jams: [Jam], car: Int, space: Int) -> Bool {
+  jams.any(jam => jam.car != car and jam.crosses.has(space))
 }
 
-// The spaces that the car can get to, and where it would be out of the way.
+// The spaces that the car can get to, and where it wouldn't hold up the guest that it's blocking or
+// anyone who has waited longer. Heeding the later guests too could leave it nowhere to go.
 pub fn useful_options(night: Night, car: Int) -> List<Option> {
-  night.options(car)
-    .filter(option => option.route.is_clear() and not is_in_the_way(night, car, option.space))
+  count = 1 + (night.jams.find_where(jam => jam.blockers.has(car)) else night.jams.size - 1)
+  night.options(car).filter(
+    option => option.route.is_clear() and not is_in_the_way(night.jams[..count], car, option.space)
+  )
 }
 
-// The space that's furthest in, so that no empty one gets shut off. The fire lane comes last.
+// The space that's furthest in, so that no empty one gets shut off. The fire lane comes after the
+// stalls and the aisle, and a space that's in anyone's way comes last.
 pub fn valets_choice(night: Night, car: Int) -> Int? {
   best = try useful_options(night, car).min_by(option => {
     space = night.spaces()[option.space]
@@ -37,7 +39,7 @@ pub fn valets_choice(night: Night, car: Int) -> Int? {
       space.node.y
     }
 
-    (Int(space.kind), -depth)
+    (is_in_the_way(night.jams, car, option.space), Int(space.kind), -depth)
   })
 
   best.space

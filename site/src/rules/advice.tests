@@ -12,8 +12,23 @@ test "a blocker comes before an arrival, and the outer blocker before the inner 
   expect most_pressing(night) == 2
   expect night.park(2, space_named(night, "A1"))
   expect most_pressing(night) == 1
-  expect is_in_the_way(night, 1, space_named(night, "D1"))
-  expect not is_in_the_way(night, 1, space_named(night, "B1"))
+  expect is_in_the_way(night.jams, 1, space_named(night, "D1"))
+  expect not is_in_the_way(night.jams, 1, space_named(night, "B1"))
+}
+
+test "a blocker isn't moved into the way of a second guest, while there's anywhere else" {
+  leavings = [at(9, 0), at(11, 0), at(11, 0), at(9, 1), at(11, 0), at(11, 0), at(11, 0), at(11, 0)]
+  var night = night_of(List.filled_by(8, car => (at(6, car), leavings[car])))
+  night.advance_to(at(7, 0))
+  for car, name in ["D3", "D2", "D1", "F3", "F2", "E3", "E2", "E1"] {
+    expect night.park(car, space_named(night, name))
+  }
+
+  night.advance_to(at(9, 1))
+  ahead_of_second = space_named(night, "F1")
+  expect useful_options(night, 2).any(option => option.space == ahead_of_second)
+  expect is_in_the_way(night.jams, 2, ahead_of_second)
+  expect valets_choice(night, 2) == space_named(night, "A1")
 }
 
 test "left to themselves, the valets fill a lane from the back" {

@@ -15,7 +15,7 @@ fn offer_at(space: Int) -> Offer {
   hand = game.hand else return :nothing
   option = hand.option_for(space) else return :nothing
   if not option.route.is_clear() { return :cut_off }
-  if advice.is_in_the_way(game.night, hand.car, space) { :in_the_way } else { :open }
+  if advice.is_in_the_way(game.night.jams, hand.car, space) { :in_the_way } else { :open }
 }
 
 fn label_of(offer: Offer, space: Space) -> Text {

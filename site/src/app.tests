@@ -142,3 +142,17 @@ test "clicking about at random breaks nothing" {
   tab.run_random_steps(80)
   expect tab.is_visible("The Valet's Packed Lot")
 }
+
+test "a blocked guest's car is flagged with its way out, and her tip melts as she waits" {
+  set_time_limit(120s)
+  tab = start_dinner()
+  reach_first_jam(tab)
+  expect tab.texts(css(".tag[data-ticket='3'] text")) == ["WANTED"] and tab.count(css(".call")) == 1
+  way = tab.attribute(css(".wanted-way"), "points") else ""
+  expect way.starts_with("4550,1690 ") and way.ends_with(" 3900,1040")
+  expect tab.texts(css(".bubble")) == ["$6"] and tab.count(css(".melting")) == 0
+
+  // Thirteen minutes is halfway from six to twenty. Aunt Bea has come and gone by then.
+  expect becomes_true(1m, () => tab.has_text(css(".jammed"), "13 min"))
+  expect tab.texts(css(".jammed .meter b")) == ["$3"] and tab.texts(css(".melting")) == ["$3"]
+}

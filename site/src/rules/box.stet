@@ -86,6 +86,10 @@ proof fn gap_separates(
 
   spot_is_in_shadow(a, on_a, parts, x, y)
   spot_is_in_shadow(b, on_b, parts, x, y)
+
+  // Multiplying by `parts` keeps the gap, so the two shadows still can't meet.
+  spec line = Point { x, y }
+  gap_survives_scaling(a.center.dot(line), b.center.dot(line), a.reach(line), b.reach(line), parts)
 }
 
 proof fn spot_is_in_shadow(box: Box, spot: Spot, parts: Int, x: Centimeters, y: Centimeters) {
@@ -94,4 +98,11 @@ proof fn spot_is_in_shadow(box: Box, spot: Spot, parts: Int, x: Centimeters, y: 
   spec at = place(box, spot, parts)
   spec line = Point { x, y }
   claim (at.0 * x + at.1 * y - parts * box.center.dot(line)).abs() <= parts * box.reach(line)
+}
+
+proof fn gap_survives_scaling(a: Int, b: Int, reach_a: Int, reach_b: Int, parts: Int) {
+  require parts > 0
+  claim if (a - b).abs() > reach_a + reach_b {
+    (parts * a - parts * b).abs() > parts * reach_a + parts * reach_b
+  }
 }

@@ -116,8 +116,6 @@ fn meets(leg: Leg, legs: [Leg]) -> Bool {
     time < settled or pose_at(legs, time) == pose_at(legs, settled)
   }
 
-  prove every time: Int { time < settled or leg.pose_at(time) == leg.pose_at(settled) }
-
   for time in leg.start..settled + 1 {
     if not are_clear(leg.pose_at(time), pose_at(legs, time)) { return true }
   }

@@ -22,8 +22,10 @@ pub const stand_space = 0
 // The way out, from the curb until the car is out of sight.
 pub const way_home: List<Move> = course(curb, List.filled(18, Maneuver.straight))
 
-// Each side of the aisle has `rows` lanes, and a lane holds as many cars as that side is deep.
+// Each side of the aisle has `rows` lanes, and a lane holds as many cars as that side is deep. A
+// larger lot would run into the street, or out of the picture.
 pub data Layout { rows: Int, west_depth: Int, east_depth: Int }
+  where 1 <= rows <= 4 and 1 <= west_depth <= 3 and 1 <= east_depth <= 4
 
 pub type Kind = stand | stall | aisle | fire_lane
 
@@ -35,6 +37,13 @@ pub data Area { left: Int, top: Int, right: Int, bottom: Int }
 pub fn Area.has(self, x: Int, y: Int) -> Bool { @left <= x < @right and @top <= y < @bottom }
 
 pub fn Area.box(self) -> Box {
+  // The box covers just the area's cells.
+  claim result.ahead.y == 0 and result.aside.x == 0
+  claim result.center.x - result.ahead.x == @left * cell
+  claim result.center.x + result.ahead.x == @right * cell
+  claim result.center.y - result.aside.y == @top * cell
+  claim result.center.y + result.aside.y == @bottom * cell
+
   Box.upright(@left * cell, @top * cell, @right * cell, @bottom * cell)
 }
 
@@ -74,6 +83,20 @@ pub fn Layout.walls(self) -> List<Area> {
     Area { left: aisle_east, top: lanes.bottom, right: lanes.right, bottom: far },
     Area { left: aisle_west, top: @aisle().bottom, right: aisle_east, bottom: far },
   ]
+}
+
+// The street, the drive, the lanes and the aisle.
+spec fn is_paved(layout: Layout, x: Int, y: Int) -> Bool {
+  x < street_east
+    or drive_north <= y < drive_south
+    or layout.lanes().has(x, y)
+    or layout.aisle().has(x, y)
+}
+
+// Every cell of the picture is either pavement or in a wall, so the walls have no gap in them.
+pub proof fn walls_are_all_but_the_pavement(layout: Layout, x: Int, y: Int) {
+  require 0 <= x < width and 0 <= y < height
+  claim layout.walls().any(wall => wall.has(x, y)) != is_paved(layout, x, y)
 }
 
 // A space is known by its position in this list.

@@ -1,6 +1,6 @@
 // One night at the hall. Whatever the valets are asked to do is planned and booked there and then,
 // so nothing has to be worked out between one arrival, departure or order and the next.
-import ./box { Box }
+import ./box { Box, are_apart }
 import ./crew { Job, Valet }
 import ./guests { Guest }
 import ./line
@@ -30,6 +30,7 @@ pub data Option { space: Int, route: Route, blockers: List<Int> }
 
 // A car has the same number as the guest who came in it.
 pub type Night {
+  pub readonly layout: Layout,
   pub readonly guests: List<Guest>,
   pub readonly now: Int,
   pub readonly berths: List<Berth>,
@@ -39,9 +40,22 @@ pub type Night {
   pub readonly jams: List<Jam> = [],
   map: Frozen<RoadMap>,
 }
+  // The timetable keeps the cars off this lot's walls, and off all of them.
+  claim @traffic.walls == @layout.walls().map(wall => wall.box())
+
+// No car touches a wall of the lot, at any second.
+pub proof fn cars_miss_the_walls(night: Night, car: Int, time: Int) {
+  require 0 <= car < night.traffic.tracks.size
+  claim if night.traffic.pose_of(car, time) is some(pose) {
+    every wall in night.layout.walls() { are_apart(pose, wall.box()) }
+  }
+}
 
 pub fn Night.new(layout: Layout, guests: [Guest], start: Int) -> Night {
+  claim result.layout == layout
+
   Night {
+    layout,
     guests,
     now: start,
     berths: guests.map(_ => Berth.expected),
@@ -80,6 +94,8 @@ pub fn Night.next_event(self) -> Int? {
 
 // The night turns out the same whatever size its steps are.
 pub fn Night.advance_to(edit self, time: Int) {
+  claim @layout == old @layout
+
   while @next_event() is some(next) and next <= time {
     @now = next
     @admit_arrivals()
@@ -105,6 +121,8 @@ pub fn Night.options(self, car: Int) -> List<Option> {
 
 // Has a valet move the car. It returns false, and does nothing, unless there's a clear way there.
 pub fn Night.park(edit self, car: Int, space: Int) -> Bool {
+  claim @layout == old @layout
+
   option = @options(car).first_where(option => option.space == space) else return false
   if not option.route.is_clear() { return false }
   poses = drive(option.route.moves)

@@ -47,7 +47,7 @@ fn misses_walls(leg: Leg, walls: [Box]) -> Bool {
 }
 
 // `tracks` has each car's legs, by the car's number.
-pub type Traffic { walls: List<Box>, pub readonly tracks: List<List<Leg>> }
+pub type Traffic { pub readonly walls: List<Box>, pub readonly tracks: List<List<Leg>> }
   // No two cars touch, at any second of the night.
   claim every a in 0..@tracks.size {
     every b in 0..@tracks.size {
@@ -66,10 +66,17 @@ pub type Traffic { walls: List<Box>, pub readonly tracks: List<List<Leg>> }
   }
 
 pub fn Traffic.new(take walls: List<Box>, car_count: Size) -> Traffic {
+  claim result.walls == old walls
+  claim result.tracks.size == car_count and result.tracks.all(legs => legs.is_empty())
+
   Traffic { walls, tracks: List.filled(car_count, List<Leg>()) }
 }
 
-pub fn Traffic.pose_of(self, car: Int, time: Int) -> Box? { pose_at(@tracks[car], time) }
+pub fn Traffic.pose_of(self, car: Int, time: Int) -> Box? {
+  claim if result is some(pose) { @walls.all(wall => are_apart(pose, wall)) }
+
+  pose_at(@tracks[car], time)
+}
 
 // The first second at which the car could start another leg.
 pub fn Traffic.free_from(self, car: Int) -> Int {
@@ -86,7 +93,7 @@ pub fn Traffic.book(edit self, car: Int, leg: Leg) -> Bool {
   spec is_clear = every other in 0..before.size { other == car or is_clear_of(leg, before[other]) }
   claim result == (is_drivable and is_clear)
   claim if result { @tracks[car] == before[car] + [leg] } else { identical(self, old self) }
-  claim @tracks.size == before.size
+  claim @walls == old @walls and @tracks.size == before.size
   claim every other in 0..before.size { other == car or @tracks[other] == before[other] }
 
   if @tracks[car].last() is some(last) and not follows(last, leg) { return false }

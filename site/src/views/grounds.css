@@ -1,3 +1,4 @@
+.pavement { fill: #4d515c; stroke: #a9a69f; stroke-width: 0.16 }
 .flagstones { stroke: #0002; stroke-width: 0.58; stroke-dasharray: 0.04 0.9 }
 .center-line { stroke: #d8b95a; stroke-width: 0.1; stroke-dasharray: 1.6 1.4 }
 

@@ -31,7 +31,7 @@ pub view Ground(layout: Layout) {
   <g transform="scale({cell})">
     <rect fill="#a39683" x="5" y="3.5" width="39" height="2.5"/>
     <path class="flagstones" d="M 5 4.8 H 44 M 5 5.4 H 44"/>
-    <path fill="#4d515c" stroke="#a9a69f" stroke-width="0.16" d={pavement(layout)}/>
+    <path class="pavement" d={pavement(layout)}/>
     <rect fill="#42454f" x="0" y="0" width="4.92" height={lot.height}/>
     <rect fill="#8d8a85" x="0" y="0" width="0.8" height={lot.height}/>
     <path class="center-line" d="M 2.85 -0.4 V {lot.height}"/>

@@ -17,8 +17,8 @@ pub view Scene() {
   live darkness = (@dusk.clamp(0.0, 1.0) * 40.0).round() / 40.0
 
   // A phone shows only these columns of cells, which have all the spaces in them.
-  live first_column = min(game.occasion.layout.lanes().left, 9) - 1
-  live columns = max(game.occasion.layout.lanes().right, 37) + 1 - @first_column
+  live first_column = min(game.night.layout.lanes().left, 9) - 1
+  live columns = max(game.night.layout.lanes().right, 37) + 1 - @first_column
 
   <div
     class="scene"
@@ -27,9 +27,9 @@ pub view Scene() {
     style.--all-columns={lot.width}
   >
     <svg viewBox="0 0 {width} {height}" aria-hidden="true">
-      <Ground layout={game.occasion.layout}/>
-      <Nightfall layout={game.occasion.layout} darkness={@darkness}/>
-      <Markings layout={game.occasion.layout}/>
+      <Ground layout={game.night.layout}/>
+      <Nightfall layout={game.night.layout} darkness={@darkness}/>
+      <Markings layout={game.night.layout}/>
       <Hall
         is_cake_cut={game.second >= Highlight.cake.time}
         is_band_playing={Highlight.band.time <= game.second < Highlight.lights_up.time}

@@ -27,6 +27,8 @@ fn run(from: Point, to: Point, start: Int) -> Walk {
 
 // The run that would take this valet to the car, as soon as the jobs in hand are done.
 pub fn Valet.approach(self, car: Box, now: Int) -> Walk {
+  claim result.start >= now and result.speed > 0
+
   last = @jobs.last() else return run(@post, drivers_door(car), now)
   start = max(now, last.ends + 1)
   run(last.way_back.point_at(start), drivers_door(car), start)

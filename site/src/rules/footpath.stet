@@ -12,6 +12,8 @@ pub fn Walk.along(spine: Int, from: Point, to: Point, start: Int, speed: Int) ->
 }
 
 pub fn Walk.end(self) -> Int {
+  claim if @speed > 0 { result >= @start }
+
   var length = 0
   for i in 1..@corners.size { length += @corners[i - 1].blocks_to(@corners[i]) }
   @start + length.ceil_div(@speed)

@@ -45,10 +45,12 @@ pub type Guest {
   pub readonly arrives_at: Int,
   pub readonly leaves_at: Int,
 }
-  claim @remark.span.from <= @leaves_at <= @remark.span.to
+  claim @arrives_at < @remark.span.from <= @leaves_at <= @remark.span.to
 
 // `whim` is any number, and picks the second of the span at which the guest leaves.
 pub fn Guest.new(name: Str, car: Car, remark: Remark, arrives_at: Int, whim: u32) -> Guest {
+  require arrives_at < remark.span.from
+
   span = remark.span
   Guest { name, car, remark, arrives_at, leaves_at: span.from + whim % (span.to - span.from + 1) }
 }

@@ -42,17 +42,66 @@ pub type Night {
 }
   // The timetable keeps the cars off this lot's walls, and off all of them.
   claim @traffic.walls == @layout.walls().map(wall => wall.box())
+  claim @berths.size == @guests.size and @traffic.tracks.size == @guests.size
+  claim is_in_order_of_arrival(@guests)
+  // A guest has a car here, and holds a ticket for it, from the second of arriving.
+  claim every car, guest in @guests { (@berths[car] != :expected) == (guest.arrives_at <= @now) }
+  claim every car, guest in @guests {
+    (@tickets.ticket_for(car) is not none) == (guest.arrives_at <= @now)
+  }
+  // No ticket is for anything but a guest's car.
+  claim every ticket: Ticket {
+    if @tickets.car_for(ticket) is some(car) { 0 <= car < @guests.size }
+  }
+  // A car isn't sent for, and doesn't set off for home, until its own guest has come out.
+  claim every car, guest in @guests {
+    if @berths[car] is :sent_home(time) { guest.has_left(@now) and time > guest.leaves_at }
+  }
+  claim every car, guest in @guests {
+    every leg in @traffic.tracks[car] { not leg.is_farewell or leg.start > guest.leaves_at }
+  }
+  // A space holds one car at most.
+  claim every a, berth in @berths {
+    every b in 0..a { berth is not :in_space(_) or @berths[b] != berth }
+  }
+  // Nobody gets to the stand ahead of an earlier car.
+  claim every a, berth in @berths {
+    every b in 0..a {
+      berth != :in_space(lot.stand_space) or @berths[b] is not :in_line(_)
+    }
+  }
+
+fn is_in_order_of_arrival(guests: [Guest]) -> Bool {
+  every later in 0..guests.size {
+    every earlier in 0..later { guests[earlier].arrives_at <= guests[later].arrives_at }
+  }
+}
+
+// What neither time nor an order can change: the lot, the guests and when they leave, which car a
+// ticket is for, and when a car was handed over.
+spec fn carries_on(before: Night, after: Night) -> Bool {
+  after.layout == before.layout
+    and after.guests == before.guests
+    and (every ticket: Ticket {
+      before.tickets.car_for(ticket) is none
+        or after.tickets.car_for(ticket) == before.tickets.car_for(ticket)
+    })
+    and (every car, berth in before.berths {
+      berth is not :sent_home(_) or after.berths[car] == berth
+    })
+}
 
 // No car touches a wall of the lot, at any second.
 pub proof fn cars_miss_the_walls(night: Night, car: Int, time: Int) {
-  require 0 <= car < night.traffic.tracks.size
+  require 0 <= car < night.guests.size
   claim if night.traffic.pose_of(car, time) is some(pose) {
     every wall in night.layout.walls() { are_apart(pose, wall.box()) }
   }
 }
 
 pub fn Night.new(layout: Layout, guests: [Guest], start: Int) -> Night {
-  claim result.layout == layout
+  require is_in_order_of_arrival(guests) and guests.all(guest => guest.arrives_at > start)
+  claim result.layout == layout and result.guests == guests and result.now == start
 
   Night {
     layout,
@@ -89,16 +138,23 @@ pub fn Night.is_over_at(self, time: Int) -> Bool {
 
 // The next time that a guest comes or leaves.
 pub fn Night.next_event(self) -> Int? {
+  claim if result is some(next) { next > @now }
+  claim every guest in @guests {
+    (guest.arrives_at <= @now or (result is some(next) and next <= guest.arrives_at))
+      and (guest.leaves_at <= @now or (result is some(next) and next <= guest.leaves_at))
+  }
+
   @guests.flat_map(guest => [guest.arrives_at, guest.leaves_at]).filter(time => time > @now).min()
 }
 
 // The night turns out the same whatever size its steps are.
 pub fn Night.advance_to(edit self, time: Int) {
-  claim @layout == old @layout
+  claim carries_on(old self, self) and @now == max(old @now, time)
 
   while @next_event() is some(next) and next <= time {
-    @now = next
-    @admit_arrivals()
+    invariant carries_on(old self, self) and old @now <= @now <= max(old @now, time)
+
+    @admit_arrivals_by(next)
     @fetch_cars()
   }
 
@@ -107,6 +163,12 @@ pub fn Night.advance_to(edit self, time: Int) {
 
 // The free spaces that this car could be sent to, whether or not the way is clear.
 pub fn Night.options(self, car: Int) -> List<Option> {
+  claim every option in result {
+    option.space != lot.stand_space and @car_in(option.space) is none
+  }
+
+  claim result.is_empty() or @space_of(car) is not none
+
   origin = @space_of(car) else return []
   routes = @routes_from(origin)
   var options = List<Option>()
@@ -121,7 +183,7 @@ pub fn Night.options(self, car: Int) -> List<Option> {
 
 // Has a valet move the car. It returns false, and does nothing, unless there's a clear way there.
 pub fn Night.park(edit self, car: Int, space: Int) -> Bool {
-  claim @layout == old @layout
+  claim carries_on(old self, self) and @now == old @now
 
   option = @options(car).first_where(option => option.space == space) else return false
   if not option.route.is_clear() { return false }
@@ -141,7 +203,11 @@ fn Night.cars_on(self, route: Route) -> List<Int> {
   route.blockers.filter_map(space => @car_in(space))
 }
 
-fn Night.admit_arrivals(edit self) {
+fn Night.admit_arrivals_by(edit self, time: Int) {
+  proved require time >= @now
+  claim carries_on(old self, self) and @now == time
+
+  @now = time
   for car in 0..@guests.size {
     if @berths[car] != :expected or @guests[car].arrives_at > @now { continue }
     _ = @tickets.issue(car)
@@ -153,18 +219,35 @@ fn Night.admit_arrivals(edit self) {
 
 // The cars at the stand and behind it, from front to back.
 pub fn Night.line(self) -> List<Int> {
+  claim if result.first() is some(first) {
+    every car in 0..first {
+      @berths[car] is not :in_line(_) and @berths[car] != :in_space(lot.stand_space)
+    }
+  }
+
   List
     .filled_by(@guests.size, car => car)
     .filter(car => @berths[car] is :in_line(_) or @berths[car] == :in_space(lot.stand_space))
 }
 
 fn Night.roll_line(edit self) {
+  claim carries_on(old self, self) and @now == old @now
+
   for place, car in @line() {
+    invariant carries_on(old self, self) and @now == old @now
+
+    invariant place > 0 or @berths == old @berths
+
     :in_line(from) = @berths[car] else continue
     if place >= from { continue }
     _ = @book_soonest(car, Leg { start: @now, poses: drive(line.roll_forward(from, place)) })
     @berths[car] = if place == 0 { :in_space(lot.stand_space) } else { :in_line(place) }
   }
+}
+
+// The car's guest has come out, and the car hasn't been sent for.
+spec fn Night.is_wanted(self, car: Int) -> Bool {
+  0 <= car < @guests.size and @guests[car].has_left(@now) and @berths[car] is not :sent_home(_)
 }
 
 // The tickets of the guests whose cars haven't been sent for, starting with the longest wait.
@@ -176,10 +259,21 @@ fn Night.tickets_handed_in(self) -> List<Ticket> {
     .filter_map(guest => @tickets.ticket_for(guest))
 }
 
+fn Night.wanted_cars(self) -> List<Int> {
+  claim every car in result { @is_wanted(car) }
+  claim every car in 0..@guests.size { not @is_wanted(car) or result.has(car) }
+
+  @tickets_handed_in().filter_map(ticket => @tickets.car_for(ticket))
+}
+
 // Sends for every wanted car that can get out. One that leaves may free another.
 fn Night.fetch_cars(edit self) {
+  claim carries_on(old self, self) and @now == old @now
+
   loop {
-    wanted = @tickets_handed_in().filter_map(ticket => @tickets.car_for(ticket))
+    invariant carries_on(old self, self) and @now == old @now
+
+    wanted = @wanted_cars()
     var known = Map<Int, Route>()
     @jams = wanted.map(car => @way_out(car, edit known))
     free = copy @jams.first_where(jam => jam.blockers.is_empty()) else return
@@ -189,6 +283,8 @@ fn Night.fetch_cars(edit self) {
 
 // `known` has the routes to the curb that have been found so far, since jams often share blockers.
 fn Night.way_out(self, car: Int, edit known: Map<Int, Route>) -> Jam {
+  claim result.car == car
+
   if @space_of(car) is none {
     return Jam { car, blockers: @line().filter(other => other < car).reversed() }
   }
@@ -215,6 +311,9 @@ fn Night.route_to_curb(self, car: Int, edit known: Map<Int, Route>) -> Route {
 
 // The whole way home is one leg, so a car never holds up the curb for longer than was planned.
 fn Night.send_home(edit self, car: Int, moves: [Move]) {
+  proved require @is_wanted(car)
+  claim carries_on(old self, self) and @now == old @now
+
   var poses = drive(moves)
   seconds_driven = poses.size - 1
   poses.grow_by(seconds_to_hand_over, lot.curb.pose())
@@ -225,6 +324,10 @@ fn Night.send_home(edit self, car: Int, moves: [Move]) {
 
 // Gives the drive to the valet who can get to the car first, and returns when the valet gets out.
 fn Night.assign(edit self, car: Int, space: Int?, poses: [Box], seconds_driven: Int) -> Int {
+  proved require space is not none or @is_wanted(car)
+  claim identical(self, Night { ..old self, traffic: @traffic, valets: @valets })
+  claim result > @now + seconds_driven
+
   approaches = @valets.map(valet => valet.approach(poses[0], @now))
   soonest = approaches.min_by(walk => walk.end()) else panic("there are no valets")
   number = approaches.find(soonest) else panic("the walk is nobody's")
@@ -239,9 +342,16 @@ fn Night.assign(edit self, car: Int, space: Int?, poses: [Box], seconds_driven: 
 // Returns when the leg will start. Routes are planned round the cars' berths, so one always fits
 // by the time that all the others have stopped.
 fn Night.book_soonest(edit self, car: Int, take leg: Leg) -> Int {
+  proved require not leg.is_farewell or (@is_wanted(car) and leg.start > @now)
+  claim identical(self, Night { ..old self, traffic: @traffic })
+  claim result >= old leg.start
+
   quiet = @last_move()
   leg.start = max(leg.start, @traffic.free_from(car))
   while not @traffic.book(car, leg) {
+    invariant identical(self, old self) and leg.start >= old leg.start
+    invariant leg.is_farewell == old leg.is_farewell
+
     if leg.start > quiet { panic("a route that was planned as clear isn't") }
     leg.start += seconds_between_tries
   }

@@ -5,14 +5,16 @@ import ./lot { Layout }
 import ./night { Night }
 import ./remarks { Remark }
 
+const small_lot = Layout { rows: 3, west_depth: 1, east_depth: 3 }
+
 // Each visit is when a guest arrives, and when that guest leaves.
-pub fn night_of(visits: [(Int, Int)]) -> Night {
+pub fn night_of(visits: [(Int, Int)], layout: Layout = small_lot) -> Night {
   guests = visits.map(((arrives, leaves)) => {
     remark = Remark { words: "Soon.", span: Span { from: leaves, to: leaves + 60 } }
     Guest("Ann", Car { paint: :red, model: :sedan }, remark, arrives, 0)
   })
 
-  Night(Layout { rows: 3, west_depth: 1, east_depth: 3 }, guests, at(5, 0))
+  Night(layout, guests, at(5, 0))
 }
 
 pub fn space_named(night: Night, name: Str) -> Int {

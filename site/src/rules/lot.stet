@@ -32,6 +32,15 @@ pub type Kind = stand | stall | aisle | fire_lane
 // A car in a space always stands on `node`, with its nose toward the way out.
 pub data Space { name: Text, kind: Kind, node: Node }
 
+// How far in the space is. Even in a full lot, a car can get out past only cars that are less deep.
+pub fn Space.depth(self) -> Int {
+  match @kind {
+    :stand | :fire_lane => -@node.x
+    :aisle => @node.y
+    :stall => height + (@node.x - aisle_middle).abs()
+  }
+}
+
 pub data Area { left: Int, top: Int, right: Int, bottom: Int }
 
 pub fn Area.has(self, x: Int, y: Int) -> Bool { @left <= x < @right and @top <= y < @bottom }

@@ -195,8 +195,9 @@ pub fn Night.park(edit self, car: Int, space: Int) -> Bool {
   true
 }
 
-fn Night.routes_from(self, origin: Int) -> Routes {
-  Routes(@map, origin, List.filled_by(@spaces().size, space => @car_in(space) is not none))
+fn Night.routes_from(self, origin: Int, depth_limit: Int = Int.max_value()) -> Routes {
+  is_taken = List.filled_by(@spaces().size, space => @car_in(space) is not none)
+  Routes(@map, origin, is_taken, depth_limit: depth_limit)
 }
 
 fn Night.cars_on(self, route: Route) -> List<Int> {
@@ -303,9 +304,13 @@ fn Night.way_out(self, car: Int, edit known: Map<Int, Route>) -> Jam {
   Jam { car, blockers, moves: route.moves, crosses }
 }
 
+// A car only ever waits for cars that are less deep, so no two can be waiting for each other.
 fn Night.route_to_curb(self, car: Int, edit known: Map<Int, Route>) -> Route {
   origin = @space_of(car) else panic("only a car in a space has a route")
-  if not known.has(car) { known[car] = @routes_from(origin).to(@map, lot.curb) }
+  if not known.has(car) {
+    known[car] = @routes_from(origin, depth_limit: @spaces()[origin].depth()).to(@map, lot.curb)
+  }
+
   known[car]
 }
 

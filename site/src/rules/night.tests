@@ -1,4 +1,6 @@
+import random { Rng }
 import ./evening { at }
+import ./guests { Occasion }
 import ./helpers { night_of, packed_night, space_named }
 
 test "a car comes to the stand, is parked, and is brought to the curb when its owner leaves" {
@@ -79,6 +81,23 @@ test "a car that only hems in the blocker is marked too" {
   expect night.jams.map(jam => jam.blockers) == [[1, 2]]
 }
 
+test "two cars aren't marked as being in the way of only each other" {
+  names = ["F4", "G4", "F3", "G3", "H3", "H2", "H1", "G1", "aisle 4"]
+  var night = night_of(
+    List.filled_by(names.size, car => (at(6, car), if car == 4 { at(9, 0) } else { at(11, 0) })),
+    layout: Occasion.gala.layout,
+  )
+  night.advance_to(at(7, 0))
+  for car, name in names { expect night.park(car, space_named(night, name)) }
+  night.advance_to(at(9, 0))
+
+  // H2 could back out through H3, if H3 weren't waiting for H2 to go first.
+  marked = night.jams[0].blockers
+  expect marked.map(car => names[car]) == ["H2", "H1", "aisle 4"]
+  for i, car in marked.reversed() { expect night.park(car, space_named(night, "A{3 - i}")) }
+  expect night.handed_over_at(4) is not none
+}
+
 test "a night turns out the same in one step as in many" {
   visits = List.filled_by(6, car => (at(6, car), at(9, 7 * (car % 4))))
   var at_once = night_of(visits), bit_by_bit = night_of(visits)
@@ -86,4 +105,99 @@ test "a night turns out the same in one step as in many" {
   for time in at(5, 0)..=at(10, 0) by 50 { bit_by_bit.advance_to(time) }
   expect at_once.traffic == bit_by_bit.traffic and at_once.valets == bit_by_bit.valets
   expect at_once.is_over_at(at(10, 0))
+}
+
+// Some of the lot's spaces, in any order: anything from a fifth of them to nearly all.
+fn draw_spaces(layout: Layout, edit rng: Rng) -> List<Int> {
+  count = layout.spaces().size
+  rng.sample(List.filled_by(count, space => space), rng.between(count / 5, count - 1))
+}
+
+// The lot at seven o'clock, with car 0 standing in the first of these spaces, and so on. Each car
+// is wanted at the time that `leaves_at` gives for it.
+fn night_with_cars_in(layout: Layout, spaces: [Int], leaves_at: fn(Int) -> Int) -> Night {
+  empty = night_of(List.filled_by(spaces.size, car => (at(6, 0), leaves_at(car))), layout: layout)
+  var traffic = empty.traffic, tickets = empty.tickets
+  for car, space in spaces {
+    expect traffic.book(car, Leg { start: at(6, 0), poses: [empty.spaces()[space].node.pose()] })
+    _ = tickets.issue(car)
+  }
+
+  berths = spaces.map(space => Berth.in_space(space))
+  Night { ..empty, now: at(7, 0), traffic, tickets, berths }
+}
+
+// Everywhere that a car can get to without crossing any of these spaces. It's a plain flood, which
+// shares nothing with the search but the map, and roads.tests checks that.
+fn reachable_from(map: RoadMap, origin: Int, taken: [Int]) -> Set<Node> {
+  start = map.spaces[origin].node
+  var reached = Set.of([start]), unexplored: List<Node> = [start]
+  while unexplored.pop() is some(node) {
+    for road in map.roads[map.numbers[node]] {
+      is_shut = road.crosses.any(
+        space => space != origin and (taken.has(space) or space == lot.stand_space)
+      )
+      if is_shut or reached.has(road.move.to()) { continue }
+      reached.add(road.move.to())
+      unexplored.push(road.move.to())
+    }
+  }
+
+  reached
+}
+
+test "on any lot, a space is refused only if there's no clear way, and its marked cars are why" (
+  occasion: Occasion,
+  seed: Int,
+) {
+  set_time_limit(120s)
+  var rng = random.new(seed)
+  taken = draw_spaces(occasion.layout, edit rng)
+  night = night_with_cars_in(occasion.layout, taken, _ => at(11, 0))
+  reached = reachable_from(night.map, taken[0], taken)
+  options = night.options(0)
+  free = List.filled_by(night.spaces().size, space => space).filter(space => not taken.has(space))
+  expect options.map(option => option.space) == free.filter(space => space != lot.stand_space)
+
+  for option in options {
+    goal = night.spaces()[option.space].node
+    var after = copy night
+    is_parked = after.park(0, option.space)
+    expect is_parked == reached.has(goal) and is_parked == option.blockers.is_empty()
+    if is_parked {
+      expect after.traffic.pose_of(0, after.last_move()) == goal.pose()
+      continue
+    }
+
+    expect after.traffic == night.traffic and after.berths == night.berths
+    marked = option.blockers.map(car => taken[car])
+    expect reachable_from(night.map, taken[0], taken.filter(it => not marked.has(it))).has(goal)
+    expect marked.all(space => space != taken[0] and option.route.crosses.has(space))
+  }
+}
+
+test "on any lot, a wanted car is held only if it has no way out, and goes once its marked cars do" (
+  occasion: Occasion,
+  seed: Int,
+) {
+  set_time_limit(120s)
+  var rng = random.new(seed)
+  taken = draw_spaces(occasion.layout, edit rng)
+  var night =
+    night_with_cars_in(occasion.layout, taken, car => at(if car == 0 { 9 } else { 11 }, 0))
+  night.advance_to(at(9, 0))
+  has_way_out = reachable_from(night.map, taken[0], taken).has(lot.curb)
+  expect (night.handed_over_at(0) is not none) == has_way_out
+  expect night.jams.map(jam => jam.car) == if has_way_out { [] } else { [0] }
+  marked = (night.jams.first() else return).blockers
+  expect not marked.is_empty() and not marked.has(0) and Set.of(marked).size == marked.size
+
+  // The same lot again, where the marked cars are wanted too. They have to drive out past the rest.
+  var cleared = night_with_cars_in(
+    occasion.layout,
+    taken,
+    car => at(if car == 0 or marked.has(car) { 9 } else { 11 }, 0),
+  )
+  cleared.advance_to(at(9, 0))
+  expect cleared.handed_over_at(0) is not none
 }

@@ -22,8 +22,14 @@ pub type Routes { arrivals: List<Arrival?> }
 fn state_of(node_number: Int, gear: Gear) -> Int { node_number * 2 + Int(gear) }
 
 // This is Dijkstra's search. It's sure to find a clear route if there is one. Otherwise it finds
-// one with few blockers, though not always with the fewest.
-pub fn Routes.new(map: RoadMap, origin: Int, is_taken: [Bool]) -> Routes {
+// one with few blockers, though not always with the fewest. A car in a space that's `depth_limit`
+// deep or more is never taken for a blocker, so a route has to go round it.
+pub fn Routes.new(
+  map: RoadMap,
+  origin: Int,
+  is_taken: [Bool],
+  depth_limit: Int = Int.max_value(),
+) -> Routes {
   var arrivals = List<Arrival?>.filled(map.roads.size * 2, none), open = Heap<(Int, Int)>()
   for gear in Gear.all {
     start = state_of(map.numbers[map.spaces[origin].node], gear)
@@ -40,6 +46,7 @@ pub fn Routes.new(map: RoadMap, origin: Int, is_taken: [Bool]) -> Routes {
       met = road.crosses.filter(
         space => is_taken[space] and space != origin and not here.blockers.has(space)
       )
+      if met.any(space => map.spaces[space].depth() >= depth_limit) { continue }
       total = cost + driving_cost(road.move, Gear.all[state % 2]) + met.size * blocker_cost
       next = state_of(road.to, road.move.gear)
       if arrivals[next] is some(known) and known.cost <= total { continue }

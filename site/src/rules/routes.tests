@@ -1,4 +1,5 @@
 import ./box { are_apart }
+import ./guests { Occasion }
 import ./lot { Layout }
 import ./steering { drive }
 
@@ -48,6 +49,15 @@ test "the lot can be filled to its last aisle space" {
   for space in order.filter(i => map.spaces[i].kind != :fire_lane) {
     expect Routes(map, lot.stand_space, is_taken).to(map, map.spaces[space].node).is_clear()
     is_taken[space] = true
+  }
+}
+
+// A lot with fewer cars has all the same ways out, and more.
+test "with every space taken, each car has a way out past cars that are less deep" {
+  map = RoadMap(Occasion.all[each(0..3)].layout)
+  for origin, space in map.spaces {
+    routes = Routes(map, origin, map.spaces.map(_ => true), depth_limit: space.depth())
+    expect routes.to(map, lot.curb).blockers.all(other => map.spaces[other].depth() < space.depth())
   }
 }
 

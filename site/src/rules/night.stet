@@ -5,7 +5,7 @@ import ./crew { Job, Valet }
 import ./guests { Guest }
 import ./line
 import ./lot { Layout, Space }
-import ./roads { RoadMap }
+import ./roads { Road, RoadMap, end_of }
 import ./routes { Route, Routes }
 import ./steering { Move, Node, drive }
 import ./tickets { Ticket, TicketBook }
@@ -78,18 +78,26 @@ fn is_in_order_of_arrival(guests: [Guest]) -> Bool {
 }
 
 // What neither time nor an order can change: the lot, the guests and when they leave, which car a
-// ticket is for, and when a car was handed over.
-spec fn carries_on(before: Night, after: Night) -> Bool {
+// ticket is for, and when a car was handed over. And only the car that was `moved` changes spaces.
+spec fn carries_on_moving(before: Night, after: Night, moved: Int?) -> Bool {
   after.layout == before.layout
+    and identical(after.map, before.map)
     and after.guests == before.guests
     and (every ticket: Ticket {
       before.tickets.car_for(ticket) is none
         or after.tickets.car_for(ticket) == before.tickets.car_for(ticket)
     })
     and (every car, berth in before.berths {
-      berth is not :sent_home(_) or after.berths[car] == berth
+      match berth {
+        :sent_home(_) => after.berths[car] == berth
+        :in_space(_) =>
+          after.berths[car] == berth or after.berths[car] is :sent_home(_) or car == moved
+        :expected | :in_line(_) => true
+      }
     })
 }
+
+spec fn carries_on(before: Night, after: Night) -> Bool { carries_on_moving(before, after, none) }
 
 // No car touches a wall of the lot, at any second.
 pub proof fn cars_miss_the_walls(night: Night, car: Int, time: Int) {
@@ -102,6 +110,7 @@ pub proof fn cars_miss_the_walls(night: Night, car: Int, time: Int) {
 pub fn Night.new(layout: Layout, guests: [Guest], start: Int) -> Night {
   require is_in_order_of_arrival(guests) and guests.all(guest => guest.arrives_at > start)
   claim result.layout == layout and result.guests == guests and result.now == start
+  claim result.has_every_jam_marked()
 
   Night {
     layout,
@@ -150,15 +159,35 @@ pub fn Night.next_event(self) -> Int? {
 // The night turns out the same whatever size its steps are.
 pub fn Night.advance_to(edit self, time: Int) {
   claim carries_on(old self, self) and @now == max(old @now, time)
+  claim if (old self).has_every_jam_marked() { @has_every_jam_marked() }
 
   while @next_event() is some(next) and next <= time {
     invariant carries_on(old self, self) and old @now <= @now <= max(old @now, time)
+
+    invariant if (old self).has_every_jam_marked() { @has_every_jam_marked() }
 
     @admit_arrivals_by(next)
     @fetch_cars()
   }
 
   @now = max(@now, time)
+}
+
+// The roads take the car from its space to `goal`, and cross neither the stand nor a space that
+// another car has.
+spec fn Night.is_clear_way(self, car: Int, way: [Road], goal: Node) -> Bool {
+  origin = @space_of(car) else return false
+  place = @map.spaces.get(origin) else return false
+  start = @map.numbers.get(place.node) else return false
+  @map.has_way(start, way) and @map.numbers.get(goal) == end_of(start, way) and every road in way {
+    every space in road.crosses {
+      space == origin or (space != lot.stand_space and @car_in(space) is none)
+    }
+  }
+}
+
+spec fn Night.has_clear_way(self, car: Int, goal: Node) -> Bool {
+  any way: List<Road> { @is_clear_way(car, way, goal) }
 }
 
 // The free spaces that this car could be sent to, whether or not the way is clear.
@@ -168,6 +197,19 @@ pub fn Night.options(self, car: Int) -> List<Option> {
   }
 
   claim result.is_empty() or @space_of(car) is not none
+  claim every space in 0..@map.spaces.size {
+    if @space_of(car) is not none and space != lot.stand_space and @car_in(space) is none {
+      result.any(option => option.space == space)
+    }
+  }
+
+  // A space is cut off only if there's no clear way to it, and then some other car is marked.
+  claim every option in result {
+    0 <= option.space < @map.spaces.size
+      and (option.route.is_clear() or not @has_clear_way(car, @map.spaces[option.space].node))
+      and option.route.is_clear() == option.blockers.is_empty()
+      and not option.blockers.has(car)
+  }
 
   origin = @space_of(car) else return []
   routes = @routes_from(origin)
@@ -183,7 +225,18 @@ pub fn Night.options(self, car: Int) -> List<Option> {
 
 // Has a valet move the car. It returns false, and does nothing, unless there's a clear way there.
 pub fn Night.park(edit self, car: Int, space: Int) -> Bool {
-  claim carries_on(old self, self) and @now == old @now
+  spec is_free = 0 <= space < old @map.spaces.size
+    and space != lot.stand_space
+    and (old self).car_in(space) is none
+  claim if is_free and (old self).has_clear_way(car, (old @map.spaces)[space].node) { result }
+  claim if result {
+    is_free and (@space_of(car) == space or @berths[car] is :sent_home(_))
+  } else {
+    identical(self, old self)
+  }
+
+  claim carries_on_moving(old self, self, car) and @now == old @now
+  claim if result { @has_every_jam_marked() }
 
   option = @options(car).first_where(option => option.space == space) else return false
   if not option.route.is_clear() { return false }
@@ -196,6 +249,18 @@ pub fn Night.park(edit self, car: Int, space: Int) -> Bool {
 }
 
 fn Night.routes_from(self, origin: Int, depth_limit: Int = Int.max_value()) -> Routes {
+  claim every car in 0..@guests.size {
+    every goal: Node {
+      if @space_of(car) == origin and @has_clear_way(car, goal) {
+        @map.numbers.get(goal) is some(node) and result.reaches(node)
+      }
+    }
+  }
+
+  claim every space: Int {
+    if result.meets(space) { space != origin and @car_in(space) is not none }
+  }
+
   is_taken = List.filled_by(@spaces().size, space => @car_in(space) is not none)
   Routes(@map, origin, is_taken, depth_limit: depth_limit)
 }
@@ -251,6 +316,28 @@ spec fn Night.is_wanted(self, car: Int) -> Bool {
   0 <= car < @guests.size and @guests[car].has_left(@now) and @berths[car] is not :sent_home(_)
 }
 
+// A wanted car is only still here if it has no clear way to the curb, and then it's in `jams`, with
+// at least one other car marked.
+spec fn Night.has_every_jam_marked(self) -> Bool {
+  (every car in 0..@guests.size { not @is_wanted(car) or @jams.any(jam => jam.car == car) })
+    and every jam in @jams {
+      @is_wanted(jam.car)
+        and not @has_clear_way(jam.car, lot.curb)
+        and not jam.blockers.is_empty()
+        and not jam.blockers.has(jam.car)
+    }
+}
+
+// The route is clear if any is, and only other cars' spaces block it.
+spec fn Night.is_fair_route(self, car: Int, route: Route) -> Bool {
+  (route.is_clear() or not @has_clear_way(car, lot.curb))
+    and every space in route.blockers { @car_in(space) is some(other) and other != car }
+}
+
+spec fn Night.are_fair(self, known: Map<Int, Route>) -> Bool {
+  every car, route in known { @is_fair_route(car, route) }
+}
+
 // The tickets of the guests whose cars haven't been sent for, starting with the longest wait.
 fn Night.tickets_handed_in(self) -> List<Ticket> {
   List
@@ -269,14 +356,19 @@ fn Night.wanted_cars(self) -> List<Int> {
 
 // Sends for every wanted car that can get out. One that leaves may free another.
 fn Night.fetch_cars(edit self) {
+  claim @has_every_jam_marked()
   claim carries_on(old self, self) and @now == old @now
 
   loop {
     invariant carries_on(old self, self) and @now == old @now
 
-    wanted = @wanted_cars()
     var known = Map<Int, Route>()
-    @jams = wanted.map(car => @way_out(car, edit known))
+    @jams = @wanted_cars().map(car => {
+      invariant @are_fair(known)
+
+      @way_out(car, edit known)
+    })
+
     free = copy @jams.first_where(jam => jam.blockers.is_empty()) else return
     @send_home(free.car, free.moves)
   }
@@ -284,17 +376,24 @@ fn Night.fetch_cars(edit self) {
 
 // `known` has the routes to the curb that have been found so far, since jams often share blockers.
 fn Night.way_out(self, car: Int, edit known: Map<Int, Route>) -> Jam {
-  claim result.car == car
+  proved require @are_fair(known)
+  claim @are_fair(known)
+  claim result.car == car and not result.blockers.has(car)
+  claim result.blockers.is_empty() or not @has_clear_way(car, lot.curb)
 
   if @space_of(car) is none {
     return Jam { car, blockers: @line().filter(other => other < car).reversed() }
   }
 
   route = @route_to_curb(car, edit known)
+  spec is_clear = route.is_clear()
   var blockers = @cars_on(route), crosses = route.crosses, checked = 0
 
   // A blocker may be hemmed in by a car that the wanted one could have squeezed past.
   while checked < blockers.size {
+    invariant @are_fair(known) and not blockers.has(car)
+    invariant blockers.is_empty() == is_clear
+
     theirs = @route_to_curb(blockers[checked], edit known)
     blockers.append(@cars_on(theirs).filter(other => other != car and not blockers.has(other)))
     crosses.extend(theirs.crosses)
@@ -306,6 +405,10 @@ fn Night.way_out(self, car: Int, edit known: Map<Int, Route>) -> Jam {
 
 // A car only ever waits for cars that are less deep, so no two can be waiting for each other.
 fn Night.route_to_curb(self, car: Int, edit known: Map<Int, Route>) -> Route {
+  proved require @are_fair(known)
+  claim @are_fair(known)
+  claim @is_fair_route(car, result)
+
   origin = @space_of(car) else panic("only a car in a space has a route")
   if not known.has(car) {
     known[car] = @routes_from(origin, depth_limit: @spaces()[origin].depth()).to(@map, lot.curb)

@@ -9,6 +9,16 @@ pub data Road { move: Move, to: Int, crosses: List<Int> }
 // `roads` lists the moves that start at each node, and `numbers` says where a node is in that list.
 pub data RoadMap { spaces: List<Space>, numbers: Map<Node, Int>, roads: List<List<Road>> }
 
+// The number of the node that these roads end at, for a car that sets off from node `start`.
+pub spec fn end_of(start: Int, way: [Road]) -> Int { way.last()?.to else start }
+
+// Each of the roads is on the map, and starts where the one before it ends.
+pub spec fn RoadMap.has_way(self, start: Int, way: [Road]) -> Bool {
+  every i, road in way {
+    @roads.get(if i == 0 { start } else { way[i - 1].to }) is some(leaving) and leaving.has(road)
+  }
+}
+
 type Ground = barred | open | space(Int)
 
 // A move from the origin, and the cells that the car passes over.

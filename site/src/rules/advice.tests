@@ -67,6 +67,33 @@ fn expect_rules_kept(night: Night) {
   }
 }
 
+// The record of who is where agrees with the timetable that the picture is drawn from.
+fn expect_cars_where_recorded(night: Night) {
+  end = night.last_move()
+  for car, berth in night.berths {
+    pose = night.traffic.pose_of(car, end)
+    match berth {
+      :in_space(space) => expect pose == night.spaces()[space].node.pose()
+      :in_line(_) => expect night.spaces().all(space => pose != space.node.pose())
+      :expected | :sent_home(_) => expect pose is none
+    }
+  }
+
+  // A wanted car that's still in the line is behind just the cars that came before it.
+  for jam in night.jams.filter(jam => night.space_of(jam.car) is none) {
+    expect jam.blockers.reversed() + [jam.car] == night.line()[..jam.blockers.size + 1]
+  }
+}
+
+// What has been watched stays as it was, so the replay shows the night that was played.
+fn expect_past_unchanged(before: Night, after: Night) {
+  for car, legs in after.traffic.tracks {
+    booked = before.traffic.tracks[car].size
+    expect legs[..booked] == before.traffic.tracks[car]
+    expect legs[booked..].all(leg => leg.start >= after.now)
+  }
+}
+
 test "the valets get everyone home" {
   set_time_limit(120s)
   var night = new_night(Occasion.all[each(0..3)], each(1, 2, 3))
@@ -81,9 +108,19 @@ test "the valets get everyone home" {
 
 test "so does a player who does nothing, or sends any car anywhere" {
   set_time_limit(120s)
-  (seed, orders_per_event) = (each(0..4), each(0, 1, 3))
-  var night = new_night(Occasion.all[seed % 3], seed), rng = random.new(seed)
+  seed = each(0..4)
+  play_at_random(Occasion.all[seed % 3], seed, each(0, 1, 3))
+}
+
+test "and so does one who has any guests at all to dinner" (seed: Int) {
+  set_time_limit(120s)
+  play_at_random(:dinner, seed, 3)
+}
+
+fn play_at_random(occasion: Occasion, seed: Int, orders_per_event: Int) {
+  var night = new_night(occasion, seed), rng = random.new(seed)
   while night.next_event() is some(time) {
+    before = copy night
     night.advance_to(time)
     for _ in 0..orders_per_event {
       anyone = rng.below(night.guests.size)
@@ -91,6 +128,9 @@ test "so does a player who does nothing, or sends any car anywhere" {
       option = rng.choice(night.options(car)) else continue
       expect night.park(car, option.space) == option.blockers.is_empty()
     }
+
+    expect_cars_where_recorded(night)
+    expect_past_unchanged(before, night)
   }
 
   night.advance_to(night.last_move())

@@ -60,6 +60,8 @@ pub type Night {
   claim every car, guest in @guests {
     every leg in @traffic.tracks[car] { not leg.is_farewell or leg.start > guest.leaves_at }
   }
+  // The car that was sent for is one that really drives away.
+  claim every car, berth in @berths { berth is not :sent_home(_) or @traffic.is_leaving(car) }
   // A space holds one car at most.
   claim every a, berth in @berths {
     every b in 0..a { berth is not :in_space(_) or @berths[b] != berth }
@@ -434,7 +436,7 @@ fn Night.send_home(edit self, car: Int, moves: [Move]) {
 fn Night.assign(edit self, car: Int, space: Int?, poses: [Box], seconds_driven: Int) -> Int {
   proved require space is not none or @is_wanted(car)
   claim identical(self, Night { ..old self, traffic: @traffic, valets: @valets })
-  claim result > @now + seconds_driven
+  claim result > @now + seconds_driven and @traffic.is_leaving(car) == (space is none)
 
   approaches = @valets.map(valet => valet.approach(poses[0], @now))
   soonest = approaches.min_by(walk => walk.end()) else panic("there are no valets")
@@ -452,7 +454,7 @@ fn Night.assign(edit self, car: Int, space: Int?, poses: [Box], seconds_driven: 
 fn Night.book_soonest(edit self, car: Int, take leg: Leg) -> Int {
   proved require not leg.is_farewell or (@is_wanted(car) and leg.start > @now)
   claim identical(self, Night { ..old self, traffic: @traffic })
-  claim result >= old leg.start
+  claim result >= old leg.start and @traffic.is_leaving(car) == old leg.is_farewell
 
   quiet = @last_move()
   leg.start = max(leg.start, @traffic.free_from(car))

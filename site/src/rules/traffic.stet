@@ -78,6 +78,10 @@ pub fn Traffic.pose_of(self, car: Int, time: Int) -> Box? {
   pose_at(@tracks[car], time)
 }
 
+pub spec fn Traffic.is_leaving(self, car: Int) -> Bool {
+  @tracks.get(car) is some(legs) and legs.last() is some(leg) and leg.is_farewell
+}
+
 // The first second at which the car could start another leg.
 pub fn Traffic.free_from(self, car: Int) -> Int {
   if @tracks[car].last() is some(leg) { leg.end() + 1 } else { 0 }

@@ -6,8 +6,8 @@ import ./box { Box, Point }
 // The grid's spacing, in centimeters. A parking space is two cells by four.
 pub const cell = 130
 
-pub const car_length = 460.0
-pub const car_width = 176.0  // This includes the mirrors.
+pub const car_length = 460
+pub const car_width = 176  // This includes the mirrors.
 pub const turning_radius = 390.0
 const axle_to_center = 130.0
 
@@ -116,7 +116,7 @@ fn Move.stance_after(self, distance: F64) -> Stance {
 pub fn Move.pose_after(self, distance: F64) -> Box {
   stance = @stance_after(distance)
   (cos, sin) = (stance.angle.cos(), stance.angle.sin())
-  (half_length, half_width) = (car_length / 2.0 + end_margin, car_width / 2.0 + side_margin)
+  (half_length, half_width) = (F64(car_length / 2) + end_margin, F64(car_width / 2) + side_margin)
   Box {
     center: nearest_point(stance.x + cos * axle_to_center, stance.y + sin * axle_to_center),
     ahead: nearest_point(cos * half_length, sin * half_length),

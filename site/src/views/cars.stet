@@ -1,6 +1,7 @@
 // A car from above, and where to put it.
 import ../rules/box { Box }
-import ../rules/guests { Car, Model }
+import ../rules/guests { Car }
+import ../rules/shapes { shape_of }
 import ../rules/traffic { Traffic }
 
 pub type Motion = still | forward | backward
@@ -37,18 +38,7 @@ fn motion_between(from: Box, to: Box) -> Motion {
   if progress == 0 { :still } else if progress > 0 { :forward } else { :backward }
 }
 
-// Each is drawn at the origin, facing east, and inside 460 by 176. `back` and `front` are the ends
-// of the body, and `glass` and `roof` are the ends of the windows and of what's between them.
-data Shape { back: Int, front: Int, glass: (Int, Int), roof: (Int, Int) }
-
-table shape_of(model: Model) -> Shape {
-  :hatchback   => Shape { back: -205, front: 205, glass: (-185, 112), roof: (-148, 52) }
-  :wagon       => Shape { back: -230, front: 230, glass: (-214, 122), roof: (-190, 66) }
-  :pickup      => Shape { back: -230, front: 230, glass: (-36, 128), roof: (-20, 80) }
-  :sedan       => Shape { back: -228, front: 228, glass: (-152, 112), roof: (-100, 48) }
-  :convertible => Shape { back: -220, front: 228, glass: (-128, 84), roof: (-120, 46) }
-}
-
+// A car is drawn at the origin, facing east.
 fn outline(back: Int, front: Int) -> Text {
   "M {back + 36} -80 H {front - 76} Q {front} -80 {front} -26 V 26 Q {front} 80 {front - 76} 80"
     + " H {back + 36} Q {back} 80 {back} 44 V -44 Q {back} -80 {back + 36} -80"

@@ -38,8 +38,8 @@ view Preview(option: Option) {
 view Outline(pose: Box) {
   <rect
     transform={placed_at(pose).transform()}
-    x={-car_length / 2.0}
-    y={-car_width / 2.0}
+    x={-car_length / 2}
+    y={-car_width / 2}
     width={car_length}
     height={car_width}
     rx="50"

@@ -1,4 +1,5 @@
 // What guests say as they hand over their keys, and when that means they'll be back for them.
+// Each needs a reading in remarks.tests, which holds its span to its words and to the program.
 import ./evening { Span, at }
 
 pub data Remark { words: Text, span: Span } where span.from < span.to

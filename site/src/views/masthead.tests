@@ -44,6 +44,11 @@ test "walking out asks first, and stops the clock until it's answered" {
   expect time_on(tab) == "5:45" and tab.texts(css(".serial")) == ["No. 001"]
 }
 
+test "the program gives the times that the remarks are read against" {
+  tab = start_dinner()
+  expect tab.texts(css(".program li")) == Highlight.all.map(it => "{it.label} {clock(it.time)}")
+}
+
 test "the program shows the span of the car in hand, in the right place" {
   set_time_limit(120s)
   tab = start_dinner()

@@ -49,6 +49,12 @@ live next_event = @night.next_event()
 live last_move = @night.last_move()
 live is_deciding = @phase == :playing and (@hand is not none or not @night.jams.is_empty())
 
+// The clock never passes an arrival or a departure that the night hasn't dealt with.
+tested claim (@next_event else Int.max_value()) > @second
+
+// The replay aside, the night never runs ahead of the clock either.
+tested claim @phase == :replay or @night.now <= @second
+
 // A newcomer gets as long as it takes to read the first ticket.
 pub live is_waiting_for_first_choice = @phase == :playing
   and @night.space_of(0) == lot.stand_space

@@ -50,6 +50,7 @@ pub type Guest {
 // `whim` is any number, and picks the second of the span at which the guest leaves.
 pub fn Guest.new(name: Str, car: Car, remark: Remark, arrives_at: Int, whim: u32) -> Guest {
   require arrives_at < remark.span.from
+  claim result.remark == remark and result.arrives_at == arrives_at
 
   span = remark.span
   Guest { name, car, remark, arrives_at, leaves_at: span.from + whim % (span.to - span.from + 1) }

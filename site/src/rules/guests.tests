@@ -20,6 +20,7 @@ test "every guest is different, and arrives in turn and well before leaving" (
   expect Set.of(guests.map(guest => guest.name)).size == guests.size
   expect Set.of(guests.map(guest => guest.car.words())).size == guests.size
   expect Set.of(guests.map(guest => guest.remark.words)).size == guests.size
+  expect guests.all(guest => remarks.has(guest.remark))
   expect guests[0].arrives_at == occasion.doors_open
   expect every i in 1..guests.size { guests[i - 1].arrives_at < guests[i].arrives_at }
   expect guests.all(guest => guest.leaves_at >= guest.arrives_at + 30 * 60)

@@ -15,6 +15,12 @@ const waiting_spots = 10
 pub type Whereabouts = away | going_in(Point) | inside | waiting(Point) | getting_in(Point)
 
 pub fn whereabouts(night: Night, guest: Int, time: Int) -> Whereabouts {
+  // Nobody is seen coming out before the remark's span, or is still in the hall at its end.
+  spec span = night.guests[guest].remark.span
+  claim if result is :waiting(_) | :getting_in(_) { time >= span.from }
+  claim if result is :going_in(_) | :inside { time < span.to }
+  claim if time == night.guests[guest].leaves_at { result is :waiting(_) }
+
   if night.guests[guest].has_left(time) { return on_the_way_home(night, guest, time) }
 
   // A guest steps out wherever the line first stops, and leaves the car to the valets.

@@ -17,6 +17,22 @@ fn stub(tab: BrowserTab, row: Int) -> List<Text> {
   tab.texts(css("tbody tr:nth-of-type({row}) td"))
 }
 
+fn minutes_of(time: Str) -> Int {
+  (hour, minutes) = time.cut(':')
+  60 * (hour.to_int() else panic("no hour")) + (minutes?.to_int() else panic("no minutes"))
+}
+
+// There's one stub for each ticket and each guest, and everyone left within the span beside it.
+fn expect_stubs_keep_the_rules(tab: BrowserTab) {
+  stubs = List.filled_by(16, row => stub(tab, row + 1))
+  expect stubs.filter_map(cells => cells[0].to_int()).sorted() == List.filled_by(16, i => i + 1)
+  expect Set.of(stubs.map(cells => cells[1])).size == 16
+  for cells in stubs {
+    (from, to) = cells[3].cut_text("–")
+    expect minutes_of(from) <= minutes_of(cells[4]) <= minutes_of(to else "")
+  }
+}
+
 test "the receipt adds up the stubs, and the fines can swallow all the tips" {
   set_time_limit(120s)
   tab = finish_lazily()
@@ -37,6 +53,7 @@ test "the receipt adds up the stubs, and the fines can swallow all the tips" {
     "5 min",
     "$6 of $6",
   ]
+  expect_stubs_keep_the_rules(tab)
   expect stub(tab, 12)[3..] == ["10:00–10:30", "10:24", "16 min", "$4 of $15"]
 
   tab.click("Same guests again")

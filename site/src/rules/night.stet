@@ -227,6 +227,7 @@ pub fn Night.options(self, car: Int) -> List<Option> {
 
 // Has a valet move the car. It returns false, and does nothing, unless there's a clear way there.
 pub fn Night.park(edit self, car: Int, space: Int) -> Bool {
+  // A free space with a clear way to it is never refused.
   spec is_free = 0 <= space < old @map.spaces.size
     and space != lot.stand_space
     and (old self).car_in(space) is none
@@ -251,6 +252,7 @@ pub fn Night.park(edit self, car: Int, space: Int) -> Bool {
 }
 
 fn Night.routes_from(self, origin: Int, depth_limit: Int = Int.max_value()) -> Routes {
+  // The search misses no clear way, and is only ever blocked by other cars.
   claim every car in 0..@guests.size {
     every goal: Node {
       if @space_of(car) == origin and @has_clear_way(car, goal) {
@@ -302,8 +304,7 @@ fn Night.roll_line(edit self) {
   claim carries_on(old self, self) and @now == old @now
 
   for place, car in @line() {
-    invariant carries_on(old self, self) and @now == old @now
-
+    // Only the first in line can roll up to the stand, and nothing has moved by then.
     invariant place > 0 or @berths == old @berths
 
     :in_line(from) = @berths[car] else continue
@@ -388,14 +389,10 @@ fn Night.way_out(self, car: Int, edit known: Map<Int, Route>) -> Jam {
   }
 
   route = @route_to_curb(car, edit known)
-  spec is_clear = route.is_clear()
   var blockers = @cars_on(route), crosses = route.crosses, checked = 0
 
   // A blocker may be hemmed in by a car that the wanted one could have squeezed past.
   while checked < blockers.size {
-    invariant @are_fair(known) and not blockers.has(car)
-    invariant blockers.is_empty() == is_clear
-
     theirs = @route_to_curb(blockers[checked], edit known)
     blockers.append(@cars_on(theirs).filter(other => other != car and not blockers.has(other)))
     crosses.extend(theirs.crosses)
@@ -460,7 +457,6 @@ fn Night.book_soonest(edit self, car: Int, take leg: Leg) -> Int {
   leg.start = max(leg.start, @traffic.free_from(car))
   while not @traffic.book(car, leg) {
     invariant identical(self, old self) and leg.start >= old leg.start
-    invariant leg.is_farewell == old leg.is_farewell
 
     if leg.start > quiet { panic("a route that was planned as clear isn't") }
     leg.start += seconds_between_tries

@@ -200,4 +200,5 @@ test "on any lot, a wanted car is held only if it has no way out, and goes once 
   )
   cleared.advance_to(at(9, 0))
   expect cleared.handed_over_at(0) is not none
+  expect marked.all(car => cleared.handed_over_at(car) is not none)
 }

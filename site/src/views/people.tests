@@ -1,0 +1,30 @@
+import test_tabs { BrowserTab, becomes_true, css, role, wait }
+import ../helpers { park_arrivals, start_dinner }
+import ./hall { seat_of }
+
+with test_tabs
+
+fn time_on(tab: BrowserTab) -> Text { tab.texts(role(:timer)).join("") }
+
+fn is_seated(tab: BrowserTab, guest: Int) -> Bool {
+  seat = seat_of(guest)
+  tab.count(css(".guest[transform='translate({seat.x} {seat.y})']")) == 1
+}
+
+test "a guest is drawn in her seat until the minute that she leaves, and outside from then on" {
+  set_time_limit(120s)
+  tab = start_dinner()
+  park_arrivals(tab, [("Prof. Okafor", "A1"), ("Mrs. Ivanova", "B1"), ("Ms. Pemberton", "C1")])
+
+  // Ms. Pemberton's remark means 8:00 to 8:15, and she's the first to leave, at 8:09.
+  expect becomes_true(5m, () => time_on(tab) == "7:59")
+  figures = tab.count(css(".guest"))
+  while time_on(tab) != "8:09" {
+    expect is_seated(tab, 2) and tab.count(css(".bubble")) == 0
+    wait(250ms)
+  }
+
+  expect becomes_true(5s, () => time_on(tab) == "8:10")
+  expect not is_seated(tab, 2) and tab.texts(css(".bubble")) == ["$6"]
+  expect is_seated(tab, 0) and is_seated(tab, 1) and tab.count(css(".guest")) == figures
+}

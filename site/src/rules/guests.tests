@@ -32,3 +32,17 @@ test "just before eight, there are more cars than stalls" (occasion: Occasion, s
     guest_list(occasion, seed).count(guest => guest.arrives_at <= time and not guest.has_left(time))
   expect inside > occasion.layout.stall_count()
 }
+
+fn guest_who_says(words: Str, guests: [Guest]) -> Guest {
+  guests.first_where(guest => guest.remark.words.contains(words)) else panic("nobody says that")
+}
+
+test "the host who'll be the last one out leaves after the drummer" {
+  guests = guest_list(:gala, 2)
+  drummer = guest_who_says("I'm the drummer", guests)
+  expect guest_who_says("the last one out", guests).leaves_at > drummer.leaves_at
+}
+
+test "the couple who wouldn't miss the last few songs stay until the band stops" {
+  expect guest_who_says("the last few songs", guest_list(:gala, 2)).leaves_at >= at(11, 30)
+}

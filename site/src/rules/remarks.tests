@@ -129,6 +129,28 @@ test "every remark has a reading, and its span agrees with each time that its wo
   expect remarks.filter(said => not means_what_it_says(said)).map(said => said.words) == []
 }
 
+// A reading is chosen by hand, and can be fitted to a wrong span. The next two tests use none.
+const ways_to_stay_for_something: List<Text> = [
+  "wouldn't miss", "hear the", "have cake", "slice of", "seen it", "we'll dance", "one dance",
+  "i'm giving", "i draw", "i'm here for", "after the", "get rid of me", "pack the",
+]
+
+test "whoever speaks of staying for something is still there when it comes" {
+  phrase = each(ways_to_stay_for_something)
+  staying = remarks.filter(said => said.words.lower_ascii().contains(phrase))
+  expect not staying.is_empty()
+  expect staying.filter(said => said.span.from < times_in(said.words)[0]).map(it => it.words) == []
+}
+
+test "whoever speaks of being the last one leaves after anyone else could" {
+  lasts = remarks.filter(said => said.words.contains("last one"))
+  expect not lasts.is_empty()
+  for last in lasts {
+    rivals = remarks.filter(other => other != last and other.span.to >= last.span.from)
+    expect rivals.map(said => said.words) == []
+  }
+}
+
 test "the program runs in order, and everyone leaves between the speeches and midnight" {
   expect every i in 1..Highlight.all.size { Highlight.all[i - 1].time < Highlight.all[i].time }
   expect remarks.all(said => Highlight.speeches.time <= said.span.from and said.span.to < at(12, 0))

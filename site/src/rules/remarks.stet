@@ -46,10 +46,10 @@ pub const remarks: List<Remark> = [
   remark(at(10, 45), at(11, 15), "Oh, elevenish."),
   remark(at(11, 0), at(11, 20), "I'm driving my brother, and he leaves when the bar shuts."),
   remark(at(11, 0), at(11, 30), "The hotel locks its doors at half past eleven."),
-  remark(at(11, 10), at(11, 30), "We wouldn't miss the last few songs for anything."),
+  remark(at(11, 30), at(11, 40), "We wouldn't miss the last few songs for anything."),
   remark(at(11, 30), at(11, 45), "They'll have to turn the lights on to get rid of me."),
   remark(at(11, 30), at(11, 55), "I'm the drummer. Then I have to pack the drums."),
-  remark(at(11, 35), at(11, 55), "It's my party. I'll be the last one out."),
+  remark(at(11, 56), at(11, 59), "It's my party. I'll be the last one out."),
   remark(at(8, 0), at(9, 30), "I feel a headache coming. I won't make it to the band."),
   remark(at(8, 45), at(10, 15), "Sometime between the cake and the raffle. It depends who's here."),
   remark(at(9, 30), at(11, 0), "If the band's bad, right away. If it's good, last call."),

@@ -105,7 +105,7 @@ const readings: List<(Text, List<Sense>)> = [
   ("elevenish", [:about]),
   ("he leaves when", [:for_at_most(30)]),
   ("locks its doors", [:just_before]),
-  ("wouldn't miss", [:just_before]),
+  ("wouldn't miss", [:soon_after]),
   ("get rid of me", [:soon_after]),
   ("I'm the drummer", [:soon_after]),
   ("It's my party", [:soon_after]),

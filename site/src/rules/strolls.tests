@@ -22,3 +22,10 @@ test "whichever spot they waited on, guests are in the car before it pulls away"
     expect whereabouts(night, guest, handed_over + 45) == :away
   }
 }
+
+test "a guest whose car never gets into the picture still goes to the party" {
+  var night = night_of(List.filled_by(8, car => (at(6, car), at(11, 0))))
+  night.advance_to(at(10, 0))
+  expect night.traffic.pose_of(7, night.now) is none
+  expect whereabouts(night, 7, night.now) == :inside
+}

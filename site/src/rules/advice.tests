@@ -49,7 +49,7 @@ fn expect_rules_kept(night: Night) {
     expect night.traffic.pose_of(car, handed_over) == lot.curb.pose()
     expect night.tickets.car_for(night.tickets.ticket_for(car) else panic("no ticket")) == car
     expect handed_over > guest.leaves_at and guest.remark.span.has(guest.leaves_at)
-    expect whereabouts(night, car, guest.remark.span.from - 1) is not :waiting(_)
+    expect whereabouts(night, car, guest.remark.span.from - 1) == :inside
     expect whereabouts(night, car, guest.leaves_at) is :waiting(_)
     expect whereabouts(night, car, guest.remark.span.to) != :inside
   }

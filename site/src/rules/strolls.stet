@@ -1,5 +1,6 @@
 // Where a guest is on foot: going in, in the hall, or waiting by the curb.
 import ./box { Point }
+import ./evening { minute }
 import ./footpath { Walk, drivers_door }
 import ./lot
 import ./night { Night }
@@ -12,6 +13,9 @@ const hurrying_speed = 26
 const terrace = 9 * cell / 2
 const waiting_spots = 10
 
+// However long the line is, no guest sits in it for more than this.
+const patience = 15 * minute
+
 pub type Whereabouts = away | going_in(Point) | inside | waiting(Point) | getting_in(Point)
 
 pub fn whereabouts(night: Night, guest: Int, time: Int) -> Whereabouts {
@@ -20,6 +24,11 @@ pub fn whereabouts(night: Night, guest: Int, time: Int) -> Whereabouts {
   claim if result is :waiting(_) | :getting_in(_) { time >= span.from }
   claim if result is :going_in(_) | :inside { time < span.to }
   claim if time == night.guests[guest].leaves_at { result is :waiting(_) }
+
+  // Whatever happens to the car, its guest goes in, and stays until it's time to leave.
+  claim if night.guests[guest].arrives_at + patience <= time < night.guests[guest].leaves_at {
+    result is :going_in(_) | :inside
+  }
 
   if night.guests[guest].has_left(time) { return on_the_way_home(night, guest, time) }
 

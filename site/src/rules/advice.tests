@@ -91,6 +91,7 @@ fn expect_past_unchanged(before: Night, after: Night) {
     booked = before.traffic.tracks[car].size
     expect legs[..booked] == before.traffic.tracks[car]
     expect legs[booked..].all(leg => leg.start >= after.now)
+    expect whereabouts(after, car, before.now) == whereabouts(before, car, before.now)
   }
 }
 

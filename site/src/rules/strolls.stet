@@ -12,6 +12,7 @@ const strolling_speed = 14
 const hurrying_speed = 26
 const terrace = 9 * cell / 2
 const waiting_spots = 10
+const down_the_street = Point { x: lot.street_east * cell, y: (lot.height + 1) * cell }
 
 // However long the line is, no guest sits in it for more than this.
 const patience = 15 * minute
@@ -31,10 +32,7 @@ pub fn whereabouts(night: Night, guest: Int, time: Int) -> Whereabouts {
   }
 
   if night.guests[guest].has_left(time) { return on_the_way_home(night, guest, time) }
-
-  // A guest steps out wherever the line first stops, and leaves the car to the valets.
-  first_leg = night.traffic.tracks[guest].first() else return :away
-  walk = walk_in(drivers_door(first_leg.last_pose()), first_leg.end())
+  walk = walk_from_car(night, guest)
   if time < walk.start {
     :away
   } else if time < walk.end() {
@@ -42,6 +40,17 @@ pub fn whereabouts(night: Night, guest: Int, time: Int) -> Whereabouts {
   } else {
     :inside
   }
+}
+
+// A guest steps out wherever the line first stops, and leaves the car to the valets. One who runs
+// out of patience before that walks up from further down the street than the picture shows.
+fn walk_from_car(night: Night, guest: Int) -> Walk {
+  gives_up = night.guests[guest].arrives_at + patience
+  if night.traffic.tracks[guest].first() is some(leg) and leg.end() <= gives_up {
+    return walk_in(drivers_door(leg.last_pose()), leg.end())
+  }
+
+  walk_in(down_the_street, gives_up)
 }
 
 fn walk_in(from: Point, start: Int) -> Walk {

@@ -18,7 +18,6 @@ test "a guest is drawn in her seat until the minute that she leaves, and outside
 
   // Ms. Pemberton's remark means 8:00 to 8:15, and she's the first to leave, at 8:09.
   expect becomes_true(5m, () => time_on(tab) == "7:59")
-  figures = tab.count(css(".guest"))
   while time_on(tab) != "8:09" {
     expect is_seated(tab, 2) and tab.count(css(".bubble")) == 0
     wait(250ms)
@@ -26,5 +25,7 @@ test "a guest is drawn in her seat until the minute that she leaves, and outside
 
   expect becomes_true(5s, () => time_on(tab) == "8:10")
   expect not is_seated(tab, 2) and tab.texts(css(".bubble")) == ["$6"]
-  expect is_seated(tab, 0) and is_seated(tab, 1) and tab.count(css(".guest")) == figures
+
+  // All 14 who have come are drawn, though the last four's cars are still out of sight.
+  expect is_seated(tab, 0) and is_seated(tab, 1) and tab.count(css(".guest")) == 14
 }

@@ -59,6 +59,18 @@ test "a double click parks one car, and leaves the next in hand" {
   expect tab.texts(css(".ticket h2")) == ["Ms. Pemberton"]
 }
 
+test "a V that's held a moment too long parks one car, and leaves the next ticket to be read" {
+  tab = start_dinner()
+  park_arrivals(tab, [("Prof. Okafor", "A1")])
+  wait(40s)
+  expect tab.texts(css(".serial")) == ["No. 002"]
+  tab.key_down("v")
+  tab.key_repeat("v")
+  tab.key_repeat("v")
+  tab.key_up("v")
+  expect tab.texts(css(".serial")) == ["No. 003"]
+}
+
 fn crossed_tickets(tab: BrowserTab) -> List<Int> {
   List
     .filled_by(16, i => i + 1)

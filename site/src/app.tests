@@ -71,6 +71,24 @@ test "a V that's held a moment too long parks one car, and leaves the next ticke
   expect tab.texts(css(".serial")) == ["No. 003"]
 }
 
+test "every key of the game acts when it goes down, and not again while it's held" {
+  key = each(commands.map(command => Text(command.keys)) + ["enter", "space"])
+  tab = start_dinner()
+  park_arrivals(tab, [("Prof. Okafor", "A1")])
+  wait(40s)
+  tab.click("Move the red sedan from A1")
+  tab.focus("Move the red sedan from A1")
+
+  before = tab.screen()
+  tab.key_down(key)
+  after = tab.screen()
+  expect after != before
+  for _ in 0..3 {
+    tab.key_repeat(key)
+    expect tab.screen() == after
+  }
+}
+
 fn crossed_tickets(tab: BrowserTab) -> List<Int> {
   List
     .filled_by(16, i => i + 1)

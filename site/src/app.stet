@@ -24,7 +24,7 @@ const commands: List<shortcuts.Command<Command>> = [
 var listener = shortcuts.Listener()
 
 fn press(key: KeyEvent) {
-  if game.phase != :playing { return }
+  if game.phase != :playing or key.repeat { return }
   command = @listener.press(key, commands) else return
   match command {
     :pause => game.set_paused(not game.is_paused)

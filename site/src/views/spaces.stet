@@ -53,8 +53,8 @@ view SpaceButton(number: Int, space: Space) {
     aria-label={label_of(@offer, space)}
     aria-disabled={@offer == :nothing}
     on.click={game.choose(number)}
-    on.keydown.enter={game.choose(number)}
-    on.keydown.space.prevent={game.choose(number)}
+    on.keydown.enter={if not event.repeat { game.choose(number) }}
+    on.keydown.space.prevent={if not event.repeat { game.choose(number) }}
     on.pointerenter={game.point_at(number)}
     on.pointerleave={game.point_at(none)}
     on.focus={game.point_at(number)}

@@ -44,6 +44,19 @@ test "walking out asks first, and stops the clock until it's answered" {
   expect time_on(tab) == "5:45" and tab.texts(css(".serial")) == ["No. 001"]
 }
 
+test "the browser asks before a half-played night is lost, and not once it's been left" {
+  tab = start_dinner()
+  tab.click("Park in A1")
+  tab.reload()
+  expect tab.browser_messages() == ["Leave site?"]
+
+  tab.click("The Wedding")
+  tab.click("Walk out")
+  tab.click("Leave")
+  tab.reload()
+  expect tab.browser_messages() == ["Leave site?"]
+}
+
 test "the program gives the times that the remarks are read against" {
   tab = start_dinner()
   expect tab.texts(css(".program li")) == Highlight.all.map(it => "{it.label} {clock(it.time)}")

@@ -101,6 +101,13 @@ fn show(next_phase: Phase, chosen: Occasion, take shown: Night, from: Int) {
   @refused_space = none
 }
 
+// A night that's half played isn't saved.
+task guard_the_night {
+  run while @phase == :playing
+
+  await router.ask_before_leaving("Walk out on this night? Its tips won't count.")
+}
+
 task run_clock {
   run while not @is_paused
 

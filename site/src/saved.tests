@@ -22,6 +22,7 @@ test "a night's take-home is kept as the best, and a worse night doesn't replace
   wait(70s)
   expect becomes_true(30s, () => tab.texts(css(".total dd")) == ["$0"])
   tab.reload()
+  expect tab.browser_messages() == []
   expect tab.count(css(".best")) == 1 and tab.has_text(css(".best"), "Best $131")
   expect tab.attribute(css(".best .stars"), "aria-label") == "2 of 3 stars"
 }

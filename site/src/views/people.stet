@@ -63,7 +63,8 @@ view Thanks(guest: Int) {
     and not has_tipped(game.night, guest, game.second - seconds_of_thanks)
 
   if @is_fresh {
-    age = F64(game.second - (game.night.handed_over_at(guest) else 0)) / F64(seconds_of_thanks)
+    tipped_at = game.night.handed_over_at(guest) else panic("a guest tipped without a car")
+    age = F64(game.second - tipped_at) / F64(seconds_of_thanks)
     tip = tip_of(game.night, guest, game.second)
     <text
       class="thanks"

@@ -13,14 +13,13 @@ pub view CarPicture(car: Car) {
 
 pub view Ticket(hand: Hand) {
   live guest = game.night.guests[hand.car]
+  live number = game.night.tickets.ticket_for(hand.car) else panic("a car in hand has no ticket")
   live can_delegate = advice.valets_choice(game.night, hand.car) is not none
 
   <article class="ticket" aria-label="Ticket" key={hand.car}>
     <header>
       <div>
-        <span class="serial">
-          "No. {(game.night.tickets.ticket_for(hand.car) else 0).zero_pad(3)}"
-        </span>
+        <span class="serial">"No. {@number.zero_pad(3)}"</span>
         <h2>{@guest.name}</h2>
         <small>"{@guest.car.words()}, tips up to ${@guest.car.model.best_tip}"</small>
       </div>

@@ -154,6 +154,18 @@ test "a buried car is dug out by moving its marked blockers, outermost first" {
   expect crossed_tickets(tab) == [] and tab.has_text(css(".curb li"), "On its way")
 }
 
+test "with two guests blocked in at once, both are flagged and both sets of blockers are marked" {
+  set_time_limit(120s)
+  tab = start_dinner()
+  reach_first_jam(tab)
+
+  // Ms. Guerrero, No. 7, comes out at 8:32. Her car is in F3, behind Nos. 9 and 12.
+  expect becomes_true(2m, () => tab.count(css(".jammed")) == 2)
+  expect tab.texts(css(".tag[data-ticket='7'] text")) == ["WANTED"]
+  expect tab.count(css(".call")) == 2 and tab.count(css(".wanted-way")) == 2
+  expect crossed_tickets(tab) == [4, 5, 9, 12]
+}
+
 test "on a phone, the page doesn't scroll sideways and every space is on the screen" {
   tab = open_tab("/")
   tab.resize(360, 740)

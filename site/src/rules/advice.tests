@@ -54,6 +54,13 @@ fn expect_rules_kept(night: Night) {
     expect whereabouts(night, car, guest.remark.span.to) != :inside
   }
 
+  // No car appears or vanishes where it could be seen to.
+  picture = lot.Area { left: 0, top: 0, right: lot.width, bottom: lot.height }.box()
+  for legs in night.traffic.tracks {
+    expect are_apart(legs[0].poses[0], picture)
+    expect are_apart(legs[legs.size - 1].last_pose(), picture)
+  }
+
   for valet in night.valets {
     expect every i in 1..valet.jobs.size { valet.jobs[i - 1].ends < valet.jobs[i].approach.start }
     expect valet.jobs.all(job => job.approach.end() < job.starts)

@@ -110,6 +110,8 @@ pub proof fn walls_are_all_but_the_pavement(layout: Layout, x: Int, y: Int) {
 
 // A space is known by its position in this list.
 pub fn Layout.spaces(self) -> List<Space> {
+  claim result.count(space => space.kind == :stall) == @stall_count()
+
   [Space { name: "the stand", kind: :stand, node: stand }]
     + @stalls()
     + @aisle_spaces()
@@ -118,8 +120,12 @@ pub fn Layout.spaces(self) -> List<Space> {
 
 // Lanes are lettered from the top, west side first. A1 is at the aisle, and A2 is behind it.
 fn Layout.stalls(self) -> List<Space> {
+  claim result.size == @stall_count() and result.all(space => space.kind == :stall)
+
   var stalls = List<Space>()
   for lane in 0..2 * @rows {
+    invariant stalls.size == min(lane, @rows) * @west_depth + max(lane - @rows, 0) * @east_depth
+
     is_west = lane < @rows
     y = lanes_north + 1 + 2 * (lane % @rows)
     for depth in 1..=(if is_west { @west_depth } else { @east_depth }) {
@@ -138,6 +144,8 @@ fn Layout.stalls(self) -> List<Space> {
 
 // These line both edges of the aisle, and leave one car's width down the middle.
 fn Layout.aisle_spaces(self) -> List<Space> {
+  claim result.all(space => space.kind == :aisle)
+
   var spaces = List<Space>()
   aisle = @aisle()
   for from_end in reverse 0..(aisle.bottom - lanes_north) / 4 {
@@ -151,6 +159,8 @@ fn Layout.aisle_spaces(self) -> List<Space> {
 }
 
 fn fire_lane() -> List<Space> {
+  claim result.all(space => space.kind == :fire_lane)
+
   var spaces = List<Space>()
   for x in [10, 14, 29, 33] {
     node = Node { x, y: drive_south - 1, heading: :east }

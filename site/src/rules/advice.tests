@@ -1,8 +1,8 @@
 import random
 import ./box { are_apart }
 import ./evening { at }
-import ./guests { Occasion, guest_list }
-import ./helpers { night_of, packed_night, space_named }
+import ./guests { Occasion }
+import ./helpers { left_to_the_valets, new_night, night_of, packed_night, space_named }
 import ./strolls { whereabouts }
 
 test "a blocker comes before an arrival, and the outer blocker before the inner one" {
@@ -37,8 +37,23 @@ test "left to themselves, the valets fill a lane from the back" {
   expect valets_choice(night, 0) == space_named(night, "D3")
 }
 
-fn new_night(occasion: Occasion, seed: Int) -> Night {
-  Night(occasion.layout, guest_list(occasion, seed), occasion.doors_open - 1)
+fn spaces_of(night: Night, cars: [Int]) -> List<Text> {
+  cars.map(car => night.spaces()[night.space_of(car) else panic("the car has no space")].name)
+}
+
+test "Aunt Bea's car is dug out through its own lane, and the next lane is left alone" {
+  night = left_to_the_valets(:gala, 57, at(8, 21) + 37)
+  [jam] = night.jams else panic("there isn't just one jam")
+  expect night.guests[jam.car].name == "Aunt Bea" and spaces_of(night, [jam.car]) == ["G4"]
+  expect spaces_of(night, jam.blockers) == ["G3", "G2", "G1", "aisle 4"]
+  expect most_pressing(night) == night.car_in(space_named(night, "aisle 4"))
+}
+
+test "Mrs. Rossi's car waits for two cars in the aisle, and not for the one across from it" {
+  night = left_to_the_valets(:wedding, 33, at(8, 42) + 49)
+  [jam] = night.jams else panic("there isn't just one jam")
+  expect night.guests[jam.car].name == "Mrs. Rossi" and spaces_of(night, [jam.car]) == ["C1"]
+  expect spaces_of(night, jam.blockers) == ["aisle 3", "aisle 1"]
 }
 
 // Checks a finished night against the brief, second by second, as someone watching it would.

@@ -1,6 +1,7 @@
-// A small night whose guests come and go at times that a test chooses.
+// Nights for the rules' tests: small ones whose times a test chooses, and the game's own.
+import ./advice
 import ./evening { Span, at }
-import ./guests { Car, Guest }
+import ./guests { Car, Guest, Occasion, guest_list }
 import ./lot { Layout }
 import ./night { Night }
 import ./remarks { Remark }
@@ -31,5 +32,22 @@ pub fn packed_night() -> Night {
     if not night.park(car, space_named(night, name)) { panic("{name} can't be reached") }
   }
 
+  night
+}
+
+// The night that `?guests=` brings, just before its doors open.
+pub fn new_night(occasion: Occasion, seed: Int) -> Night {
+  Night(occasion.layout, guest_list(occasion, seed), occasion.doors_open - 1)
+}
+
+// Valet's choice has been taken for every car that was offered before `time`, as it was offered.
+pub fn left_to_the_valets(occasion: Occasion, seed: Int, time: Int) -> Night {
+  var night = new_night(occasion, seed)
+  while night.next_event() is some(next) and next < time {
+    night.advance_to(next)
+    advice.leave_it_to_the_valets(edit night)
+  }
+
+  night.advance_to(time)
   night
 }

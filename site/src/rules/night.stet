@@ -1,5 +1,6 @@
 // One night at the hall. Whatever the valets are asked to do is planned and booked there and then,
 // so nothing has to be worked out between one arrival, departure or order and the next.
+import ./blockers { are_just_enough_to_leave, are_just_enough_to_reach }
 import ./box { Box, are_apart }
 import ./crew { Job, Valet }
 import ./guests { Guest }
@@ -176,20 +177,26 @@ pub fn Night.advance_to(edit self, time: Int) {
 }
 
 // The roads take the car from its space to `goal`, and cross neither the stand nor a space that
-// another car has.
-spec fn Night.is_clear_way(self, car: Int, way: [Road], goal: Node) -> Bool {
+// another car has, unless that's one of the cars that have `gone`.
+spec fn Night.is_clear_way(self, car: Int, way: [Road], goal: Node, gone: [Int]) -> Bool {
   origin = @space_of(car) else return false
   place = @map.spaces.get(origin) else return false
   start = @map.numbers.get(place.node) else return false
   @map.has_way(start, way) and @map.numbers.get(goal) == end_of(start, way) and every road in way {
     every space in road.crosses {
-      space == origin or (space != lot.stand_space and @car_in(space) is none)
+      space == origin or (space != lot.stand_space and not @is_taken(space, gone))
     }
   }
 }
 
-spec fn Night.has_clear_way(self, car: Int, goal: Node) -> Bool {
-  any way: List<Road> { @is_clear_way(car, way, goal) }
+pub spec fn Night.has_way_without(self, car: Int, goal: Node, gone: [Int]) -> Bool {
+  any way: List<Road> { @is_clear_way(car, way, goal, gone) }
+}
+
+spec fn Night.has_clear_way(self, car: Int, goal: Node) -> Bool { @has_way_without(car, goal, []) }
+
+fn Night.is_taken(self, space: Int, gone: [Int]) -> Bool {
+  0 <= space < @spaces().size and @car_in(space) is some(car) and not gone.has(car)
 }
 
 // The free spaces that this car could be sent to, whether or not the way is clear.
@@ -211,6 +218,12 @@ pub fn Night.options(self, car: Int) -> List<Option> {
       and (option.route.is_clear() or not @has_clear_way(car, @map.spaces[option.space].node))
       and option.route.is_clear() == option.blockers.is_empty()
       and not option.blockers.has(car)
+  }
+
+  // Every marked car has to move, and moving them all is enough.
+  claim every option in result {
+    option.blockers.is_empty()
+      or are_just_enough_to_reach(self, car, @map.spaces[option.space].node, option.blockers)
   }
 
   origin = @space_of(car) else return []
@@ -320,7 +333,7 @@ spec fn Night.is_wanted(self, car: Int) -> Bool {
 }
 
 // A wanted car is only still here if it has no clear way to the curb, and then it's in `jams`, with
-// at least one other car marked.
+// at least one other car marked. If it's parked, they're just the ones that have to move.
 spec fn Night.has_every_jam_marked(self) -> Bool {
   (every car in 0..@guests.size { not @is_wanted(car) or @jams.any(jam => jam.car == car) })
     and every jam in @jams {
@@ -328,6 +341,7 @@ spec fn Night.has_every_jam_marked(self) -> Bool {
         and not @has_clear_way(jam.car, lot.curb)
         and not jam.blockers.is_empty()
         and not jam.blockers.has(jam.car)
+        and (@space_of(jam.car) is none or are_just_enough_to_leave(self, jam.car, jam.blockers))
     }
 }
 

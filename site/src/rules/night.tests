@@ -202,3 +202,72 @@ test "on any lot, a wanted car is held only if it has no way out, and goes once 
   expect cleared.handed_over_at(0) is not none
   expect marked.all(car => cleared.handed_over_at(car) is not none)
 }
+
+test "a refusal doesn't name a car that there's a way round, once the others have gone" {
+  names = ["F1", "F2", "F3", "E3", "D1", "D2", "aisle 1", "aisle 2", "aisle 3"]
+  empty = night_of([])
+  taken = names.map(name => space_named(empty, name))
+  night = night_with_cars_in(empty.layout, taken, _ => at(11, 0))
+  refused = night.options(0).filter(option => option.space == space_named(night, "D3"))
+  expect refused.flat_map(option => option.blockers).map(car => names[car]) == ["D2", "F2"]
+}
+
+test "on any lot, a refused space would still be cut off if any one of its marked cars stayed" (
+  occasion: Occasion,
+  seed: Int,
+) {
+  set_time_limit(120s)
+  var rng = random.new(seed)
+  taken = draw_spaces(occasion.layout, edit rng)
+  night = night_with_cars_in(occasion.layout, taken, _ => at(11, 0))
+  for car in 0..min(taken.size, 4) {
+    for option in night.options(car) {
+      marked = option.blockers.map(other => taken[other])
+      goal = night.spaces()[option.space].node
+      for stays in marked {
+        standing = taken.filter(space => space == stays or not marked.has(space))
+        expect not reachable_from(night.map, taken[car], standing).has(goal)
+      }
+
+      // The way that's drawn goes there, and through no car that isn't marked.
+      expect option.route.moves.last()?.to() == goal
+      expect option.route.crosses.all(it => it == taken[car] or marked.has(it) or not taken.has(it))
+    }
+  }
+}
+
+// Whether the cars in `movers` can all drive out, in some order, and then the one in `wanted` can.
+fn can_all_drive_out(map: RoadMap, taken: [Int], movers: [Int], wanted: Int) -> Bool {
+  if movers.is_empty() { return reachable_from(map, wanted, taken).has(lot.curb) }
+  first = movers.first_where(it => reachable_from(map, it, taken).has(lot.curb)) else return false
+  can_all_drive_out(map, taken.filter(it => it != first), movers.filter(it => it != first), wanted)
+}
+
+test "on any lot, with any cars wanted, the marked cars are enough and none of them is needless" (
+  occasion: Occasion,
+  seed: Int,
+) {
+  set_time_limit(120s)
+  var rng = random.new(seed)
+  drawn = draw_spaces(occasion.layout, edit rng)
+  var night = night_with_cars_in(occasion.layout, drawn, car => at(if car < 6 { 9 } else { 11 }, 0))
+  night.advance_to(at(9, 0))
+  taken = List.filled_by(drawn.size, car => night.space_of(car)).filter_map(space => space)
+  for jam in night.jams {
+    (wanted, marked) = (drawn[jam.car], jam.blockers.map(car => drawn[car]))
+    expect can_all_drive_out(night.map, taken, marked, wanted)
+    for stays in marked {
+      expect not can_all_drive_out(night.map, taken, marked.filter(it => it != stays), wanted)
+    }
+
+    // They're still enough with a car in every space that the player is told is out of the way.
+    others = List.filled_by(night.spaces().size, it => it).filter(it => not jam.crosses.has(it))
+    expect can_all_drive_out(night.map, taken + others, marked, wanted)
+    expect jam.crosses.all(it => it == wanted or marked.has(it) or not taken.has(it))
+    expect jam.moves.first()?.from == night.spaces()[wanted].node
+    expect jam.moves.last()?.to() == lot.curb
+
+    // Each car that it waits for is less deep, so no chain of waiting comes back round to it.
+    expect marked.all(space => night.spaces()[space].depth() < night.spaces()[wanted].depth())
+  }
+}

@@ -42,11 +42,18 @@ fn spaces_of(night: Night, cars: [Int]) -> List<Text> {
 }
 
 test "Aunt Bea's car is dug out through its own lane, and the next lane is left alone" {
-  night = left_to_the_valets(:gala, 57, at(8, 21) + 37)
+  var night = left_to_the_valets(:gala, 57, at(8, 21) + 37)
   [jam] = night.jams else panic("there isn't just one jam")
   expect night.guests[jam.car].name == "Aunt Bea" and spaces_of(night, [jam.car]) == ["G4"]
   expect spaces_of(night, jam.blockers) == ["G3", "G2", "G1", "aisle 4"]
-  expect most_pressing(night) == night.car_in(space_named(night, "aisle 4"))
+
+  for name in ["aisle 4", "G1", "G2", "G3"] {
+    car = most_pressing(night) else panic("no car is offered")
+    expect spaces_of(night, [car]) == [name]
+    expect night.park(car, valets_choice(night, car) else panic("it has nowhere to go"))
+  }
+
+  expect night.jams.is_empty()
 }
 
 test "Mrs. Rossi's car waits for two cars in the aisle, and not for the one across from it" {

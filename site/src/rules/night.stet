@@ -1,13 +1,16 @@
 // One night at the hall. Whatever the valets are asked to do is planned and booked there and then,
 // so nothing has to be worked out between one arrival, departure or order and the next.
-import ./blockers { are_just_enough_to_leave, are_just_enough_to_reach }
+import ./blockers {
+  are_just_enough_to_leave, are_just_enough_to_reach, marks_still_hold, needed_to_leave,
+  needed_to_reach,
+}
 import ./box { Box, are_apart }
 import ./crew { Job, Valet }
 import ./guests { Guest }
 import ./line
 import ./lot { Layout, Space }
-import ./roads { Road, RoadMap, end_of }
-import ./routes { Route, Routes }
+import ./roads { RoadMap, Way, end_of }
+import ./routes { Route, Routes, is_open_way, is_reachable }
 import ./steering { Move, Node, drive }
 import ./tickets { Ticket, TicketBook }
 import ./traffic { Leg, Traffic }
@@ -178,25 +181,51 @@ pub fn Night.advance_to(edit self, time: Int) {
 
 // The roads take the car from its space to `goal`, and cross neither the stand nor a space that
 // another car has, unless that's one of the cars that have `gone`.
-spec fn Night.is_clear_way(self, car: Int, way: [Road], goal: Node, gone: [Int]) -> Bool {
+spec fn Night.is_clear_way(self, car: Int, way: Way, goal: Node, gone: [Int]) -> Bool {
   origin = @space_of(car) else return false
   place = @map.spaces.get(origin) else return false
   start = @map.numbers.get(place.node) else return false
-  @map.has_way(start, way) and @map.numbers.get(goal) == end_of(start, way) and every road in way {
-    every space in road.crosses {
-      space == origin or (space != lot.stand_space and not @is_taken(space, gone))
+  @map.has_way(start, way.roads)
+    and @map.numbers.get(goal) == end_of(start, way.roads)
+    and every road in way.roads {
+      every space in road.crosses {
+        space == origin or (space != lot.stand_space and not @is_taken(space, gone))
+      }
     }
-  }
 }
 
 pub spec fn Night.has_way_without(self, car: Int, goal: Node, gone: [Int]) -> Bool {
-  any way: List<Road> { @is_clear_way(car, way, goal, gone) }
+  any way: Way { @is_clear_way(car, way, goal, gone) }
 }
 
 spec fn Night.has_clear_way(self, car: Int, goal: Node) -> Bool { @has_way_without(car, goal, []) }
 
 fn Night.is_taken(self, space: Int, gone: [Int]) -> Bool {
   0 <= space < @spaces().size and @car_in(space) is some(car) and not gone.has(car)
+}
+
+fn Night.taken_spaces(self, gone: [Int]) -> List<Bool> {
+  List.filled_by(@spaces().size, space => @is_taken(space, gone))
+}
+
+pub fn Night.can_reach(self, car: Int, goal: Node, gone: [Int]) -> Bool {
+  claim result == @has_way_without(car, goal, gone)
+
+  origin = @space_of(car) else return false
+  is_taken = @taken_spaces(gone)
+  end = @map.numbers[goal]
+  prove every way: Way {
+    @is_clear_way(car, way, goal, gone) == is_open_way(@map, origin, way, end, is_taken)
+  }
+
+  is_reachable(@map, origin, goal, is_taken)
+}
+
+// The best of the ways that are clear once these cars have gone. There has to be one, since no
+// space is shallow enough for its car to be taken for a blocker.
+fn Night.route_without(self, car: Int, goal: Node, gone: [Int]) -> Route {
+  origin = @space_of(car) else panic("only a car in a space has a route")
+  Routes(@map, origin, @taken_spaces(gone), depth_limit: Int.min_value()).to(@map, goal)
 }
 
 // The free spaces that this car could be sent to, whether or not the way is clear.
@@ -231,11 +260,24 @@ pub fn Night.options(self, car: Int) -> List<Option> {
   var options = List<Option>()
   for space, place in @spaces() {
     if space == lot.stand_space or @car_in(space) is not none { continue }
-    route = routes.to(@map, place.node)
-    options.push(Option { space, route, blockers: @cars_on(route) })
+    options.push(@option_by(car, space, routes.to(@map, place.node)))
   }
 
   options
+}
+
+// If some of the cars on the route needn't move, the option has a route that goes round them.
+fn Night.option_by(self, car: Int, space: Int, route: Route) -> Option {
+  if route.is_clear() { return Option { space, route, blockers: [] } }
+  (goal, on_route) = (@spaces()[space].node, @cars_on(route))
+  blockers = needed_to_reach(self, car, goal, on_route)
+  if blockers == on_route { return Option { space, route, blockers } }
+  spaces = blockers.filter_map(blocker => @space_of(blocker))
+  Option {
+    space,
+    route: Route { ..@route_without(car, goal, blockers), blockers: spaces },
+    blockers,
+  }
 }
 
 // Has a valet move the car. It returns false, and does nothing, unless there's a clear way there.
@@ -278,8 +320,7 @@ fn Night.routes_from(self, origin: Int, depth_limit: Int = Int.max_value()) -> R
     if result.meets(space) { space != origin and @car_in(space) is not none }
   }
 
-  is_taken = List.filled_by(@spaces().size, space => @car_in(space) is not none)
-  Routes(@map, origin, is_taken, depth_limit: depth_limit)
+  Routes(@map, origin, @taken_spaces([]), depth_limit: depth_limit)
 }
 
 fn Night.cars_on(self, route: Route) -> List<Int> {
@@ -380,13 +421,24 @@ fn Night.fetch_cars(edit self) {
     invariant carries_on(old self, self) and @now == old @now
 
     var known = Map<Int, Route>()
-    @jams = @wanted_cars().map(car => {
+    jams = @wanted_cars().map(car => {
       invariant @are_fair(known)
 
       @way_out(car, edit known)
     })
 
-    free = copy @jams.first_where(jam => jam.blockers.is_empty()) else return
+    free = jams.first_where(jam => jam.blockers.is_empty()) else {
+      spec before = self
+      @jams = jams.map(jam => @without_needless_marks(jam))
+      prove every jam in @jams {
+        @space_of(jam.car) is none or are_just_enough_to_leave(self, jam.car, jam.blockers)
+      } by {
+        marks_still_hold(before, self, jam.car, jam.blockers)
+      }
+
+      return
+    }
+
     @send_home(free.car, free.moves)
   }
 }
@@ -414,6 +466,30 @@ fn Night.way_out(self, car: Int, edit known: Map<Int, Route>) -> Jam {
   }
 
   Jam { car, blockers, moves: route.moves, crosses }
+}
+
+// A car in the line needs every car ahead of it to move, so its marks are left as they are.
+fn Night.without_needless_marks(self, jam: Jam) -> Jam {
+  claim result.car == jam.car
+  claim if result.blockers.is_empty() {
+    jam.blockers.is_empty() or @has_clear_way(jam.car, lot.curb)
+  }
+
+  claim result.blockers.all(car => jam.blockers.has(car))
+  claim @space_of(jam.car) is none or are_just_enough_to_leave(self, jam.car, result.blockers)
+
+  if @space_of(jam.car) is none { return jam }
+  needed = needed_to_leave(self, jam.car, jam.blockers)
+  if jam.blockers.all(car => needed.has(car)) { return jam }
+
+  // The routes that were found went through cars that are now staying.
+  route = @route_without(jam.car, lot.curb, needed)
+  var crosses = route.crosses
+  for i, car in needed {
+    crosses.extend(@route_without(car, lot.curb, needed[..i]).crosses)
+  }
+
+  Jam { ..jam, blockers: jam.blockers.filter(car => needed.has(car)), moves: route.moves, crosses }
 }
 
 // A car only ever waits for cars that are less deep, so no two can be waiting for each other.

@@ -9,6 +9,9 @@ pub data Road { move: Move, to: Int, crosses: List<Int> }
 // `roads` lists the moves that start at each node, and `numbers` says where a node is in that list.
 pub data RoadMap { spaces: List<Space>, numbers: Map<Node, Int>, roads: List<List<Road>> }
 
+// Any run of roads, however long. A List couldn't always be made one road longer.
+pub spec data Way { roads: List<Road> }
+
 // The number of the node that these roads end at, for a car that sets off from node `start`.
 pub spec fn end_of(start: Int, way: [Road]) -> Int { way.last()?.to else start }
 

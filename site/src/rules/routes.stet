@@ -1,6 +1,6 @@
 // Finding a way through the parked cars, or else the way with the fewest cars on it.
 import ./lot
-import ./roads { Road, RoadMap, end_of }
+import ./roads { Road, RoadMap, Way, end_of }
 import ./steering { Gear, Move, Node }
 
 part proofs/routes
@@ -62,12 +62,12 @@ pub fn Routes.new(
   depth_limit: Int = Int.max_value(),
 ) -> Routes {
   spec home = map.numbers[map.spaces[origin].node]
-  claim every way: List<Road> {
-    if map.has_way(home, way) and way.all(road => is_open(road, origin, is_taken)) {
-      result.reaches(end_of(home, way))
+  claim every way: Way {
+    if map.has_way(home, way.roads) and way.roads.all(road => is_open(road, origin, is_taken)) {
+      result.reaches(end_of(home, way.roads))
     }
   } by {
-    ways_are_followed(result, map, home, way, origin, is_taken)
+    ways_are_followed(result, map, home, way.roads, origin, is_taken)
   }
 
   claim every space: Int {
@@ -166,4 +166,65 @@ fn Routes.best_state(self, node_number: Int) -> Int {
 
 fn Routes.arrival(self, state: Int) -> Arrival {
   @arrivals[state] else panic("the lot has a space that can't be reached")
+}
+
+pub spec fn has_open_way(map: RoadMap, origin: Int, end: Int, is_taken: [Bool]) -> Bool {
+  any way: Way { is_open_way(map, origin, way, end, is_taken) }
+}
+
+pub spec fn is_open_way(map: RoadMap, origin: Int, way: Way, end: Int, is_taken: [Bool]) -> Bool {
+  place = map.spaces.get(origin) else return false
+  home = map.numbers.get(place.node) else return false
+  map.has_way(home, way.roads)
+    and end_of(home, way.roads) == end
+    and way.roads.all(road => is_open(road, origin, is_taken))
+}
+
+// Whether any way from the space to `goal` is clear. It's much quicker than finding the best one.
+pub fn is_reachable(map: RoadMap, origin: Int, goal: Node, is_taken: [Bool]) -> Bool {
+  claim result == has_open_way(map, origin, map.numbers[goal], is_taken)
+
+  (home, end) = (map.numbers[map.spaces[origin].node], map.numbers[goal])
+  var is_reached = List.filled(map.roads.size, false), unexplored: List<Int> = [home]
+  is_reached[home] = true
+  prove is_open_way(map, origin, Way { roads: [] }, home, is_taken)
+  while unexplored.pop() is some(node) {
+    invariant is_reached.size == map.roads.size and is_reached[home]
+    invariant every it in unexplored { has_open_way(map, origin, it, is_taken) }
+    invariant every it, reached in is_reached {
+      not reached
+        or unexplored.has(it)
+        or (it != end and are_flooded(map.roads[it], is_reached, origin, is_taken))
+    }
+
+    if node == end { return true }
+    for number, road in map.roads[node] {
+      invariant is_reached.size == map.roads.size and is_reached[home]
+      invariant every it in unexplored { has_open_way(map, origin, it, is_taken) }
+      invariant are_flooded(map.roads[node][..number], is_reached, origin, is_taken)
+      invariant every it, reached in is_reached {
+        not reached
+          or it == node
+          or unexplored.has(it)
+          or (it != end and are_flooded(map.roads[it], is_reached, origin, is_taken))
+      }
+
+      if is_reached[road.to] { continue }
+      if road.crosses.any(it => it != origin and (it == lot.stand_space or is_taken[it])) {
+        continue
+      }
+
+      proof way_goes_on(map, origin, node, road, is_taken)
+      is_reached[road.to] = true
+      unexplored.push(road.to)
+    }
+  }
+
+  prove every way: Way { not is_open_way(map, origin, way, end, is_taken) } by {
+    if is_open_way(map, origin, way, end, is_taken) {
+      ways_are_flooded(map, home, way.roads, is_reached, origin, is_taken)
+    }
+  }
+
+  false
 }

@@ -1,5 +1,5 @@
 import ./evening { at }
-import ./helpers { night_of }
+import ./helpers { left_to_the_valets, night_of }
 
 test "a guest walks in, stays until the second that was fixed, and waits for the car" {
   var night = night_of([(at(6, 0), at(9, 0))])
@@ -28,4 +28,14 @@ test "a guest whose car never gets into the picture still goes to the party" {
   night.advance_to(at(10, 0))
   expect night.traffic.pose_of(7, night.now) is none
   expect whereabouts(night, 7, night.now) == :inside
+}
+
+// A tip's bubble is this wide, in centimeters.
+const bubble_width = 160
+
+test "two guests who come out ten turns apart don't stand on one spot" {
+  night = left_to_the_valets(:wedding, 28, at(9, 0))
+  [:waiting(first), :waiting(second)] =
+    [5, 22].map(it => whereabouts(night, it - 1, at(9, 0))) else panic("they aren't both waiting")
+  expect first.y == second.y and (first.x - second.x).abs() >= bubble_width
 }

@@ -1,3 +1,4 @@
+import random
 import ./evening { at }
 import ./helpers { left_to_the_valets, night_of }
 
@@ -38,4 +39,44 @@ test "two guests who come out ten turns apart don't stand on one spot" {
   [:waiting(first), :waiting(second)] =
     [5, 22].map(it => whereabouts(night, it - 1, at(9, 0))) else panic("they aren't both waiting")
   expect first.y == second.y and (first.x - second.x).abs() >= bubble_width
+}
+
+fn is_waiting_at(night: Night, guest: Int, time: Int) -> Bool {
+  whereabouts(night, guest, time) is :waiting(_)
+}
+
+// Where the guest sets off from, when the car comes.
+fn last_stood_at(night: Night, guest: Int) -> Point {
+  handed_over = night.handed_over_at(guest) else panic("the car wasn't sent for")
+  :getting_in(point) = whereabouts(night, guest, handed_over) else panic("the guest has gone")
+  point
+}
+
+// No car is parked, so each guest waits for all who arrived earlier. Some come out together.
+test "guests keep their spots, and hide each other's tips only if all ten were taken" (seed: Int) {
+  set_time_limit(120s)
+  var rng = random.new(seed)
+  gap = rng.between(1, 10)
+  leavings = List.filled_by(rng.between(2, 18), _ => at(8, gap * rng.below(20)))
+  var night = night_of(List.filled_by(leavings.size, guest => (at(6, guest), leavings[guest])))
+
+  // This is what's drawn while the night is played, before anyone knows when the cars will come.
+  var sightings = List<(Int, Point)>()
+  for time in at(8, 0)..at(12, 0) by 4 * minute {
+    night.advance_to(time)
+    for guest, leaves_at in leavings {
+      if whereabouts(night, guest, time) is :waiting(point) and time >= leaves_at + 3 * minute {
+        sightings.push((guest, point))
+      }
+    }
+  }
+
+  spots = List.filled_by(leavings.size, guest => last_stood_at(night, guest))
+  expect sightings.all(((guest, point)) => point == spots[guest])
+
+  for guest, leaves_at in leavings {
+    crowd = List.filled_by(spots.size, it => it).filter(it => is_waiting_at(night, it, leaves_at))
+    is_hiding = crowd.any(it => it != guest and spots[it].blocks_to(spots[guest]) < bubble_width)
+    expect not is_hiding or Set.of(crowd.map(it => spots[it])).size == 10
+  }
 }

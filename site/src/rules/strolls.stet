@@ -67,12 +67,63 @@ fn walk_in(from: Point, start: Int) -> Walk {
 
 fn on_the_way_home(night: Night, guest: Int, time: Int) -> Whereabouts {
   leaves_at = night.guests[guest].leaves_at
-  turn = night.guests.count(other => other.leaves_at < leaves_at)
-  spot = Point { x: 25 * cell + turn % waiting_spots * 170, y: 11 * cell / 2 }
+  spot = Point { x: 25 * cell + spot_of(night, guest) * 170, y: 11 * cell / 2 }
   if night.handed_over_at(guest) is some(handed_over) and handed_over <= time {
     walk = Walk.along(spot.x, spot, drivers_door(lot.curb.pose()), handed_over, hurrying_speed)
     return if time < walk.end() { :getting_in(walk.point_at(time)) } else { :away }
   }
 
   :waiting(Walk.along(hall_door.x, hall_door, spot, leaves_at, strolling_speed).point_at(time))
+}
+
+// A guest holds a spot from the second of coming out `until` the car comes, if that's known yet.
+data Wait { from: Int, until: Int? }
+
+fn Wait.goes_on_at(self, time: Int) -> Bool { @until is not some(end) or time < end }
+
+// A car that's sent for later comes later too, so no order changes a spot that has been taken.
+fn spot_of(night: Night, guest: Int) -> Int {
+  turns = List.filled_by(night.guests.size, it => it).sorted_by(it => night.guests[it].leaves_at)
+  turn = turns.find(guest) else panic("the guest has no turn")
+  waits = turns[..turn + 1].map(it => Wait {
+    from: night.guests[it].leaves_at,
+    until: night.handed_over_at(it),
+  })
+
+  choose_spots(waits)[turn]
+}
+
+// One of the guests who have these spots is still on `spot` at this time.
+fn is_held(waits: [Wait], spots: [Int], time: Int, spot: Int) -> Bool {
+  any turn, theirs in spots { theirs == spot and waits[turn].goes_on_at(time) }
+}
+
+// Guests share a spot only if every spot was taken when the later one came out.
+spec fn are_shared_only_when_full(waits: [Wait], spots: [Int]) -> Bool {
+  every turn, spot in spots {
+    not is_held(waits, spots[..turn], waits[turn].from, spot)
+      or every other in 0..waiting_spots { is_held(waits, spots[..turn], waits[turn].from, other) }
+  }
+}
+
+// The spots go in rotation. A guest who finds somebody on hers takes the free one nearest the door.
+fn choose_spots(waits: [Wait]) -> List<Int> {
+  claim result.size == waits.size and result.all(spot => 0 <= spot < waiting_spots)
+  claim are_shared_only_when_full(waits, result)
+
+  var spots = List<Int>()
+  for turn, wait in waits {
+    invariant spots.size == turn and are_shared_only_when_full(waits, spots)
+
+    usual = turn % waiting_spots
+    if not is_held(waits, spots, wait.from, usual) {
+      spots.push(usual)
+      continue
+    }
+
+    are_held = List.filled_by(waiting_spots, spot => is_held(waits, spots, wait.from, spot))
+    spots.push(are_held.find(false) else usual)
+  }
+
+  spots
 }

@@ -46,3 +46,8 @@ test "the host who'll be the last one out leaves after the drummer" {
 test "the couple who wouldn't miss the last few songs stay until the band stops" {
   expect guest_who_says("the last few songs", guest_list(:gala, 2)).leaves_at >= at(11, 30)
 }
+
+test "the drummer arrives before the band starts" {
+  drummers = guest_list(:wedding, 22).filter(it => it.remark.words.contains("I'm the drummer"))
+  expect drummers.filter(it => it.arrives_at >= at(9, 30)).map(it => clock(it.arrives_at)) == []
+}

@@ -46,10 +46,12 @@ pub type Guest {
   pub readonly leaves_at: Int,
 }
   claim @arrives_at < @remark.span.from <= @leaves_at <= @remark.span.to
+  // A guest who has a part in something on the program arrives before it starts.
+  claim if @remark.part_in is some(highlight) { @arrives_at < highlight.time }
 
 // `whim` is any number, and picks the second of the span at which the guest leaves.
 pub fn Guest.new(name: Str, car: Car, remark: Remark, arrives_at: Int, whim: u32) -> Guest {
-  require arrives_at < remark.span.from
+  require arrives_at < remark.span.from and remark.is_in_time(arrives_at)
   claim result.remark == remark and result.arrives_at == arrives_at
 
   span = remark.span

@@ -1,3 +1,5 @@
+import codec
+import sha256
 import ./evening { Span, at, clock }
 
 expect clock(at(9, 5) + 59) == "9:05"
@@ -24,6 +26,7 @@ test "every guest is different, and arrives in turn and well before leaving" (
   expect guests[0].arrives_at == occasion.doors_open
   expect every i in 1..guests.size { guests[i - 1].arrives_at < guests[i].arrives_at }
   expect guests.all(guest => guest.leaves_at >= guest.arrives_at + 30 * 60)
+  expect guests.all(guest => guest.remark.part_in is not some(it) or guest.arrives_at < it.time)
 }
 
 test "just before eight, there are more cars than stalls" (occasion: Occasion, seed: Int) {
@@ -50,4 +53,20 @@ test "the couple who wouldn't miss the last few songs stay until the band stops"
 test "the drummer arrives before the band starts" {
   drummers = guest_list(:wedding, 22).filter(it => it.remark.words.contains("I'm the drummer"))
   expect drummers.filter(it => it.arrives_at >= at(9, 30)).map(it => clock(it.arrives_at)) == []
+}
+
+fn fingerprint(occasion: Occasion, except: [Int]) -> Text {
+  seeds = List.filled_by(120, seed => seed).filter(seed => not except.has(seed))
+  lines = seeds
+    .flat_map(seed => guest_list(occasion, seed))
+    .map(it => "{it.name} {it.car.words()} {it.remark.words} {it.arrives_at} {it.leaves_at}")
+
+  codec.hex(sha256.sha256(lines.join(" ").bytes)[..6])
+}
+
+// Players keep and share these numbers. The ones that are left out once had a late drummer.
+test "a guests' number brings the guests that it always has" {
+  expect fingerprint(:dinner, [109, 115]) == "be3da860379c"
+  expect fingerprint(:wedding, [22, 25, 81, 100, 118]) == "53e50e171e40"
+  expect fingerprint(:gala, [20, 37, 106, 117]) == "5aea89d2bc34"
 }

@@ -155,3 +155,14 @@ test "the program runs in order, and everyone leaves between the speeches and mi
   expect every i in 1..Highlight.all.size { Highlight.all[i - 1].time < Highlight.all[i].time }
   expect remarks.all(said => Highlight.speeches.time <= said.span.from and said.span.to < at(12, 0))
 }
+
+const ways_to_have_a_part: List<Text> = ["I'm the ", "I'm giving", "I baked", "I draw"]
+
+test "whoever speaks of a job to do has a part in something, and nobody else does" {
+  for said in remarks {
+    has_job = ways_to_have_a_part.any(phrase => said.words.contains(phrase))
+    expect (said.words, said.part_in is not none) == (said.words, has_job)
+  }
+
+  expect remarks.filter_map(said => said.part_in) == [:speeches, :cake, :band, :raffle, :band]
+}

@@ -90,8 +90,9 @@ pub fn guest_list(occasion: Occasion, seed: Int) -> List<Guest> {
 
   // Latecomers choose first, since fewer remarks make sense for them.
   for i, time in reverse times {
-    fitting = unused.find_where(remark => remark.span.from >= time + shortest_visit)
-      else panic("there are too few remarks")
+    fitting = unused.find_where(
+      remark => remark.span.from >= time + shortest_visit and remark.is_in_time(time)
+    ) else panic("there are too few remarks")
     guests.push(Guest(chosen_names[i], cars[i], unused.remove(fitting), time, u32.wrap(rng.next())))
   }
 

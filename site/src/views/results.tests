@@ -84,3 +84,24 @@ test "the replay runs by itself, can be wound to any time, and starts over from 
   tab.click("Play the replay")
   expect tab.texts(role(:timer)) == ["6:15"]
 }
+
+test "P stops the replay, goes on from there, and starts it over from its end" {
+  set_time_limit(120s)
+  tab = finish_lazily()
+  wait(10s)
+  tab.press("p")
+  expect tab.is_visible("Play the replay")
+  stopped_at = minutes_of(tab.texts(role(:timer))[0])
+  wait(5s)
+  expect minutes_of(tab.texts(role(:timer))[0]) == stopped_at
+
+  // The replay runs at eight minutes a second, and its first frame only starts the clock.
+  tab.press("p")
+  expect tab.is_visible("Pause the replay")
+  wait(1250ms)
+  expect minutes_of(tab.texts(role(:timer))[0]) == stopped_at + 8
+
+  expect becomes_true(1m, () => tab.is_visible("Play the replay"))
+  tab.press("p")
+  expect tab.texts(role(:timer)) == ["6:15"] and tab.is_visible("Pause the replay")
+}

@@ -105,3 +105,37 @@ test "P stops the replay, goes on from there, and starts it over from its end" {
   tab.press("p")
   expect tab.texts(role(:timer)) == ["6:15"] and tab.is_visible("Pause the replay")
 }
+
+fn wind_to(tab: BrowserTab, position: Str, is_playing: Bool) {
+  tab.type("Time in the replay", "400")
+  tab.type("Time in the replay", position)
+  if is_playing { tab.click("Play the replay") }
+}
+
+// No time passes between these steps, so the screen only changes if a step changes it.
+test "in the replay, P does just what the button does, once, and the other keys do nothing" {
+  set_time_limit(120s)
+  tab = finish_lazily()
+  end = tab.attribute("Time in the replay", "max") else panic("the replay has no end")
+  for (position, is_playing) in [("540", true), ("540", false), (end[..], false)] {
+    wind_to(tab, position, is_playing)
+    tab.click(css(".replay button"))
+    after_click = tab.screen()
+
+    for control in [".replay button", ".replay input", ".again .primary"] {
+      wind_to(tab, position, is_playing)
+      tab.focus(css(control))
+      before = tab.screen()
+      for key in ["h", "v", "escape"] {
+        tab.press(key)
+        expect tab.screen() == before
+      }
+
+      tab.key_down("p")
+      expect tab.screen() == after_click and after_click != before
+      tab.key_repeat("p")
+      tab.key_up("p")
+      expect tab.screen() == after_click
+    }
+  }
+}

@@ -12,7 +12,7 @@ import ./views/replay { ReplayControls }
 import ./views/results { Receipt, Stubs }
 import ./views/scene { Scene }
 
-type Command = pause | hurry | valets_choice | put_down
+type Command = pause | hurry | valets_choice | put_down | toggle_replay
 
 const commands: List<shortcuts.Command<Command>> = [
   shortcuts.Command { id: :pause, label: "Pause, and keep giving orders", keys: "p" },
@@ -21,16 +21,22 @@ const commands: List<shortcuts.Command<Command>> = [
   shortcuts.Command { id: :put_down, label: "Put down a car", keys: "escape" },
 ]
 
+const replay_commands: List<shortcuts.Command<Command>> = [
+  shortcuts.Command { id: :toggle_replay, label: "Pause or play the replay", keys: "p" },
+]
+
 var listener = shortcuts.Listener()
 
 fn press(key: KeyEvent) {
-  if game.phase != :playing or key.repeat { return }
-  command = @listener.press(key, commands) else return
+  if game.phase == :menu or key.repeat { return }
+  offered = if game.phase == :replay { replay_commands } else { commands }
+  command = @listener.press(key, offered) else return
   match command {
     :pause => game.set_paused(not game.is_paused)
     :hurry => game.toggle_hurry()
     :valets_choice => game.let_valet_choose()
     :put_down => game.put_down()
+    :toggle_replay => game.toggle_replay()
   }
 }
 

@@ -95,10 +95,10 @@ test "P stops the replay, goes on from there, and starts it over from its end" {
   wait(5s)
   expect minutes_of(tab.texts(role(:timer))[0]) == stopped_at
 
-  // The replay runs at eight minutes a second, and its first frame only starts the clock.
+  // The replay runs at eight minutes a second.
   tab.press("p")
   expect tab.is_visible("Pause the replay")
-  wait(1250ms)
+  wait(1s)
   expect minutes_of(tab.texts(role(:timer))[0]) == stopped_at + 8
 
   expect becomes_true(1m, () => tab.is_visible("Play the replay"))

@@ -14,7 +14,7 @@ test "a night's take-home is kept as the best, and a worse night doesn't replace
   }
 
   // That's 94% of the possible $139, which is just short of the third star.
-  expect tab.texts(css(".receipt dd")) == ["$133", "$0", "−$2", "$131"]
+  expect tab.texts(css(".receipt dd")) == ["$133", "$0", "$0", "−$2", "$131"]
   expect tab.attribute(css(".receipt .stars"), "aria-label") == "2 of 3 stars"
 
   tab.click("Same guests again")

@@ -12,7 +12,11 @@ pub const hopeless_wait = 20 * minute
 
 // Each of these stretches, added up over all the cars, costs a dollar.
 pub const street_allowance = 5 * minute
+pub const drive_allowance = 5 * minute
 pub const fire_lane_allowance = 10 * minute
+
+// The drive is free for this long after a car's guest arrived.
+pub const drive_grace = 20 * minute
 
 pub fn tip_after(wait: Int, best_tip: u8) -> Int {
   claim 0 <= result <= best_tip
@@ -41,40 +45,83 @@ pub fn has_tipped(night: Night, guest: Int, time: Int) -> Bool {
   night.handed_over_at(guest) is some(handed_over) and handed_over <= time
 }
 
-pub data Takings { tips: Int = 0, street_fines: Int = 0, fire_lane_fines: Int = 0 }
+pub data Takings {
+  tips: Int = 0,
+  street_fines: Int = 0,
+  drive_fines: Int = 0,
+  fire_lane_fines: Int = 0,
+}
 
-pub fn Takings.fines(self) -> Int { @street_fines + @fire_lane_fines }
+pub fn Takings.fines(self) -> Int { @street_fines + @drive_fines + @fire_lane_fines }
 
 // The hall pays any fines that the tips don't cover.
 pub fn Takings.total(self) -> Int { max(@tips - @fines(), 0) }
 
 pub fn takings_at(night: Night, time: Int) -> Takings {
-  var tips = 0, in_street = 0, in_fire_lane = 0
-  for car, legs in night.traffic.tracks {
+  var tips = 0, in_street = 0, in_drive = 0, in_fire_lane = 0
+  for car in 0..night.guests.size {
     if has_tipped(night, car, time) { tips += tip_of(night, car, time) }
-
-    // Before its first leg, a car is waiting further down the street than the picture shows.
-    in_street += max(min(time, legs.first()?.start else time) - night.guests[car].arrives_at, 0)
-    for i, leg in legs {
-      if leg.is_farewell { continue }
-      standing = max(min(time, legs.get(i + 1)?.start else time) - leg.end(), 0)
-      if is_in_street(leg.last_pose()) { in_street += standing }
-      if is_in_fire_lane(leg.last_pose()) { in_fire_lane += standing }
+    for stay in fined_stays(night, car, time) {
+      seconds = max(stay.to - stay.from, 0)
+      match stay.place {
+        :street => in_street += seconds
+        :drive => in_drive += seconds
+        :fire_lane => in_fire_lane += seconds
+      }
     }
   }
 
   Takings {
     tips,
     street_fines: in_street / street_allowance,
+    drive_fines: in_drive / drive_allowance,
     fire_lane_fines: in_fire_lane / fire_lane_allowance,
   }
 }
 
-pub fn is_in_street(pose: Box) -> Bool { pose.center.x < lot.street_east * cell }
+type FinedPlace = street | drive | fire_lane
 
-fn is_in_fire_lane(pose: Box) -> Bool {
-  not is_in_street(pose) and pose.center.y == (lot.drive_south - 1) * cell
+// The seconds from `from` up to `to`. There may be none.
+data Stay { place: FinedPlace, from: Int, to: Int }
+
+// Where the car has been fined for standing, up to this time.
+fn fined_stays(night: Night, car: Int, time: Int) -> List<Stay> {
+  // No second of a car's night is fined twice.
+  claim every later, stay in result {
+    every earlier in 0..later { result[earlier].to <= stay.from }
+  }
+
+  claim every stay in result {
+    stay.to <= time
+      and (stay.place != :drive or stay.from >= night.guests[car].arrives_at + drive_grace)
+  }
+
+  (legs, arrives_at) = (night.traffic.tracks[car], night.guests[car].arrives_at)
+
+  // Before its first leg, a car is waiting further down the street than the picture shows.
+  var stays: List<Stay> = [
+    Stay { place: :street, from: arrives_at, to: min(time, legs.first()?.start else time) },
+  ]
+  for i, leg in legs {
+    invariant if legs.get(i) is some(next) { stays.all(stay => stay.to <= next.start) }
+
+    if leg.is_farewell { continue }
+    place = fined_place_at(leg.last_pose()) else continue
+    from = if place == :drive { max(leg.end(), arrives_at + drive_grace) } else { leg.end() }
+    stays.push(Stay { place, from, to: min(time, legs.get(i + 1)?.start else time) })
+  }
+
+  stays
 }
+
+// The curb is level with the stand too, but a car only stops there on its way home.
+fn fined_place_at(pose: Box) -> FinedPlace? {
+  if is_in_street(pose) { return :street }
+  if pose.center.y == lot.stand.y * cell { return :drive }
+  if pose.center.y == (lot.drive_south - 1) * cell { :fire_lane } else { none }
+}
+
+pub fn is_in_street(pose: Box) -> Bool { pose.center.x < lot.street_east * cell }
 
 pub fn best_possible(night: Night) -> Int {
   night.guests.sum(guest => Int(guest.car.model.best_tip))

@@ -1,8 +1,10 @@
+import random
 import ./evening { at }
-import ./helpers { night_of, packed_night, space_named }
+import ./helpers { left_to_the_valets, new_night, night_of, packed_night, space_named }
 
 expect [0, 6, 13, 19, 20].map(minutes => tip_after(minutes * 60, 10)) == [10, 10, 5, 1, 0]
 expect [49, 50, 69, 70, 89, 90].map(total => stars(:gala, total, 100)) == [0, 1, 1, 2, 2, 3]
+expect Takings { tips: 20, street_fines: 1, drive_fines: 2, fire_lane_fines: 4 }.total() == 13
 expect Takings { tips: 3, street_fines: 2, fire_lane_fines: 2 }.total() == 0
 
 test "a tip melts while the guest waits, and counts only once the car has come" {
@@ -16,8 +18,10 @@ test "a tip melts while the guest waits, and counts only once the car has come" 
   prompt.advance_to(at(11, 0))
   handed_over = prompt.handed_over_at(0) else panic("the car wasn't sent for")
   expect takings_at(prompt, handed_over - 1).tips == 0
-  expect takings_at(prompt, handed_over) == Takings { tips: 10 }
-  expect takings_at(prompt, at(11, 0)) == Takings { tips: 10 }
+
+  // The car stood at the stand from 6:20 until just after nine. Its time at the curb is free.
+  expect takings_at(prompt, handed_over) == Takings { tips: 10, drive_fines: 160 / 5 }
+  expect takings_at(prompt, at(11, 0)) == Takings { tips: 10, drive_fines: 160 / 5 }
 }
 
 test "the fire lane costs a dollar for each ten minutes, until the car is moved" {
@@ -33,9 +37,84 @@ test "the fire lane costs a dollar for each ten minutes, until the car is moved"
 test "three cars fit in the drive, and each one behind them costs a dollar for five minutes" {
   var night = night_of(List.filled_by(8, car => (at(6, 10 * car), at(11, 0))))
   night.advance_to(at(7, 20))
-  expect takings_at(night, at(6, 30)) == Takings {}
+  expect takings_at(night, at(6, 30)) == Takings { drive_fines: 2 }
 
   // Cars 3 to 6 take seven minutes between them to pull up, and car 7 never gets into the picture.
   expect takings_at(night, at(6, 39)).street_fines == 1
   expect takings_at(night, at(7, 20)).street_fines == (50 + 40 + 30 + 20 + 10 - 7) / 5
+}
+
+test "the drive is free for twenty minutes, and then its cars' seconds are added up" {
+  var night = new_night(:dinner, 7)
+  night.advance_to(at(7, 0))
+  expect night.guests[..3].map(it => it.arrives_at) == [at(6, 15), at(6, 23) + 40, at(6, 35) + 13]
+  expect takings_at(night, at(6, 40) - 1).drive_fines == 0
+  expect takings_at(night, at(6, 40)).drive_fines == 1
+  expect takings_at(night, at(7, 0)).drive_fines == (1500 + 980 + 287) / 300
+  expect takings_at(night, at(7, 0)).street_fines == 15
+}
+
+test "a night whose cars are parked as they come has no fine for the drive" {
+  night = left_to_the_valets(:dinner, 100, at(13, 0))
+  expect night.is_over_at(night.now) and takings_at(night, night.now).drive_fines == 0
+}
+
+test "a car at the stand is fined until it moves off, though it has an order or is wanted" {
+  var night = night_of([(at(6, 0), at(9, 0))])
+
+  // This is a second short of a dollar, so the valet's run to the car makes one.
+  time = at(each(6, 8), 25) - 1
+  night.advance_to(time)
+  before = takings_at(night, time).drive_fines
+  expect night.park(0, space_named(night, "E3"))
+  night.advance_to(at(11, 0))
+  expect takings_at(night, night.now).drive_fines == before + 1
+
+  var wanted = night_of([(at(6, 0), time)])
+  wanted.advance_to(at(11, 0))
+  expect takings_at(wanted, wanted.now).drive_fines == before + 1
+}
+
+// The rules for fines as a watcher would apply them, one second of one car at a time.
+fn fine_for_second(night: Night, car: Int, time: Int) -> Str {
+  (legs, since_arriving) = (night.traffic.tracks[car], time - night.guests[car].arrives_at)
+  if since_arriving < 0 or legs.any(leg => leg.start <= time < leg.end()) { return "none" }
+  if legs.all(leg => leg.start > time) { return "street" }
+  pose = night.traffic.pose_of(car, time) else return "none"
+  match (pose.center.x, pose.center.y) {
+    (520, _) => "street"
+    (2080 | 1560 | 1040, 1040) if since_arriving >= 20 * 60 => "drive"
+    (1430 | 1950 | 3900 | 4420, 1300) => "fire lane"
+    else => "none"
+  }
+}
+
+test "at every second of a careless night, the fines are those that a watcher would count" {
+  set_time_limit(120s)
+  seed = each(0..6)
+  var night = new_night(Occasion.all[seed % 3], seed), rng = random.new(seed)
+  while night.next_event() is some(time) {
+    night.advance_to(time)
+    car = night.car_in(lot.stand_space) else continue
+    if rng.chance(0.6) and rng.choice(night.options(car)) is some(option) {
+      _ = night.park(car, option.space)
+    }
+  }
+
+  var in_street = 0, in_drive = 0, in_fire_lane = 0
+  for time in at(5, 0)..night.last_move() + 60 {
+    fines = takings_at(night, time)
+    expect (fines.street_fines, fines.drive_fines, fines.fire_lane_fines)
+      == (in_street / 300, in_drive / 300, in_fire_lane / 600)
+    for car in 0..night.guests.size {
+      match fine_for_second(night, car, time) {
+        "street" => in_street += 1
+        "drive" => in_drive += 1
+        "fire lane" => in_fire_lane += 1
+        else => {}
+      }
+    }
+  }
+
+  expect in_drive > 300
 }

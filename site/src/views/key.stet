@@ -1,6 +1,8 @@
 // What the marks on the lot mean, and how the money works.
 import ../rules/evening { minute }
-import ../rules/takings { fire_lane_allowance, hopeless_wait, prompt_wait, street_allowance }
+import ../rules/takings {
+  drive_allowance, drive_grace, fire_lane_allowance, hopeless_wait, prompt_wait, street_allowance,
+}
 
 pub view Key() {
   <div class="key">
@@ -13,7 +15,9 @@ pub view Key() {
     <p>
       "Tips are whole for {prompt_wait / minute} minutes, and gone after {hopeless_wait / minute}. "
       "A car costs $1 for every {street_allowance / minute} minutes in the street, "
-      "or {fire_lane_allowance / minute} in the fire lane."
+      "or {fire_lane_allowance / minute} in the fire lane. "
+      "The drive is free until {drive_grace / minute} minutes after a guest arrives, "
+      "and then costs $1 for every {drive_allowance / minute}."
     </p>
   </div>
 }

@@ -72,17 +72,27 @@ test "the program shows the span of the car in hand, in the right place" {
   expect style.contains("left: 55%") and style.contains("right: 35%")
 }
 
-test "a prompt car earns its whole tip, and a line in the street is fined" {
+test "a prompt car earns its whole tip, and a line in the drive and the street is fined" {
   tab = start_dinner()
   park_arrivals(tab, [("Prof. Okafor", "A1"), ("Mrs. Ivanova", "B1"), ("Ms. Pemberton", "C1")])
   expect tab.texts(css(".till dd")) == ["$0", "$0"]
   tab.click("Hurry")
 
   // Cars 7 to 14 have been in the street for 61, 52, 47, 38, 37, 31, 30 and 14 minutes by eight,
-  // less about six that the first four spent pulling up.
+  // less about six that the first four spent pulling up. Cars 4 to 6 have overstayed in the drive
+  // for 64, 63 and 62.
   expect becomes_true(1m, () => time_on(tab).starts_with("8:0"))
   fines = tab.texts(css(".fines")).join("")[1..].to_int() else 0
-  expect 60 <= fines <= 62
+  expect 60 + 37 <= fines <= 62 + 37
   expect becomes_true(1m, () => time_on(tab).starts_with("8:2"))
   expect tab.texts(css(".tips")) == ["$6"]
+}
+
+test "the key under the lot gives each fine's rule" {
+  tab = start_dinner()
+  expect tab.has_text(css(".key"), "$1 for every 5 minutes in the street, or 10 in the fire lane.")
+  expect tab.has_text(
+    css(".key"),
+    "The drive is free until 20 minutes after a guest arrives, and then costs $1 for every 5.",
+  )
 }

@@ -30,6 +30,7 @@ pub view Receipt() {
     <dl>
       <div><dt>"Tips, of a possible ${@best}"</dt><dd>"${@takings.tips}"</dd></div>
       <div><dt>"Blocking the street"</dt><dd>{charge(@takings.street_fines)}</dd></div>
+      <div><dt>"Standing in the drive"</dt><dd>{charge(@takings.drive_fines)}</dd></div>
       <div><dt>"Using the fire lane"</dt><dd>{charge(@takings.fire_lane_fines)}</dd></div>
       <div class="total"><dt>"Take-home"</dt><dd>"${@takings.total()}"</dd></div>
     </dl>

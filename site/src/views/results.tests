@@ -37,8 +37,11 @@ test "the receipt adds up the stubs, and the fines can swallow all the tips" {
   set_time_limit(120s)
   tab = finish_lazily()
 
-  // Ten cars stand in the street for about 1,540 minutes in all.
-  expect tab.texts(css(".receipt dd")) == ["$57", "−$307", "$0", "$0"]
+  // Ten cars stand in the street for about 1,540 minutes in all, and the drive is full for most
+  // of the time from seven to half past ten.
+  expect tab.texts(css(".receipt dt"))[1..]
+    == ["Blocking the street", "Standing in the drive", "Using the fire lane", "Take-home"]
+  expect tab.texts(css(".receipt dd")) == ["$57", "−$307", "−$129", "$0", "$0"]
   expect tab.is_visible("Tips, of a possible $139") and tab.is_visible("The next star is at $91.")
   expect tab.attribute(css(".receipt .stars"), "aria-label") == "0 of 3 stars"
 
@@ -80,7 +83,7 @@ test "the replay runs by itself, can be wound to any time, and starts over from 
 
   tab.click("Play the replay")
   wait(30s)
-  expect tab.count(css(".car")) == 0 and tab.texts(css(".till dd")) == ["$57", "$307"]
+  expect tab.count(css(".car")) == 0 and tab.texts(css(".till dd")) == ["$57", "${307 + 129}"]
   tab.click("Play the replay")
   expect tab.texts(role(:timer)) == ["6:15"]
 }

@@ -55,7 +55,15 @@ pub data Takings {
 pub fn Takings.fines(self) -> Int { @street_fines + @drive_fines + @fire_lane_fines }
 
 // The hall pays any fines that the tips don't cover.
-pub fn Takings.total(self) -> Int { max(@tips - @fines(), 0) }
+pub fn Takings.paid_by_hall(self) -> Int { max(@fines() - @tips, 0) }
+
+pub fn Takings.total(self) -> Int {
+  // The receipt's lines add up to the take-home, which is never below nothing.
+  claim result == @tips - @street_fines - @drive_fines - @fire_lane_fines + @paid_by_hall()
+  claim result >= 0 and (result == 0 or @paid_by_hall() == 0)
+
+  max(@tips - @fines(), 0)
+}
 
 pub fn takings_at(night: Night, time: Int) -> Takings {
   var tips = 0, in_street = 0, in_drive = 0, in_fire_lane = 0

@@ -32,6 +32,9 @@ pub view Receipt() {
       <div><dt>"Blocking the street"</dt><dd>{charge(@takings.street_fines)}</dd></div>
       <div><dt>"Standing in the drive"</dt><dd>{charge(@takings.drive_fines)}</dd></div>
       <div><dt>"Using the fire lane"</dt><dd>{charge(@takings.fire_lane_fines)}</dd></div>
+      if @takings.paid_by_hall() > 0 {
+        <div><dt>"Fines paid by the hall"</dt><dd>"+${@takings.paid_by_hall()}"</dd></div>
+      }
       <div class="total"><dt>"Take-home"</dt><dd>"${@takings.total()}"</dd></div>
     </dl>
     if star_marks(game.occasion).get(@star_count) is some(mark) {

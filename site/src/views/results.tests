@@ -39,9 +39,15 @@ test "the receipt adds up the stubs, and the fines can swallow all the tips" {
 
   // Ten cars stand in the street for about 1,540 minutes in all, and the drive is full for most
   // of the time from seven to half past ten.
-  expect tab.texts(css(".receipt dt"))[1..]
-    == ["Blocking the street", "Standing in the drive", "Using the fire lane", "Take-home"]
-  expect tab.texts(css(".receipt dd")) == ["$57", "−$307", "−$129", "$0", "$0"]
+  expect tab.texts(css(".receipt dt"))[1..] == [
+    "Blocking the street",
+    "Standing in the drive",
+    "Using the fire lane",
+    "Fines paid by the hall",
+    "Take-home",
+  ]
+  expect tab.texts(css(".receipt dd"))
+    == ["$57", "−$307", "−$129", "$0", "+${307 + 129 - 57}", "$0"]
   expect tab.is_visible("Tips, of a possible $139") and tab.is_visible("The next star is at $91.")
   expect tab.attribute(css(".receipt .stars"), "aria-label") == "0 of 3 stars"
 

@@ -43,3 +43,9 @@ pub fn reach_first_jam(tab: BrowserTab) {
 
   wait_for_ticket(tab, "Rev. Adeyemi")
 }
+
+// The minutes since noon, for a time as the page prints it.
+pub fn minutes_of(time: Str) -> Int {
+  (hour, minutes) = time.cut(':')
+  60 * (hour.to_int() else panic("no hour")) + (minutes?.to_int() else panic("no minutes"))
+}

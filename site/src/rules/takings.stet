@@ -131,6 +131,17 @@ fn fined_place_at(pose: Box) -> FinedPlace? {
 
 pub fn is_in_street(pose: Box) -> Bool { pose.center.x < lot.street_east * cell }
 
+// This counts the cars that are still rolling up it, and those further down than the picture shows.
+pub fn cars_in_street(night: Night, time: Int) -> List<Int> {
+  List
+    .filled_by(night.guests.size, car => car)
+    .filter(car => if night.traffic.pose_of(car, time) is some(pose) {
+      is_in_street(pose)
+    } else {
+      night.guests[car].arrives_at <= time and not has_tipped(night, car, time)
+    })
+}
+
 pub fn best_possible(night: Night) -> Int {
   night.guests.sum(guest => Int(guest.car.model.best_tip))
 }

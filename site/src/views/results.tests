@@ -1,5 +1,5 @@
 import test_tabs { BrowserTab, becomes_true, css, role, wait }
-import ../helpers { park_arrivals, start_dinner }
+import ../helpers { minutes_of, park_arrivals, start_dinner }
 
 with test_tabs
 
@@ -15,11 +15,6 @@ fn finish_lazily() -> BrowserTab {
 
 fn stub(tab: BrowserTab, row: Int) -> List<Text> {
   tab.texts(css("tbody tr:nth-of-type({row}) td"))
-}
-
-fn minutes_of(time: Str) -> Int {
-  (hour, minutes) = time.cut(':')
-  60 * (hour.to_int() else panic("no hour")) + (minutes?.to_int() else panic("no minutes"))
 }
 
 // There's one stub for each ticket and each guest, and everyone left within the span beside it.

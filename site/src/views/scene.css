@@ -18,6 +18,8 @@
 }
 
 @media (max-width: 600px) {
+  .scene { container-type: inline-size }
+
   .scene > svg {
     width: calc(100% * var(--all-columns) / var(--columns));
     margin-left: calc(-100% * var(--first-column) / var(--columns));

@@ -10,6 +10,7 @@ import ./paths { Paths }
 import ./people { People }
 import ./replay { Trails }
 import ./spaces { Spaces }
+import ./street { StreetSign }
 import ./tags { Tags }
 
 pub view Scene() {
@@ -44,6 +45,7 @@ pub view Scene() {
       <People/>
       <Tags/>
     </svg>
+    <StreetSign/>
     if game.phase == :playing and game.is_paused {
       <p class="caption">"Paused. You can still give orders."</p>
     } else if game.is_waiting_for_first_choice {

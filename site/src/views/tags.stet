@@ -20,9 +20,9 @@ pub fn is_time_known(car: Int) -> Bool {
 
 type Mark = plain | in_hand | wanted | blocker
 
-fn is_wanted(car: Int) -> Bool { game.night.jams.any(jam => jam.car == car) }
+pub fn is_wanted(car: Int) -> Bool { game.night.jams.any(jam => jam.car == car) }
 
-fn is_blocker(car: Int) -> Bool {
+pub fn is_blocker(car: Int) -> Bool {
   game.night.jams.any(jam => jam.blockers.has(car))
     or (game.previewed is some(option) and option.blockers.has(car))
 }

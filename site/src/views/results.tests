@@ -82,6 +82,12 @@ test "the replay runs by itself, can be wound to any time, and starts over from 
   tab.type("Time in the replay", "540")
   expect tab.texts(css(".tips")) == ["$24"] and tab.count(css(".trail.homeward")) == 3
 
+  // At 10:30 the second guest to come out is still waiting, beside the twelfth.
+  tab.type("Time in the replay", "630")
+  tips = tab.bounding_boxes(css(".bubble")).sorted_by(tip => tip.x.to_int_clamped())
+  expect tips.size == 7
+    and every i in 1..tips.size { tips[i - 1].x + tips[i - 1].width <= tips[i].x }
+
   tab.click("Play the replay")
   wait(30s)
   expect tab.count(css(".car")) == 0 and tab.texts(css(".till dd")) == ["$57", "${307 + 129}"]

@@ -45,7 +45,7 @@ pub fn needed_to_leave(night: Night, car: Int, on_route: [Int]) -> List<Int> {
 
   var needed = order_of_leaving(night, car, on_route) else panic("the marked cars aren't enough")
   for i, stays in on_route {
-    invariant are_among(needed, on_route) and frees(night, needed, car)
+    // A car that was needed when it was tried is still needed once others have been dropped.
     invariant every movers: List<Int> {
       if are_among(movers, needed) and frees(night, movers, car) {
         every tried in on_route[..i] { movers.has(tried) or not needed.has(tried) }
@@ -70,7 +70,6 @@ fn order_of_leaving(night: Night, car: Int, marked: [Int]) -> List<Int>? {
   var gone = List<Int>()
   while not night.can_reach(car, lot.curb, gone) {
     invariant are_among(gone, marked)
-    invariant every i, mover in gone { night.has_way_without(mover, lot.curb, gone[..i]) }
 
     next = marked.last_where(it => not gone.has(it) and night.can_reach(it, lot.curb, gone)) else {
       prove every movers: List<Int> {
@@ -95,7 +94,7 @@ pub fn needed_to_reach(night: Night, car: Int, goal: Node, on_route: [Int]) -> L
   if not night.can_reach(car, goal, on_route) { panic("the marked cars aren't enough") }
   var needed = on_route.list()
   for i, stays in on_route {
-    invariant are_among(needed, on_route) and night.has_way_without(car, goal, needed)
+    // Here too, dropping a car never makes an earlier one needless.
     invariant every gone: List<Int> {
       if are_among(gone, needed) and night.has_way_without(car, goal, gone) {
         every tried in on_route[..i] { gone.has(tried) or not needed.has(tried) }

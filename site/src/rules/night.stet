@@ -480,6 +480,9 @@ fn Night.without_needless_marks(self, jam: Jam) -> Jam {
 
   if @space_of(jam.car) is none { return jam }
   needed = needed_to_leave(self, jam.car, jam.blockers)
+  // Some car is still marked, or the way would have been clear.
+  prove if needed.is_empty() { @has_clear_way(jam.car, lot.curb) }
+  prove if needed.first() is some(first) { jam.blockers.filter(car => needed.has(car)).has(first) }
   if jam.blockers.all(car => needed.has(car)) { return jam }
 
   // The routes that were found went through cars that are now staying.

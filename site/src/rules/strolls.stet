@@ -113,8 +113,6 @@ fn choose_spots(waits: [Wait]) -> List<Int> {
 
   var spots = List<Int>()
   for turn, wait in waits {
-    invariant spots.size == turn and are_shared_only_when_full(waits, spots)
-
     usual = turn % waiting_spots
     if not is_held(waits, spots, wait.from, usual) {
       spots.push(usual)

@@ -18,6 +18,8 @@ proof fn stuck_cars_stay(night: Night, car: Int, marked: [Int], gone: [Int], mov
 
   if frees(night, movers, car) {
     all_have_gone(night, marked, gone, movers, movers.size)
+
+    // So any way that the movers would open for the car is open already.
     ways_stay_clear(night, car, lot.curb, movers, gone)
   }
 }

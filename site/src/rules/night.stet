@@ -189,9 +189,13 @@ spec fn Night.is_clear_way(self, car: Int, way: Way, goal: Node, gone: [Int]) ->
     and @map.numbers.get(goal) == end_of(start, way.roads)
     and every road in way.roads {
       every space in road.crosses {
-        space == origin or (space != lot.stand_space and not @is_taken(space, gone))
+        space == origin or (space != lot.stand_space and @is_empty_without(space, gone))
       }
     }
+}
+
+spec fn Night.is_empty_without(self, space: Int, gone: [Int]) -> Bool {
+  @map.spaces.get(space) is none or @car_in(space) is not some(car) or gone.has(car)
 }
 
 pub spec fn Night.has_way_without(self, car: Int, goal: Node, gone: [Int]) -> Bool {
@@ -200,12 +204,8 @@ pub spec fn Night.has_way_without(self, car: Int, goal: Node, gone: [Int]) -> Bo
 
 spec fn Night.has_clear_way(self, car: Int, goal: Node) -> Bool { @has_way_without(car, goal, []) }
 
-fn Night.is_taken(self, space: Int, gone: [Int]) -> Bool {
-  0 <= space < @spaces().size and @car_in(space) is some(car) and not gone.has(car)
-}
-
 fn Night.taken_spaces(self, gone: [Int]) -> List<Bool> {
-  List.filled_by(@spaces().size, space => @is_taken(space, gone))
+  List.filled_by(@spaces().size, space => @car_in(space) is some(car) and not gone.has(car))
 }
 
 pub fn Night.can_reach(self, car: Int, goal: Node, gone: [Int]) -> Bool {
@@ -480,6 +480,7 @@ fn Night.without_needless_marks(self, jam: Jam) -> Jam {
 
   if @space_of(jam.car) is none { return jam }
   needed = needed_to_leave(self, jam.car, jam.blockers)
+
   // Some car is still marked, or the way would have been clear.
   prove if needed.is_empty() { @has_clear_way(jam.car, lot.curb) }
   prove if needed.first() is some(first) { jam.blockers.filter(car => needed.has(car)).has(first) }

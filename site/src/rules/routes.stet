@@ -191,6 +191,7 @@ pub fn is_reachable(map: RoadMap, origin: Int, goal: Node, is_taken: [Bool]) -> 
   while unexplored.pop() is some(node) {
     invariant is_reached.size == map.roads.size and is_reached[home]
     invariant every it in unexplored { has_open_way(map, origin, it, is_taken) }
+
     // Each node that's been reached is waiting its turn, or has had its open roads followed.
     invariant every it, reached in is_reached {
       not reached

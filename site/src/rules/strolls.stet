@@ -98,17 +98,25 @@ fn is_held(waits: [Wait], spots: [Int], time: Int, spot: Int) -> Bool {
   any turn, theirs in spots { theirs == spot and waits[turn].goes_on_at(time) }
 }
 
-// Guests share a spot only if every spot was taken when the later one came out.
+// An earlier guest is on the spot, and hasn't had a car, when the guest with this turn comes out.
+spec fn finds_taken(waits: [Wait], spots: [Int], turn: Int, spot: Int) -> Bool {
+  any earlier in 0..turn {
+    spots[earlier] == spot and not (waits[earlier].until is some(end) and end <= waits[turn].from)
+  }
+}
+
 spec fn are_shared_only_when_full(waits: [Wait], spots: [Int]) -> Bool {
   every turn, spot in spots {
-    not is_held(waits, spots[..turn], waits[turn].from, spot)
-      or every other in 0..waiting_spots { is_held(waits, spots[..turn], waits[turn].from, other) }
+    not finds_taken(waits, spots, turn, spot)
+      or every other in 0..waiting_spots { finds_taken(waits, spots, turn, other) }
   }
 }
 
 // The spots go in rotation. A guest who finds somebody on hers takes the free one nearest the door.
 fn choose_spots(waits: [Wait]) -> List<Int> {
   claim result.size == waits.size and result.all(spot => 0 <= spot < waiting_spots)
+
+  // Guests share a spot only if every spot was taken when the later one came out.
   claim are_shared_only_when_full(waits, result)
 
   var spots = List<Int>()

@@ -60,7 +60,7 @@ pub fn Takings.paid_by_hall(self) -> Int { max(@fines() - @tips, 0) }
 pub fn Takings.total(self) -> Int {
   // The receipt's lines add up to the take-home, which is never below nothing.
   claim result == @tips - @street_fines - @drive_fines - @fire_lane_fines + @paid_by_hall()
-  claim result >= 0 and (result == 0 or @paid_by_hall() == 0)
+  claim result >= 0 and @paid_by_hall() >= 0 and (result == 0 or @paid_by_hall() == 0)
 
   max(@tips - @fines(), 0)
 }

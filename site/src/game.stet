@@ -1,6 +1,7 @@
 // The page's state: which night is on show, what time it is there, and what the player is holding.
 import router
 import ./rules/advice
+import ./rules/calls { calls_at }
 import ./rules/evening { at }
 import ./rules/guests { Occasion, guest_list }
 import ./rules/hand { Hand, next_hand }
@@ -47,7 +48,10 @@ fn option_for(space: Int?) -> Option? { (try @hand).option_for(try space) }
 
 live next_event = @night.next_event()
 live last_move = @night.last_move()
-live is_deciding = @phase == :playing and (@hand is not none or not @night.jams.is_empty())
+pub live standing_calls = calls_at(@night, @second)
+
+live is_deciding = @phase == :playing
+  and (@hand is not none or not @night.jams.is_empty() or not @standing_calls.is_empty())
 
 // The clock never passes an arrival or a departure that the night hasn't dealt with.
 tested claim (@next_event else Int.max_value()) > @second
@@ -183,7 +187,9 @@ pub fn can_pick(car: Int) -> Bool {
   space == lot.stand_space or @second >= @night.traffic.free_from(car)
 }
 
-pub fn pick(car: Int) { hold(Hand.of(@night, car, true)) }
+pub fn pick(car: Int) {
+  if can_pick(car) { hold(Hand.of(@night, car, true)) }
+}
 
 pub fn put_down() { hold(next_hand(@night, none)) }
 
@@ -193,7 +199,7 @@ pub fn point_at(space: Int?) { @pointed_space = space }
 // hand.
 pub fn choose(space: Int) {
   car = @night.car_in(space) else return park_in(space)
-  if car == @hand?.car { put_down() } else if can_pick(car) { pick(car) }
+  if car == @hand?.car { put_down() } else { pick(car) }
 }
 
 fn park_in(space: Int) {

@@ -6,7 +6,7 @@
 //   3    Ms. Pemberton  silver hatchback  6:31     8:00–8:15     8:09
 //   4    Mrs. Farouk    green wagon       6:36     8:00–11:30    8:41
 //   5    Rev. Adeyemi   black hatchback   6:37     9:45–10:15    10:07
-import test_tabs { BrowserTab, becomes_true, css, open_tab }
+import test_tabs { BrowserTab, becomes_true, css, open_tab, role, wait }
 
 pub fn start_dinner() -> BrowserTab {
   tab = open_tab("/?guests=1")
@@ -42,6 +42,53 @@ pub fn reach_first_jam(tab: BrowserTab) {
   }
 
   wait_for_ticket(tab, "Rev. Adeyemi")
+}
+
+// Takes Valet's choice for every car that's offered, in the frame that it's offered.
+pub fn let_valets_choose(tab: BrowserTab) {
+  while tab.is_visible("Valet's choice")
+      and not tab.is_disabled("Valet's choice")
+      and not tab.is_visible("Never mind") {
+    tab.press("v")
+  }
+}
+
+pub fn time_on(tab: BrowserTab) -> Text { tab.texts(role(:timer)).join("") }
+
+fn set_hurry(tab: BrowserTab, is_on: Bool) {
+  if (tab.attribute("Hurry", "aria-pressed") == "true") != is_on { tab.click("Hurry") }
+}
+
+// A hurried frame is 80 seconds of the evening, and any other is less than a minute.
+fn run_until(tab: BrowserTab, time: Str, is_choosing: Bool) {
+  while minutes_of(time_on(tab)) < minutes_of(time) {
+    set_hurry(tab, minutes_of(time) - minutes_of(time_on(tab)) > 2)
+    if is_choosing { let_valets_choose(tab) }
+    wait(250ms)
+  }
+
+  expect time_on(tab) == time
+}
+
+pub fn idle_until(tab: BrowserTab, time: Str) { run_until(tab, time, false) }
+
+// The clock stops short at each arrival and departure, so each order is given in that second.
+pub fn leave_to_valets_until(tab: BrowserTab, time: Str) { run_until(tab, time, true) }
+
+// With guest list 7, the dinner's lot is like this by 7:50, if it's left to the valets.
+//
+//   No.  Guest         Car             Space  Remark means  Leaves
+//   1    Mr. Xiang     green pickup    D3     10:15–10:45   10:38:15
+//   4    Uncle Mort    plum hatchback  D2     8:00–8:15     8:11:38
+//   7    Mrs. Abara    white pickup    A1     11:30–11:55   11:34:17
+//   10   Dr. Chaudhry  gold pickup     D1     9:45–10:15    9:45:09
+//   12   Mrs. Farouk   gold sedan      F1     8:00–8:30     8:29:00
+pub fn seventh_dinner_at(time: Str) -> BrowserTab {
+  tab = open_tab("/?guests=7")
+  tab.set_frame_rate(4)
+  tab.click("The Retirement Dinner")
+  leave_to_valets_until(tab, time)
+  tab
 }
 
 // The minutes since noon, for a time as the page prints it.

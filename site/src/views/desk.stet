@@ -1,7 +1,8 @@
 // The valets' desk, beside the lot: the ticket in hand, who is waiting, and who is doing what.
 import ../game
+import ../rules/calls { Call }
 import ../rules/crew { Valet }
-import ../rules/evening { minute }
+import ../rules/evening { clock, minute }
 import ../rules/takings { has_tipped, tip_of, wait_of }
 import ./ticket { CarPicture, Ticket, car_list }
 
@@ -15,6 +16,7 @@ pub view Desk() {
   } else {
     <p class="lull">"Nothing needs you just now. To get ahead, click a parked car and move it."</p>
   }
+  <Calls/>
   <Curb/>
   <Line/>
   <section aria-label="Valets">
@@ -38,6 +40,42 @@ fn doing(valet: Valet) -> Text {
       "is driving to the curb"
     }
   }
+}
+
+// These come below the ticket, so that a call doesn't move its buttons under the pointer.
+view Calls() {
+  if not game.standing_calls.is_empty() {
+    <section aria-label="Calls">
+      <h2>"Calls"</h2>
+      <ul class="calls">
+        for call in game.standing_calls key call.car { <Caller call={call}/> }
+      </ul>
+    </section>
+  }
+}
+
+view Caller(call: Call) {
+  live guest = game.night.guests[call.car]
+
+  <li>
+    <button
+      class="plain"
+      aria-disabled={not game.can_pick(call.car)}
+      on.click={game.pick(call.car)}
+    >
+      <CarPicture car={@guest.car}/>
+      <span><b>{@guest.name}</b>" "<small>{whereabouts_of(call.car)}</small></span>
+      " "
+      <b class="named">{clock(call.named)}</b>
+    </button>
+  </li>
+}
+
+fn whereabouts_of(car: Int) -> Text {
+  space = game.night.space_of(car) else return "In line"
+  place = game.night.spaces()[space]
+  if not game.can_pick(car) { return "On its way to {place.name}" }
+  if place.kind == :stand { "At {place.name}" } else { "In {place.name}" }
 }
 
 view Curb() {

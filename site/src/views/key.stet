@@ -1,4 +1,5 @@
 // What the marks on the lot mean, and how the money works.
+import ../rules/calls { notice }
 import ../rules/evening { minute }
 import ../rules/takings {
   drive_allowance, drive_grace, fire_lane_allowance, hopeless_wait, prompt_wait, street_allowance,
@@ -11,6 +12,7 @@ pub view Key() {
       <li><i class="in-the-way"></i>"On a wanted car's way out"</li>
       <li><i class="cross">"✕"</i>"In the way"</li>
       <li><i class="time">"9:15"</i>"The soonest it's wanted (+ if it could be much later)"</li>
+      <li><i class="time rung">"8:29"</i>"The minute that its guest rang down for"</li>
     </ul>
     <p>
       "Tips are whole for {prompt_wait / minute} minutes, and gone after {hopeless_wait / minute}. "
@@ -19,5 +21,6 @@ pub view Key() {
       "The drive is free until {drive_grace / minute} minutes after a guest arrives, "
       "and then costs $1 for every {drive_allowance / minute}."
     </p>
+    <p>"Every third ticket rings down {notice / minute} minutes before coming out."</p>
   </div>
 }

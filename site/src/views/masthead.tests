@@ -1,9 +1,7 @@
 import test_tabs { BrowserTab, becomes_true, css, open_tab, role, wait }
-import ../helpers { park_arrivals, reach_first_jam, start_dinner }
+import ../helpers { park_arrivals, reach_first_jam, start_dinner, time_on }
 
 with test_tabs
-
-fn time_on(tab: BrowserTab) -> Text { tab.texts(role(:timer)).join("") }
 
 test "the clock waits for the first choice, and then runs at half a minute a second while you think" {
   tab = start_dinner()

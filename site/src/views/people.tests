@@ -1,10 +1,8 @@
 import test_tabs { BrowserTab, becomes_true, css, role, wait }
-import ../helpers { park_arrivals, start_dinner }
+import ../helpers { park_arrivals, start_dinner, time_on }
 import ./hall { seat_of }
 
 with test_tabs
-
-fn time_on(tab: BrowserTab) -> Text { tab.texts(role(:timer)).join("") }
 
 fn is_seated(tab: BrowserTab, guest: Int) -> Bool {
   seat = seat_of(guest)

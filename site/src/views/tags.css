@@ -2,6 +2,8 @@
 .label { stroke: #10131f; stroke-width: 7 }
 text { fill: #10131f; font: 800 72px var(--font-sans); text-anchor: middle; dominant-baseline: central }
 text.call { font-size: 60px }
+.label.rung { fill: #10131f; stroke: #fff; stroke-width: 12 }
+text.rung { fill: #fff }
 
 .reserved { fill: #fff1; stroke: #fff7; stroke-width: 7; stroke-dasharray: 20 20 }
 .ring { fill: none; stroke-width: 18 }

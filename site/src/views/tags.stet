@@ -18,6 +18,11 @@ pub fn is_time_known(car: Int) -> Bool {
   saved.shows_times or (game.night.space_of(car) else lot.stand_space) != lot.stand_space
 }
 
+// The minute that the car's guest has rung down for.
+pub fn named_time(car: Int) -> Int? {
+  game.standing_calls.first_where(call => call.car == car)?.named
+}
+
 type Mark = plain | in_hand | wanted | blocker
 
 pub fn is_wanted(car: Int) -> Bool { game.night.jams.any(jam => jam.car == car) }
@@ -69,6 +74,9 @@ view Label(car: Int, at: Placement) {
     if is_wanted(car) {
       <rect class="label" fill="#fff" x="-150" y="-50" width="300" height="100" rx="26"/>
       <text class="call">"WANTED"</text>
+    } else if named_time(car) is some(named) {
+      <rect class="label rung" x="-140" y="-50" width="280" height="100" rx="50"/>
+      <text class="rung">{clock(named)}</text>
     } else if is_time_known(car) {
       <rect
         class="label"

@@ -14,6 +14,7 @@ header { display: flex; align-items: center; justify-content: space-between; gap
 h2 { font-size: 1.2rem; color: inherit; margin: 0 }
 small { color: #65543f }
 .serial { font: 700 0.8rem ui-monospace, monospace; letter-spacing: 0.1em; color: #b3262f }
+.stamp { margin-inline-start: 8px; padding: 1px 8px; font-size: 0.75rem; font-weight: 700; white-space: nowrap; color: #fff; background: #10131f; border-radius: 1em }
 .car-picture { width: 76px; height: auto; flex: none }
 
 blockquote { margin: 0; padding: 10px 16px 12px; border: 0; color: inherit; font: italic 1.2rem/1.3 var(--font-heading) }

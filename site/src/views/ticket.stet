@@ -1,11 +1,13 @@
 // The ticket for the car in hand, with its owner's remark and what to do about it.
 import ../game
 import ../rules/advice
+import ../rules/calls { will_ring }
+import ../rules/evening { clock }
 import ../rules/guests { Car }
 import ../rules/hand { Hand }
 import ../rules/lot
 import ./cars { CarBody }
-import ./tags { is_time_known }
+import ./tags { is_time_known, named_time }
 
 pub view CarPicture(car: Car) {
   <svg class="car-picture" viewBox="-250 -110 500 220" aria-hidden="true"><CarBody car={car}/></svg>
@@ -20,6 +22,11 @@ pub view Ticket(hand: Hand) {
     <header>
       <div>
         <span class="serial">"No. {@number.zero_pad(3)}"</span>
+        if named_time(hand.car) is some(named) {
+          <span class="stamp">"Rang for {clock(named)}"</span>
+        } else if will_ring(game.night, hand.car) {
+          <span class="stamp">"Will ring down"</span>
+        }
         <h2>{@guest.name}</h2>
         <small>"{@guest.car.words()}, tips up to ${@guest.car.model.best_tip}"</small>
       </div>

@@ -18,6 +18,7 @@ pub const aisle_east = 25
 pub const stand = Node { x: 15, y: 8, heading: :east }
 pub const curb = Node { x: 29, y: 8, heading: :east }
 pub const stand_space = 0
+pub const curb_space = 1
 
 // The way out, from the curb until the car is out of sight.
 pub const way_home: List<Move> = course(curb, List.filled(18, Maneuver.straight))
@@ -27,7 +28,7 @@ pub const way_home: List<Move> = course(curb, List.filled(18, Maneuver.straight)
 pub data Layout { rows: Int, west_depth: Int, east_depth: Int }
   where 1 <= rows <= 4 and 1 <= west_depth <= 3 and 1 <= east_depth <= 4
 
-pub type Kind = stand | stall | aisle | fire_lane
+pub type Kind = stand | curb | stall | aisle | fire_lane
 
 // A car in a space always stands on `node`, with its nose toward the way out.
 pub data Space { name: Text, kind: Kind, node: Node }
@@ -35,6 +36,7 @@ pub data Space { name: Text, kind: Kind, node: Node }
 // How far in the space is. Even in a full lot, a car can get out past only cars that are less deep.
 pub fn Space.depth(self) -> Int {
   match @kind {
+    :curb => -width
     :stand | :fire_lane => -@node.x
     :aisle => @node.y
     :stall => height + (@node.x - aisle_middle).abs()
@@ -113,6 +115,7 @@ pub fn Layout.spaces(self) -> List<Space> {
   claim result.count(space => space.kind == :stall) == @stall_count()
 
   [Space { name: "the stand", kind: :stand, node: stand }]
+    + [Space { name: "the curb", kind: :curb, node: curb }]
     + @stalls()
     + @aisle_spaces()
     + fire_lane()

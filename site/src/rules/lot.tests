@@ -5,8 +5,8 @@ const small = Layout { rows: 3, west_depth: 1, east_depth: 3 }
 test "a small lot has twelve stalls, four aisle spaces and the fire lane" {
   names = small.spaces().map(space => space.name).join(", ")
   expect names
-    == "the stand, A1, B1, C1, D1, D2, D3, E1, E2, E3, F1, F2, F3, aisle 1, aisle 2, aisle 3, "
-      + "aisle 4, fire lane 1, fire lane 2, fire lane 3, fire lane 4"
+    == "the stand, the curb, A1, B1, C1, D1, D2, D3, E1, E2, E3, F1, F2, F3, aisle 1, aisle 2, "
+      + "aisle 3, aisle 4, fire lane 1, fire lane 2, fire lane 3, fire lane 4"
   expect small.stall_count() == 12
 }
 

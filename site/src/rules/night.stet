@@ -18,11 +18,14 @@ import ./traffic { Leg, Traffic }
 const seconds_to_get_in = 15
 const seconds_to_hand_over = 45
 
+// A guest whose car was brought up may have to walk to it from the hall's door.
+const seconds_to_walk_up = 60
+
 // How much later a leg is tried, each time that other cars are in its way.
 const seconds_between_tries = 12
 
 // Where a car will be once it has driven all the legs that are booked for it. A place in the line
-// is never 0, since the stand is a space.
+// is never 0, since the stand is a space. So is the curb, for a car that has been brought up.
 pub type Berth = expected | in_line(place: Int) | in_space(Int) | sent_home(handed_over: Int)
 
 // A car that's wanted and can't get out, with the cars that are in its way, nearest first. `moves`
@@ -59,7 +62,7 @@ pub type Night {
   }
   // A car isn't sent for, and doesn't set off for home, until its own guest has come out.
   claim every car, guest in @guests {
-    if @berths[car] is :sent_home(time) { guest.has_left(@now) and time > guest.leaves_at }
+    if @berths[car] is :sent_home(time) { guest.has_left(@now) and time >= guest.leaves_at }
   }
   claim every car, guest in @guests {
     every leg in @traffic.tracks[car] { not leg.is_farewell or leg.start > guest.leaves_at }
@@ -228,15 +231,17 @@ fn Night.route_without(self, car: Int, goal: Node, gone: [Int]) -> Route {
   Routes(@map, origin, @taken_spaces(gone), depth_limit: Int.min_value()).to(@map, goal)
 }
 
-// The free spaces that this car could be sent to, whether or not the way is clear.
+spec fn is_for_parking(space: Int) -> Bool { space != lot.stand_space and space != lot.curb_space }
+
+// The free spaces that this car could be parked in, whether or not the way is clear.
 pub fn Night.options(self, car: Int) -> List<Option> {
   claim every option in result {
-    option.space != lot.stand_space and @car_in(option.space) is none
+    is_for_parking(option.space) and @car_in(option.space) is none
   }
 
   claim result.is_empty() or @space_of(car) is not none
   claim every space in 0..@map.spaces.size {
-    if @space_of(car) is not none and space != lot.stand_space and @car_in(space) is none {
+    if @space_of(car) is not none and is_for_parking(space) and @car_in(space) is none {
       result.any(option => option.space == space)
     }
   }
@@ -259,7 +264,7 @@ pub fn Night.options(self, car: Int) -> List<Option> {
   routes = @routes_from(origin)
   var options = List<Option>()
   for space, place in @spaces() {
-    if space == lot.stand_space or @car_in(space) is not none { continue }
+    if space is lot.stand_space | lot.curb_space or @car_in(space) is not none { continue }
     options.push(@option_by(car, space, routes.to(@map, place.node)))
   }
 
@@ -283,9 +288,8 @@ fn Night.option_by(self, car: Int, space: Int, route: Route) -> Option {
 // Has a valet move the car. It returns false, and does nothing, unless there's a clear way there.
 pub fn Night.park(edit self, car: Int, space: Int) -> Bool {
   // A free space with a clear way to it is never refused.
-  spec is_free = 0 <= space < old @map.spaces.size
-    and space != lot.stand_space
-    and (old self).car_in(space) is none
+  spec is_free =
+    0 <= space < old @map.spaces.size and is_for_parking(space) and (old self).car_in(space) is none
   claim if is_free and (old self).has_clear_way(car, (old @map.spaces)[space].node) { result }
   claim if result {
     is_free and (@space_of(car) == space or @berths[car] is :sent_home(_))
@@ -417,6 +421,10 @@ fn Night.fetch_cars(edit self) {
   claim @has_every_jam_marked()
   claim carries_on(old self, self) and @now == old @now
 
+  if @car_in(lot.curb_space) is some(car) and @guests[car].has_left(@now) {
+    @berths[car] = :sent_home(@leave_for_guest(car))
+  }
+
   loop {
     invariant carries_on(old self, self) and @now == old @now
 
@@ -451,7 +459,9 @@ fn Night.way_out(self, car: Int, edit known: Map<Int, Route>) -> Jam {
   claim result.blockers.is_empty() or not @has_clear_way(car, lot.curb)
 
   if @space_of(car) is none {
-    return Jam { car, blockers: @line().filter(other => other < car).reversed() }
+    var ahead = @line().filter(other => other < car).reversed()
+    if @car_in(lot.curb_space) is some(at_curb) { ahead.push(at_curb) }
+    return Jam { car, blockers: ahead }
   }
 
   route = @route_to_curb(car, edit known)
@@ -468,7 +478,8 @@ fn Night.way_out(self, car: Int, edit known: Map<Int, Route>) -> Jam {
   Jam { car, blockers, moves: route.moves, crosses }
 }
 
-// A car in the line needs every car ahead of it to move, so its marks are left as they are.
+// A car in the line needs every car ahead of it to move, and any at the curb, so its marks are left
+// as they are.
 fn Night.without_needless_marks(self, jam: Jam) -> Jam {
   claim result.car == jam.car
   claim if result.blockers.is_empty() {
@@ -510,6 +521,18 @@ fn Night.route_to_curb(self, car: Int, edit known: Map<Int, Route>) -> Route {
   known[car]
 }
 
+// Books the drive home for a car that's at the curb or bound there, which takes no valet. It
+// returns the first second that the car and its guest are both there.
+fn Night.leave_for_guest(edit self, car: Int) -> Int {
+  claim identical(self, Night { ..old self, traffic: @traffic })
+  claim result >= @guests[car].leaves_at and @traffic.is_leaving(car)
+
+  handed_over = max(@guests[car].leaves_at, @traffic.free_from(car) - 1)
+  poses = List.filled(seconds_to_walk_up, lot.curb.pose()) + drive(lot.way_home)
+  _ = @book_soonest(car, Leg { start: handed_over + 1, poses, is_farewell: true })
+  handed_over
+}
+
 // The whole way home is one leg, so a car never holds up the curb for longer than was planned.
 fn Night.send_home(edit self, car: Int, moves: [Move]) {
   proved require @is_wanted(car)
@@ -543,7 +566,8 @@ fn Night.assign(edit self, car: Int, space: Int?, poses: [Box], seconds_driven: 
 // Returns when the leg will start. Routes are planned round the cars' berths, so one always fits
 // by the time that all the others have stopped.
 fn Night.book_soonest(edit self, car: Int, take leg: Leg) -> Int {
-  proved require not leg.is_farewell or (@is_wanted(car) and leg.start > @now)
+  proved require not leg.is_farewell
+    or (@guests.get(car) is some(guest) and leg.start > guest.leaves_at)
   claim identical(self, Night { ..old self, traffic: @traffic })
   claim result >= old leg.start and @traffic.is_leaving(car) == old leg.is_farewell
 

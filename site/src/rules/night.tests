@@ -38,8 +38,9 @@ test "a buried car stays put, with its blockers marked, until they've been moved
   expect night.jams.is_empty() and night.handed_over_at(0) is not none
 }
 
-test "a car can't be sent to a taken space, to the stand, or before it has come" {
+test "a car can't be parked in a taken space, at the stand or the curb, or before it has come" {
   var night = packed_night()
+  expect not night.park(2, lot.curb_space)
   expect not night.park(2, space_named(night, "E1")) and not night.park(2, lot.stand_space)
   var early = night_of([(at(6, 0), at(9, 0))])
   expect not early.park(0, space_named(early, "A1"))
@@ -157,7 +158,8 @@ test "on any lot, a space is refused only if there's no clear way, and its marke
   reached = reachable_from(night.map, taken[0], taken)
   options = night.options(0)
   free = List.filled_by(night.spaces().size, space => space).filter(space => not taken.has(space))
-  expect options.map(option => option.space) == free.filter(space => space != lot.stand_space)
+  expect options.map(option => option.space)
+    == free.filter(space => space != lot.stand_space and space != lot.curb_space)
 
   for option in options {
     goal = night.spaces()[option.space].node
@@ -270,4 +272,30 @@ test "on any lot, with any cars wanted, the marked cars are enough and none of t
     // Each car that it waits for is less deep, so no chain of waiting comes back round to it.
     expect marked.all(space => night.spaces()[space].depth() < night.spaces()[wanted].depth())
   }
+}
+
+test "on any lot, a car at the curb is marked for every wanted car" (
+  occasion: Occasion,
+  seed: Int,
+) {
+  set_time_limit(120s)
+  var rng = random.new(seed)
+  others = draw_spaces(occasion.layout, edit rng).filter(space => space != lot.curb_space)
+  var night = night_with_cars_in(
+    occasion.layout,
+    [lot.curb_space] + others,
+    car => at(if 1 <= car <= 3 { 9 } else { 11 }, 0),
+  )
+  night.advance_to(at(9, 0))
+  expect night.jams.map(jam => jam.car) == [1, 2, 3]
+  expect night.jams.all(jam => jam.blockers.has(0))
+}
+
+test "a car at the curb goes home with its guest, and no valet" {
+  var night = night_with_cars_in(Occasion.dinner.layout, [lot.curb_space], _ => at(9, 0))
+  night.advance_to(at(9, 0) - 1)
+  expect night.handed_over_at(0) is none and night.last_move() < at(7, 0)
+  night.advance_to(at(9, 0))
+  expect night.handed_over_at(0) == at(9, 0) and night.valets.all(valet => valet.jobs.is_empty())
+  expect night.traffic.pose_of(0, at(9, 1)) == lot.curb.pose() and night.is_over_at(at(9, 5))
 }

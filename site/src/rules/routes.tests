@@ -62,12 +62,12 @@ test "with every space taken, each car has a way out past cars that are less dee
 }
 
 test "a route joins its two ends, and touches no wall and no car but its blockers" (
-  is_taken: [Bool; 39],
+  is_taken: [Bool; 40],
   from: u8,
   to: u8,
 ) {
   map = RoadMap(layout)
-  (origin, goal) = (Int(from) % 39, 1 + Int(to) % 38)
+  (origin, goal) = (Int(from) % 40, 1 + Int(to) % 39)
   if origin == goal { return }
   route = Routes(map, origin, is_taken).to(map, map.spaces[goal].node)
   poses = drive(route.moves)

@@ -24,7 +24,13 @@ pub fn whereabouts(night: Night, guest: Int, time: Int) -> Whereabouts {
   spec span = night.guests[guest].remark.span
   claim if result is :waiting(_) | :getting_in(_) { time >= span.from }
   claim if result is :going_in(_) | :inside { time < span.to }
-  claim if time == night.guests[guest].leaves_at { result is :waiting(_) }
+  claim if time == night.guests[guest].leaves_at {
+    if night.handed_over_at(guest) == time {
+      result is :getting_in(_)
+    } else {
+      result is :waiting(_)
+    }
+  }
 
   // Whatever happens to the car, its guest goes in, and stays until it's time to leave.
   claim if night.guests[guest].arrives_at + patience <= time < night.guests[guest].leaves_at {
@@ -68,12 +74,16 @@ fn walk_in(from: Point, start: Int) -> Walk {
 fn on_the_way_home(night: Night, guest: Int, time: Int) -> Whereabouts {
   leaves_at = night.guests[guest].leaves_at
   spot = Point { x: 25 * cell + spot_of(night, guest) * 170, y: 11 * cell / 2 }
+  stroll = Walk.along(hall_door.x, hall_door, spot, leaves_at, strolling_speed)
   if night.handed_over_at(guest) is some(handed_over) and handed_over <= time {
-    walk = Walk.along(spot.x, spot, drivers_door(lot.curb.pose()), handed_over, hurrying_speed)
+    // A guest who hasn't got to the spot yet keeps to the terrace as far as the car.
+    (from, car_door) = (stroll.point_at(handed_over), drivers_door(lot.curb.pose()))
+    spine = if from == spot { spot.x } else { car_door.x }
+    walk = Walk.along(spine, from, car_door, handed_over, hurrying_speed)
     return if time < walk.end() { :getting_in(walk.point_at(time)) } else { :away }
   }
 
-  :waiting(Walk.along(hall_door.x, hall_door, spot, leaves_at, strolling_speed).point_at(time))
+  :waiting(stroll.point_at(time))
 }
 
 // A guest holds a spot from the second of coming out `until` the car comes, if that's known yet.

@@ -2,7 +2,7 @@
 .flagstones { stroke: #0002; stroke-width: 0.58; stroke-dasharray: 0.04 0.9 }
 .center-line { stroke: #d8b95a; stroke-width: 0.1; stroke-dasharray: 1.6 1.4 }
 
-.bay-stand { fill: none }
+.bay-stand, .bay-curb { fill: none }
 .bay-stall { fill: #0001; stroke: #f3efe277; stroke-width: 9 }
 .bay-aisle { fill: none; stroke: #f3efe244; stroke-width: 7; stroke-dasharray: 26 30 }
 .bay-fire_lane { fill: #e2503f22; stroke: #f0705fbb; stroke-width: 9 }

@@ -2,7 +2,10 @@ import random
 import ./box { are_apart }
 import ./evening { at }
 import ./guests { Occasion }
-import ./helpers { left_to_the_valets, new_night, night_of, packed_night, space_named }
+import ./helpers {
+  left_to_the_valets, new_night, night_of, packed_night, space_named, spaces_of, abara, chaudhry,
+  farouk, mort, mort_leaves_at, xiang, leave_to_the_valets_until,
+}
 import ./strolls { whereabouts }
 
 test "a blocker comes before an arrival, and the outer blocker before the inner one" {
@@ -37,10 +40,6 @@ test "left to themselves, the valets fill a lane from the back" {
   expect valets_choice(night, 0) == space_named(night, "D3")
 }
 
-fn spaces_of(night: Night, cars: [Int]) -> List<Text> {
-  cars.map(car => night.spaces()[night.space_of(car) else panic("the car has no space")].name)
-}
-
 test "Aunt Bea's car is dug out through its own lane, and the next lane is left alone" {
   var night = left_to_the_valets(:gala, 57, at(8, 21) + 37)
   [jam] = night.jams else panic("there isn't just one jam")
@@ -61,6 +60,114 @@ test "Mrs. Rossi's car waits for two cars in the aisle, and not for the one acro
   [jam] = night.jams else panic("there isn't just one jam")
   expect night.guests[jam.car].name == "Mrs. Rossi" and spaces_of(night, [jam.car]) == ["C1"]
   expect spaces_of(night, jam.blockers) == ["aisle 3", "aisle 1"]
+}
+
+fn marked_for_request(night: Night) -> List<Text> {
+  spaces_of(night, (night.request else panic("no car is asked for")).blockers)
+}
+
+// The second that the car's last drive ends, which has to be at the curb.
+fn stops_at_curb(night: Night, car: Int) -> Int {
+  time = night.traffic.free_from(car) - 1
+  expect night.is_brought_up(car) and night.traffic.pose_of(car, time) == lot.curb.pose()
+  time
+}
+
+test "a car that's asked for is left at the curb, and its valet goes back" {
+  var night = left_to_the_valets(:dinner, 7, at(8, 16))
+  expect night.ask_for(farouk) and night.request is none and not night.ask_for(farouk)
+  expect stops_at_curb(night, farouk) <= at(8, 23)
+  expect night.valets.count(it => it.activity(at(8, 20)) is :driving(job) and job.car == farouk)
+    == 1
+  expect night.valets.all(valet => valet.activity(at(8, 25)) is :resting)
+  leave_to_the_valets_until(edit night, at(8, 29))
+  expect night.handed_over_at(farouk) == at(8, 29)
+}
+
+test "a guest who comes out while the car is on its way waits until it stops at the curb" {
+  var night = left_to_the_valets(:dinner, 7, at(8, 28))
+  expect night.ask_for(farouk)
+  stops = stops_at_curb(night, farouk)
+  expect at(8, 34) <= stops <= at(8, 36)
+  leave_to_the_valets_until(edit night, at(8, 29))
+  expect night.handed_over_at(farouk) == stops and night.jams.is_empty()
+}
+
+test "a blocked car that's asked for goes up by itself once its blocker has a space" {
+  var night = left_to_the_valets(:dinner, 7, at(7, 58))
+  expect night.ask_for(mort) and marked_for_request(night) == ["D1"]
+  expect most_pressing(night) == chaudhry
+  expect night.park(chaudhry, space_named(night, "fire lane 1"))
+  expect night.request is none and stops_at_curb(night, mort) <= mort_leaves_at
+}
+
+test "asking for another car replaces the first, and cancelling moves nothing" {
+  var night = left_to_the_valets(:dinner, 7, at(7, 58))
+  before = copy night
+  expect night.ask_for(mort) and night.ask_for(xiang)
+  expect night.asked_for() == xiang and marked_for_request(night) == ["D2", "D1"]
+  night.cancel_request()
+  expect night.holdups().is_empty() and most_pressing(night) is none
+  expect night.traffic == before.traffic and night.berths == before.berths
+}
+
+test "a car whose guest comes out before it sets off is an ordinary wanted car" {
+  var night = left_to_the_valets(:dinner, 7, at(7, 58))
+  expect night.ask_for(mort)
+  night.advance_to(mort_leaves_at)
+  expect night.request is none and not night.ask_for(mort)
+  expect night.jams.map(jam => (jam.car, jam.blockers)) == [(mort, [chaudhry])]
+}
+
+test "a car at the curb is the first blocker offered, and stays parked once it's parked again" {
+  var night = left_to_the_valets(:dinner, 7, at(7, 50))
+  expect night.ask_for(abara)
+  leave_to_the_valets_until(edit night, mort_leaves_at)
+  expect night.jams.map(jam => (jam.car, jam.blockers)) == [(mort, [chaudhry, abara])]
+  expect most_pressing(night) == abara
+  leave_to_the_valets_until(edit night, at(11, 0))
+  expect not night.is_brought_up(abara) and night.request is none
+  expect night.traffic.tracks[abara].count(leg => leg.last_pose() == lot.curb.pose()) == 1
+}
+
+test "a car with a clear way stays put until the guests outside have been sent for" {
+  var night = left_to_the_valets(:dinner, 7, mort_leaves_at)
+  expect night.ask_for(farouk) and marked_for_request(night) == []
+  expect spaces_of(night, [farouk]) == ["F1"] and night.traffic.free_from(farouk) < night.now
+  expect night.park(chaudhry, space_named(night, "fire lane 1"))
+  his_time = night.handed_over_at(mort) else panic("his car wasn't sent for")
+  hers = stops_at_curb(night, farouk)
+  expect hers > his_time and night.traffic.pose_of(mort, hers) != lot.curb.pose()
+}
+
+test "giving the asked-for car a space cancels the request" {
+  var night = left_to_the_valets(:dinner, 7, mort_leaves_at)
+  expect night.ask_for(farouk) and night.park(farouk, space_named(night, "fire lane 4"))
+  leave_to_the_valets_until(edit night, at(8, 28))
+  expect night.request is none and spaces_of(night, [farouk]) == ["fire lane 4"]
+}
+
+test "a waiting guest's blocker comes first, then the asked-for car's, and then an arrival" {
+  var night = left_to_the_valets(:dinner, 7, at(7, 58))
+  expect night.ask_for(4)
+  night.advance_to(at(8, 21))
+  expect night.car_in(lot.stand_space) == 14 and marked_for_request(night) == ["E1"]
+  for name in ["D1", "E1", "the stand"] {
+    car = most_pressing(night) else panic("no car is offered")
+    expect spaces_of(night, [car]) == [name]
+    expect night.park(car, valets_choice(night, car) else panic("it has nowhere to go"))
+  }
+}
+
+test "the car at the curb is marked for another that's asked for, and for a guest's in the line" {
+  var night = night_of([(at(6, 0), at(11, 0)), (at(6, 5), at(11, 0)), (at(6, 10), at(8, 0))])
+  night.advance_to(at(7, 0))
+  expect not night.ask_for(1) and night.ask_for(0) and night.ask_for(1)
+  expect marked_for_request(night) == ["the curb"] and arrival(night) is none
+  night.advance_to(at(8, 0))
+  expect night.jams.map(jam => (jam.car, jam.blockers)) == [(2, [1, 0])]
+  leave_it_to_the_valets(edit night)
+  expect night.handed_over_at(2) is not none and night.request is none
 }
 
 // Checks a finished night against the brief, second by second, as someone watching it would.

@@ -1,6 +1,5 @@
 // The car that the player is choosing a space for.
 import ./advice
-import ./lot
 import ./night { Night, Option }
 
 // `is_picked` is true if the player reached for this car, and false if the game offered it.
@@ -30,5 +29,5 @@ pub fn next_hand(night: Night, held: Hand?) -> Hand? {
 }
 
 fn needs_moving(night: Night, car: Int) -> Bool {
-  night.space_of(car) == lot.stand_space or night.jams.any(jam => jam.blockers.has(car))
+  advice.arrival(night) == car or night.holdups().any(jam => jam.blockers.has(car))
 }

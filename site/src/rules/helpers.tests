@@ -43,11 +43,29 @@ pub fn new_night(occasion: Occasion, seed: Int) -> Night {
 // Valet's choice has been taken for every car that was offered before `time`, as it was offered.
 pub fn left_to_the_valets(occasion: Occasion, seed: Int, time: Int) -> Night {
   var night = new_night(occasion, seed)
+  leave_to_the_valets_until(edit night, time)
+  night
+}
+
+pub fn leave_to_the_valets_until(edit night: Night, time: Int) {
+  advice.leave_it_to_the_valets(edit night)
   while night.next_event() is some(next) and next < time {
     night.advance_to(next)
     advice.leave_it_to_the_valets(edit night)
   }
 
   night.advance_to(time)
-  night
 }
+
+pub fn spaces_of(night: Night, cars: [Int]) -> List<Text> {
+  cars.map(car => night.spaces()[night.space_of(car) else panic("the car has no space")].name)
+}
+
+// Some of the cars at the dinner with guest list 7, and where the valets put them.
+pub const xiang = 0  // D3
+pub const mort = 3  // D2, and out at 8:11:38
+pub const abara = 6  // A1
+pub const chaudhry = 9  // D1
+pub const farouk = 11  // F1, and out at 8:29:00
+
+pub const mort_leaves_at = at(8, 11) + 38

@@ -28,7 +28,7 @@ const seconds_between_tries = 12
 // is never 0, since the stand is a space. So is the curb, for a car that has been brought up.
 pub type Berth = expected | in_line(place: Int) | in_space(Int) | sent_home(handed_over: Int)
 
-// A car that's wanted and can't get out, with the cars that are in its way, nearest first. `moves`
+// A car that can't go to the curb yet, with the cars that are in its way, nearest first. `moves`
 // is the way that it would take, and `crosses` has the spaces that it and its blockers need empty.
 pub data Jam { car: Int, blockers: List<Int>, moves: List<Move> = [], crosses: List<Int> = [] }
 
@@ -45,6 +45,9 @@ pub type Night {
   pub readonly valets: List<Valet>,
   pub readonly tickets: TicketBook,
   pub readonly jams: List<Jam> = [],
+  // The car that the player has asked for, until it sets off. It has no blockers if it's only
+  // waiting for the guests outside.
+  pub readonly request: Jam? = none,
   map: Frozen<RoadMap>,
 }
   // The timetable keeps the cars off this lot's walls, and off all of them.
@@ -139,6 +142,16 @@ pub fn Night.car_in(self, space: Int) -> Int? { @berths.find(:in_space(space)) }
 
 pub fn Night.space_of(self, car: Int) -> Int? {
   if @berths[car] is :in_space(space) { space } else { none }
+}
+
+pub fn Night.asked_for(self) -> Int? { @request?.car }
+
+// The car is at the curb or bound there, ahead of its guest.
+pub fn Night.is_brought_up(self, car: Int) -> Bool { @berths[car] == :in_space(lot.curb_space) }
+
+// The jams in the order that they're dealt with: the wanted cars', and then the one asked for.
+pub fn Night.holdups(self) -> List<Jam> {
+  if @request is some(request) { @jams + [request] } else { @jams }
 }
 
 pub fn Night.handed_over_at(self, car: Int) -> Int? {
@@ -302,13 +315,35 @@ pub fn Night.park(edit self, car: Int, space: Int) -> Bool {
 
   option = @options(car).first_where(option => option.space == space) else return false
   if not option.route.is_clear() { return false }
-  poses = drive(option.route.moves)
-  _ = @assign(car, space, poses, poses.size - 1)
-  @berths[car] = :in_space(space)
-  @roll_line()
+  @move(car, space, option.route.moves)
   @fetch_cars()
   true
 }
+
+fn Night.move(edit self, car: Int, space: Int, moves: [Move]) {
+  proved require space != lot.stand_space and @car_in(space) is none and @space_of(car) is not none
+
+  poses = drive(moves)
+  _ = @assign(car, space, poses, poses.size - 1)
+  @berths[car] = :in_space(space)
+  if @asked_for() == car { @request = none }
+  @roll_line()
+}
+
+pub fn Night.can_ask_for(self, car: Int) -> Bool {
+  @space_of(car) is some(space) and space != lot.curb_space and not @guests[car].has_left(@now)
+}
+
+// Has the car brought up to the curb as soon as it can be, in place of any that hasn't set off.
+// It returns false, and does nothing, unless the car can be asked for.
+pub fn Night.ask_for(edit self, car: Int) -> Bool {
+  if not @can_ask_for(car) { return false }
+  @request = Jam { car, blockers: [] }
+  @fetch_cars()
+  true
+}
+
+pub fn Night.cancel_request(edit self) { @request = none }
 
 fn Night.routes_from(self, origin: Int, depth_limit: Int = Int.max_value()) -> Routes {
   // The search misses no clear way, and is only ever blocked by other cars.
@@ -416,8 +451,29 @@ fn Night.wanted_cars(self) -> List<Int> {
   @tickets_handed_in().filter_map(ticket => @tickets.car_for(ticket))
 }
 
-// Sends for every wanted car that can get out. One that leaves may free another.
+// Guests outside come first.
 fn Night.fetch_cars(edit self) {
+  claim @has_every_jam_marked()
+  claim carries_on(old self, self) and @now == old @now
+
+  @fetch_wanted_cars()
+  @fetch_asked_car()
+}
+
+fn Night.fetch_asked_car(edit self) {
+  car = @asked_for() else return
+  if not @can_ask_for(car) { return @cancel_request() }
+  var known = Map<Int, Route>()
+  jam = @way_out(car, edit known)
+  if jam.blockers.is_empty() and @jams.is_empty() {
+    @move(car, lot.curb_space, jam.moves)
+  } else {
+    @request = @without_needless_marks(jam)
+  }
+}
+
+// Sends for every wanted car that can get out. One that leaves may free another.
+fn Night.fetch_wanted_cars(edit self) {
   claim @has_every_jam_marked()
   claim carries_on(old self, self) and @now == old @now
 

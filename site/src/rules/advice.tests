@@ -6,7 +6,7 @@ import ./helpers {
   left_to_the_valets, new_night, night_of, packed_night, space_named, spaces_of, abara, chaudhry,
   farouk, mort, mort_leaves_at, xiang, leave_to_the_valets_until,
 }
-import ./strolls { whereabouts }
+import ./strolls { hall_door, whereabouts }
 
 test "a blocker comes before an arrival, and the outer blocker before the inner one" {
   var night = packed_night()
@@ -170,6 +170,43 @@ test "the car at the curb is marked for another that's asked for, and for a gues
   expect night.handed_over_at(2) is not none and night.request is none
 }
 
+test "a guest who finds the car at the curb gets it, though it had an order to be parked again" {
+  var night = left_to_the_valets(:dinner, 7, at(8, 16))
+  expect night.ask_for(farouk)
+  night.advance_to(at(8, 29) - each(1, 20, 40, 50, 60, 70, 80, 120))
+  is_soon = night.now >= at(8, 29) - 40
+  expect night.park(farouk, space_named(night, "F1"))
+  is_left = night.is_brought_up(farouk)
+  expect night.handed_over_at(farouk) is none and (is_left or not is_soon)
+  night.advance_to(at(8, 29))
+  is_standing = night.traffic.pose_of(farouk, at(8, 29) + 2) == lot.curb.pose()
+  expect (night.handed_over_at(farouk) == at(8, 29)) == is_standing and is_standing == is_left
+}
+
+test "a car that's left for its guest isn't in the way of the next, which comes after it" {
+  var night = night_of([(at(6, 0), at(9, 0) + 10), (at(6, 5), at(9, 0))])
+  night.advance_to(at(7, 0))
+  expect night.ask_for(0) and night.park(1, space_named(night, "A1"))
+  night.advance_to(at(9, 0))
+  leave_it_to_the_valets(edit night)
+  expect night.berths[0] == :left_for_guest(at(9, 0) + 10) and night.jams.is_empty()
+  expect night.options(0) == [] and not night.ask_for(0)
+  night.advance_to(at(10, 0))
+  expect night.handed_over_at(0) == at(9, 0) + 10 and night.valets.sum(it => it.jobs.size) == 3
+  expect_rules_kept(night)
+}
+
+// The first second from `time` on at which the car is standing at the curb, as a watcher sees it.
+fn next_stands_at_curb(night: Night, car: Int, time: Int) -> Int {
+  for second in time..night.last_move() {
+    is_rolling =
+      night.traffic.tracks[car].any(leg => not leg.is_farewell and leg.start <= second < leg.end())
+    if not is_rolling and night.traffic.pose_of(car, second) == lot.curb.pose() { return second }
+  }
+
+  panic("the car never came to the curb")
+}
+
 // Checks a finished night against the brief, second by second, as someone watching it would.
 fn expect_rules_kept(night: Night) {
   expect night.is_over_at(night.now)
@@ -177,10 +214,24 @@ fn expect_rules_kept(night: Night) {
     handed_over = night.handed_over_at(car) else panic("a car was left behind")
     expect night.traffic.pose_of(car, handed_over) == lot.curb.pose()
     expect night.tickets.car_for(night.tickets.ticket_for(car) else panic("no ticket")) == car
-    expect handed_over > guest.leaves_at and guest.remark.span.has(guest.leaves_at)
+    expect handed_over >= guest.leaves_at and guest.remark.span.has(guest.leaves_at)
     expect whereabouts(night, car, guest.remark.span.from - 1) == :inside
-    expect whereabouts(night, car, guest.leaves_at) is :waiting(_)
     expect whereabouts(night, car, guest.remark.span.to) != :inside
+
+    // Only a guest whose car is standing at the curb is spared the wait, which ends when it stops.
+    is_ready = next_stands_at_curb(night, car, guest.leaves_at) == guest.leaves_at
+    expect (handed_over == guest.leaves_at) == is_ready
+    expect whereabouts(night, car, guest.leaves_at)
+      == if is_ready { :getting_in(hall_door) } else { :waiting(hall_door) }
+    legs = night.traffic.tracks[car]
+    if legs.last() is some(last) and last.poses[0] == lot.curb.pose() {
+      expect handed_over == next_stands_at_curb(night, car, guest.leaves_at)
+    }
+
+    // The car doesn't pull away until its guest is in it.
+    var last_second = handed_over
+    while night.traffic.pose_of(car, last_second + 1) == lot.curb.pose() { last_second += 1 }
+    expect whereabouts(night, car, last_second) == :away
   }
 
   // No car appears or vanishes where it could be seen to.
@@ -211,13 +262,17 @@ fn expect_cars_where_recorded(night: Night) {
     match berth {
       :in_space(space) => expect pose == night.spaces()[space].node.pose()
       :in_line(_) => expect night.spaces().all(space => pose != space.node.pose())
-      :expected | :sent_home(_) => expect pose is none
+      :expected | :left_for_guest(_) | :sent_home(_) => expect pose is none
     }
   }
 
-  // A wanted car that's still in the line is behind just the cars that came before it.
+  // A car at the curb is in everyone's way. Apart from it, a wanted car that's still in the line is
+  // behind just the cars that came before it.
+  at_curb = night.car_in(lot.curb_space)
+  if at_curb is some(car) { expect night.holdups().all(jam => jam.blockers.has(car)) }
   for jam in night.jams.filter(jam => night.space_of(jam.car) is none) {
-    expect jam.blockers.reversed() + [jam.car] == night.line()[..jam.blockers.size + 1]
+    ahead = jam.blockers.filter(car => car != at_curb)
+    expect ahead.reversed() + [jam.car] == night.line()[..ahead.size + 1]
   }
 }
 
@@ -272,4 +327,42 @@ fn play_at_random(occasion: Occasion, seed: Int, orders_per_event: Int) {
 
   night.advance_to(night.last_move())
   expect_rules_kept(night)
+}
+
+test "so does one who asks for any car at any time, whether or not the valets help" {
+  set_time_limit(120s)
+  seed = each(0..12)
+  occasion: Occasion = if seed < 8 { :dinner } else { Occasion.all[1 + seed % 2] }
+  night = ask_at_random(occasion, seed, each(0.3, 1.0))
+  expect_rules_kept(night)
+}
+
+// Orders are given as each guest comes or leaves, and at some moment in the minutes before.
+fn ask_at_random(occasion: Occasion, seed: Int, diligence: F64) -> Night {
+  var night = new_night(occasion, seed), rng = random.new(seed)
+  while night.next_event() is some(event) {
+    for time in [max(event - rng.between(1, 200), night.now), event] {
+      before = copy night
+      night.advance_to(time)
+      if rng.chance(diligence) { leave_it_to_the_valets(edit night) }
+      inside = List.filled_by(night.guests.size, car => car).filter(car => night.can_ask_for(car))
+      soonest = inside.min_by(car => night.guests[car].leaves_at)
+      match rng.below(8) {
+        0 | 1 | 2 => if soonest is some(car) { expect night.ask_for(car) }
+        3 => if rng.choice(inside) is some(car) { expect night.ask_for(car) }
+        4 => night.cancel_request()
+        5 => if night.car_in(lot.curb_space) is some(car)
+            and rng.choice(night.options(car)) is some(option) {
+          expect night.park(car, option.space) == option.blockers.is_empty()
+        }
+        else => {}
+      }
+
+      expect_cars_where_recorded(night)
+      expect_past_unchanged(before, night)
+    }
+  }
+
+  night.advance_to(night.last_move())
+  night
 }

@@ -26,7 +26,13 @@ const seconds_between_tries = 12
 
 // Where a car will be once it has driven all the legs that are booked for it. A place in the line
 // is never 0, since the stand is a space. So is the curb, for a car that has been brought up.
-pub type Berth = expected | in_line(place: Int) | in_space(Int) | sent_home(handed_over: Int)
+// Such a car is `left_for_guest` once its drive home is booked, until its guest is out.
+pub type Berth =
+  | expected
+  | in_line(place: Int)
+  | in_space(Int)
+  | left_for_guest(handed_over: Int)
+  | sent_home(handed_over: Int)
 
 // A car that can't go to the curb yet, with the cars that are in its way, nearest first. `moves`
 // is the way that it would take, and `crosses` has the spaces that it and its blockers need empty.
@@ -102,6 +108,7 @@ spec fn carries_on_moving(before: Night, after: Night, moved: Int?) -> Bool {
     and (every car, berth in before.berths {
       match berth {
         :sent_home(_) => after.berths[car] == berth
+        :left_for_guest(time) => after.berths[car] == berth or after.berths[car] == :sent_home(time)
         :in_space(_) =>
           after.berths[car] == berth or after.berths[car] is :sent_home(_) or car == moved
         :expected | :in_line(_) => true
@@ -147,7 +154,9 @@ pub fn Night.space_of(self, car: Int) -> Int? {
 pub fn Night.asked_for(self) -> Int? { @request?.car }
 
 // The car is at the curb or bound there, ahead of its guest.
-pub fn Night.is_brought_up(self, car: Int) -> Bool { @berths[car] == :in_space(lot.curb_space) }
+pub fn Night.is_brought_up(self, car: Int) -> Bool {
+  @berths[car] == :in_space(lot.curb_space) or @berths[car] is :left_for_guest(_)
+}
 
 // The jams in the order that they're dealt with: the wanted cars', and then the one asked for.
 pub fn Night.holdups(self) -> List<Jam> {
@@ -315,9 +324,24 @@ pub fn Night.park(edit self, car: Int, space: Int) -> Bool {
 
   option = @options(car).first_where(option => option.space == space) else return false
   if not option.route.is_clear() { return false }
-  @move(car, space, option.route.moves)
+  if @is_too_late_to_move(car, space, option.route.moves) {
+    @leave_for_guest(car)
+  } else {
+    @move(car, space, option.route.moves)
+  }
+
   @fetch_cars()
   true
+}
+
+// Whether the car would still be at the curb, or bound there, when its guest came out. The guest
+// gets it then, whatever its orders, and a drive can't be taken back once it's booked.
+fn Night.is_too_late_to_move(self, car: Int, space: Int, moves: [Move]) -> Bool {
+  if not @is_brought_up(car) { return false }
+  var trial = copy self
+  poses = drive(moves)
+  moves_off = trial.assign(car, space, poses, poses.size - 1) - (poses.size - 1)
+  @guests[car].leaves_at < moves_off
 }
 
 fn Night.move(edit self, car: Int, space: Int, moves: [Move]) {
@@ -456,8 +480,19 @@ fn Night.fetch_cars(edit self) {
   claim @has_every_jam_marked()
   claim carries_on(old self, self) and @now == old @now
 
+  @hand_over_at_curb()
   @fetch_wanted_cars()
   @fetch_asked_car()
+}
+
+// Gives each guest who is out the car that was brought up for them.
+fn Night.hand_over_at_curb(edit self) {
+  if @car_in(lot.curb_space) is some(car) and @guests[car].has_left(@now) { @leave_for_guest(car) }
+  for car in 0..@guests.size {
+    if @berths[car] is :left_for_guest(time) and @guests[car].has_left(@now) {
+      @berths[car] = :sent_home(time)
+    }
+  }
 }
 
 fn Night.fetch_asked_car(edit self) {
@@ -476,10 +511,6 @@ fn Night.fetch_asked_car(edit self) {
 fn Night.fetch_wanted_cars(edit self) {
   claim @has_every_jam_marked()
   claim carries_on(old self, self) and @now == old @now
-
-  if @car_in(lot.curb_space) is some(car) and @guests[car].has_left(@now) {
-    @berths[car] = :sent_home(@leave_for_guest(car))
-  }
 
   loop {
     invariant carries_on(old self, self) and @now == old @now
@@ -577,16 +608,15 @@ fn Night.route_to_curb(self, car: Int, edit known: Map<Int, Route>) -> Route {
   known[car]
 }
 
-// Books the drive home for a car that's at the curb or bound there, which takes no valet. It
-// returns the first second that the car and its guest are both there.
-fn Night.leave_for_guest(edit self, car: Int) -> Int {
-  claim identical(self, Night { ..old self, traffic: @traffic })
-  claim result >= @guests[car].leaves_at and @traffic.is_leaving(car)
+// Books the drive home for a car that's at the curb or bound there, which takes no valet. It's
+// handed over in the first second that it and its guest are both there.
+fn Night.leave_for_guest(edit self, car: Int) {
+  proved require @space_of(car) == lot.curb_space
 
   handed_over = max(@guests[car].leaves_at, @traffic.free_from(car) - 1)
   poses = List.filled(seconds_to_walk_up, lot.curb.pose()) + drive(lot.way_home)
   _ = @book_soonest(car, Leg { start: handed_over + 1, poses, is_farewell: true })
-  handed_over
+  @berths[car] = :left_for_guest(handed_over)
 }
 
 // The whole way home is one leg, so a car never holds up the curb for longer than was planned.

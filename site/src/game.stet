@@ -7,7 +7,7 @@ import ./rules/guests { Occasion, guest_list }
 import ./rules/hand { Hand, next_hand }
 import ./rules/lot
 import ./rules/night { Night, Option }
-import ./rules/takings { best_possible, stars, takings_at }
+import ./rules/takings { par, stars, takings_at }
 import ./saved
 
 // Behind the menu, the valets work a night by themselves.
@@ -147,7 +147,7 @@ fn end_night() {
       dollars = takings_at(@night, @last_move).total()
       saved.record(@occasion, saved.Best {
         dollars,
-        stars: stars(@occasion, dollars, best_possible(@night)),
+        stars: stars(@occasion, dollars, par(@night)),
       })
 
       show(:replay, @occasion, @night, @occasion.doors_open)

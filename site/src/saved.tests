@@ -13,9 +13,9 @@ test "a night's take-home is kept as the best, and a worse night doesn't replace
     wait(500ms)
   }
 
-  // That's 94% of the possible $139, which is just short of the third star.
-  expect tab.texts(css(".receipt dd")) == ["$133", "$0", "$0", "−$2", "$131"]
-  expect tab.attribute(css(".receipt .stars"), "aria-label") == "2 of 3 stars"
+  // That's 80% of the possible $139 and five callers' $25, which is short of the second star.
+  expect tab.texts(css(".receipt dd")) == ["$133", "$0", "$0", "$0", "−$2", "$0", "$131"]
+  expect tab.attribute(css(".receipt .stars"), "aria-label") == "1 of 3 stars"
 
   tab.click("Same guests again")
   tab.click("Hurry")
@@ -24,7 +24,7 @@ test "a night's take-home is kept as the best, and a worse night doesn't replace
   tab.reload()
   expect tab.browser_messages() == []
   expect tab.count(css(".best")) == 1 and tab.has_text(css(".best"), "Best $131")
-  expect tab.attribute(css(".best .stars"), "aria-label") == "2 of 3 stars"
+  expect tab.attribute(css(".best .stars"), "aria-label") == "1 of 3 stars"
 }
 
 test "the choice to be told what remarks mean is remembered" {
@@ -39,4 +39,12 @@ test "a best that no night could have earned is ignored" {
   tab.store(:local, "valet", `{"bests": {"dinner": {"dollars": 5, "stars": 9}}}`)
   tab.reload()
   expect tab.count(css(".best")) == 0 and tab.is_visible("The Wedding")
+}
+
+test "a best from before the stars counted callers is kept" {
+  tab = open_tab("/")
+  tab.store(:local, "valet", `{"bests": {"dinner": {"dollars": 148, "stars": 2}}}`)
+  tab.reload()
+  expect tab.has_text(css(".best"), "Best $148")
+  expect tab.attribute(css(".best .stars"), "aria-label") == "2 of 3 stars"
 }

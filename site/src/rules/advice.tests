@@ -3,7 +3,7 @@ import ./box { are_apart }
 import ./evening { at }
 import ./guests { Occasion }
 import ./helpers {
-  left_to_the_valets, new_night, night_of, packed_night, space_named, spaces_of, abara, chaudhry,
+  left_to_the_valets, new_night, night_of, packed_night, space_named, spaces_of, abara, ask_at_random, chaudhry,
   farouk, mort, mort_leaves_at, xiang, leave_to_the_valets_until,
 }
 import ./strolls { hall_door, whereabouts }
@@ -333,36 +333,10 @@ test "so does one who asks for any car at any time, whether or not the valets he
   set_time_limit(120s)
   seed = each(0..12)
   occasion: Occasion = if seed < 8 { :dinner } else { Occasion.all[1 + seed % 2] }
-  night = ask_at_random(occasion, seed, each(0.3, 1.0))
+  night = ask_at_random(occasion, seed, each(0.3, 1.0), (before, after) => {
+    expect_cars_where_recorded(after)
+    expect_past_unchanged(before, after)
+  })
+
   expect_rules_kept(night)
-}
-
-// Orders are given as each guest comes or leaves, and at some moment in the minutes before.
-fn ask_at_random(occasion: Occasion, seed: Int, diligence: F64) -> Night {
-  var night = new_night(occasion, seed), rng = random.new(seed)
-  while night.next_event() is some(event) {
-    for time in [max(event - rng.between(1, 200), night.now), event] {
-      before = copy night
-      night.advance_to(time)
-      if rng.chance(diligence) { leave_it_to_the_valets(edit night) }
-      inside = List.filled_by(night.guests.size, car => car).filter(car => night.can_ask_for(car))
-      soonest = inside.min_by(car => night.guests[car].leaves_at)
-      match rng.below(8) {
-        0 | 1 | 2 => if soonest is some(car) { expect night.ask_for(car) }
-        3 => if rng.choice(inside) is some(car) { expect night.ask_for(car) }
-        4 => night.cancel_request()
-        5 => if night.car_in(lot.curb_space) is some(car)
-            and rng.choice(night.options(car)) is some(option) {
-          expect night.park(car, option.space) == option.blockers.is_empty()
-        }
-        else => {}
-      }
-
-      expect_cars_where_recorded(night)
-      expect_past_unchanged(before, night)
-    }
-  }
-
-  night.advance_to(night.last_move())
-  night
 }

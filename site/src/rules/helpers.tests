@@ -1,4 +1,5 @@
 // Nights for the rules' tests: small ones whose times a test chooses, and the game's own.
+import random
 import ./advice
 import ./evening { Span, at }
 import ./guests { Car, Guest, Occasion, guest_list }
@@ -69,3 +70,33 @@ pub const chaudhry = 9  // D1
 pub const farouk = 11  // F1, and out at 8:29:00
 
 pub const mort_leaves_at = at(8, 11) + 38
+
+// Orders are given as each guest comes or leaves, and at some moment in the minutes before. `check`
+// gets the night as it was before and after each.
+pub fn ask_at_random(occasion: Occasion, seed: Int, diligence: F64, check: fn(Night, Night)) -> Night {
+  var night = new_night(occasion, seed), rng = random.new(seed)
+  while night.next_event() is some(event) {
+    for time in [max(event - rng.between(1, 200), night.now), event] {
+      before = copy night
+      night.advance_to(time)
+      if rng.chance(diligence) { advice.leave_it_to_the_valets(edit night) }
+      inside = List.filled_by(night.guests.size, car => car).filter(car => night.can_ask_for(car))
+      soonest = inside.min_by(car => night.guests[car].leaves_at)
+      match rng.below(8) {
+        0 | 1 | 2 => if soonest is some(car) { expect night.ask_for(car) }
+        3 => if rng.choice(inside) is some(car) { expect night.ask_for(car) }
+        4 => night.cancel_request()
+        5 => if night.car_in(lot.curb_space) is some(car)
+            and rng.choice(night.options(car)) is some(option) {
+          expect night.park(car, option.space) == option.blockers.is_empty()
+        }
+        else => {}
+      }
+
+      check(before, night)
+    }
+  }
+
+  night.advance_to(night.last_move())
+  night
+}

@@ -1,5 +1,7 @@
-// Tips and fines, in dollars. They're worked out from the night's record, for any moment of it.
+// Tips, bonuses and fines, in dollars. They're worked out from the night's record, for any moment
+// of it.
 import ./box { Box }
+import ./calls { caller_count }
 import ./evening { minute }
 import ./guests { Occasion }
 import ./lot
@@ -14,9 +16,16 @@ pub const hopeless_wait = 20 * minute
 pub const street_allowance = 5 * minute
 pub const drive_allowance = 5 * minute
 pub const fire_lane_allowance = 10 * minute
+pub const curb_allowance = 5 * minute
 
 // The drive is free for this long after a car's guest arrived.
 pub const drive_grace = 20 * minute
+
+// Each car may stand at the curb for this long in all, however many times it's brought up.
+pub const curb_grace = 10 * minute
+
+// A guest who finds the car standing at the curb gives this as well as the tip.
+pub const ready_bonus = 5
 
 pub fn tip_after(wait: Int, best_tip: u8) -> Int {
   claim 0 <= result <= best_tip
@@ -45,54 +54,81 @@ pub fn has_tipped(night: Night, guest: Int, time: Int) -> Bool {
   night.handed_over_at(guest) is some(handed_over) and handed_over <= time
 }
 
+// The bonus that the guest has given by this time.
+pub fn bonus_of(night: Night, guest: Int, time: Int) -> Int {
+  leaves_at = night.guests[guest].leaves_at
+  if night.handed_over_at(guest) == leaves_at and leaves_at <= time { ready_bonus } else { 0 }
+}
+
 pub data Takings {
   tips: Int = 0,
+  bonuses: Int = 0,
   street_fines: Int = 0,
   drive_fines: Int = 0,
   fire_lane_fines: Int = 0,
+  curb_fines: Int = 0,
 }
 
-pub fn Takings.fines(self) -> Int { @street_fines + @drive_fines + @fire_lane_fines }
+pub fn Takings.earned(self) -> Int { @tips + @bonuses }
 
-// The hall pays any fines that the tips don't cover.
-pub fn Takings.paid_by_hall(self) -> Int { max(@fines() - @tips, 0) }
+pub fn Takings.fines(self) -> Int {
+  @street_fines + @drive_fines + @fire_lane_fines + @curb_fines
+}
+
+// The hall pays any fines that the tips and bonuses don't cover.
+pub fn Takings.paid_by_hall(self) -> Int { max(@fines() - @earned(), 0) }
 
 pub fn Takings.total(self) -> Int {
   // The receipt's lines add up to the take-home, which is never below nothing.
-  claim result == @tips - @street_fines - @drive_fines - @fire_lane_fines + @paid_by_hall()
+  claim result
+    == @tips
+      + @bonuses
+      - @street_fines
+      - @drive_fines
+      - @fire_lane_fines
+      - @curb_fines
+      + @paid_by_hall()
   claim result >= 0 and @paid_by_hall() >= 0 and (result == 0 or @paid_by_hall() == 0)
 
-  max(@tips - @fines(), 0)
+  max(@earned() - @fines(), 0)
 }
 
 pub fn takings_at(night: Night, time: Int) -> Takings {
-  var tips = 0, in_street = 0, in_drive = 0, in_fire_lane = 0
+  var tips = 0, bonuses = 0, in_street = 0, in_drive = 0, in_fire_lane = 0, at_curb = 0
   for car in 0..night.guests.size {
     if has_tipped(night, car, time) { tips += tip_of(night, car, time) }
+    bonuses += bonus_of(night, car, time)
+    var own_at_curb = 0
     for stay in fined_stays(night, car, time) {
       seconds = max(stay.to - stay.from, 0)
       match stay.place {
         :street => in_street += seconds
         :drive => in_drive += seconds
         :fire_lane => in_fire_lane += seconds
+        :curb => own_at_curb += seconds
       }
     }
+
+    at_curb += max(own_at_curb - curb_grace, 0)
   }
 
   Takings {
     tips,
+    bonuses,
     street_fines: in_street / street_allowance,
     drive_fines: in_drive / drive_allowance,
     fire_lane_fines: in_fire_lane / fire_lane_allowance,
+    curb_fines: at_curb / curb_allowance,
   }
 }
 
-type FinedPlace = street | drive | fire_lane
+type FinedPlace = street | drive | fire_lane | curb
 
 // The seconds from `from` up to `to`. There may be none.
 data Stay { place: FinedPlace, from: Int, to: Int }
 
-// Where the car has been fined for standing, up to this time.
+// Where the car has been fined for standing, up to this time. Its free minutes at the curb are yet
+// to be taken off.
 fn fined_stays(night: Night, car: Int, time: Int) -> List<Stay> {
   // No second of a car's night is fined twice.
   claim every later, stay in result {
@@ -102,6 +138,7 @@ fn fined_stays(night: Night, car: Int, time: Int) -> List<Stay> {
   claim every stay in result {
     stay.to <= time
       and (stay.place != :drive or stay.from >= night.guests[car].arrives_at + drive_grace)
+      and (stay.place != :curb or stay.to <= night.guests[car].leaves_at)
   }
 
   (legs, arrives_at) = (night.traffic.tracks[car], night.guests[car].arrives_at)
@@ -116,16 +153,19 @@ fn fined_stays(night: Night, car: Int, time: Int) -> List<Stay> {
     if leg.is_farewell { continue }
     place = fined_place_at(leg.last_pose()) else continue
     from = if place == :drive { max(leg.end(), arrives_at + drive_grace) } else { leg.end() }
-    stays.push(Stay { place, from, to: min(time, legs.get(i + 1)?.start else time) })
+    until = if place == :curb { min(time, night.guests[car].leaves_at) } else { time }
+    stays.push(Stay { place, from, to: min(until, legs.get(i + 1)?.start else time) })
   }
 
   stays
 }
 
-// The curb is level with the stand too, but a car only stops there on its way home.
 fn fined_place_at(pose: Box) -> FinedPlace? {
   if is_in_street(pose) { return :street }
-  if pose.center.y == lot.stand.y * cell { return :drive }
+  if pose.center.y == lot.stand.y * cell {
+    return if pose.center.x > lot.curb.x * cell { :curb } else { :drive }
+  }
+
   if pose.center.y == (lot.drive_south - 1) * cell { :fire_lane } else { none }
 }
 
@@ -142,16 +182,19 @@ pub fn cars_in_street(night: Night, time: Int) -> List<Int> {
     })
 }
 
-pub fn best_possible(night: Night) -> Int {
+pub fn possible_tips(night: Night) -> Int {
   night.guests.sum(guest => Int(guest.car.model.best_tip))
 }
 
-// The share of the best possible tips that earns each star, in percent. A small lot forgives
+// What the stars go by. A bonus from a guest who didn't ring can take a night past it.
+pub fn par(night: Night) -> Int { possible_tips(night) + ready_bonus * caller_count(night) }
+
+// The share of par that earns each star, in percent. A small lot forgives
 // careless parking, so it asks for more.
 pub table star_marks(occasion: Occasion) -> [Int; 3] {
   :dinner  => [65, 85, 97]
   :wedding => [55, 80, 94]
-  :gala    => [50, 70, 90]
+  :gala    => [45, 65, 80]
 }
 
 pub fn stars(occasion: Occasion, total: Int, best: Int) -> Int {

@@ -1,11 +1,15 @@
 import random
 import ./evening { at }
-import ./helpers { left_to_the_valets, new_night, night_of, packed_night, space_named }
+import ./helpers {
+  abara, ask_at_random, chaudhry, farouk, leave_to_the_valets_until, mort, mort_leaves_at,
+  left_to_the_valets, new_night, night_of, packed_night, space_named,
+}
 
 expect [0, 6, 13, 19, 20].map(minutes => tip_after(minutes * 60, 10)) == [10, 10, 5, 1, 0]
-expect [49, 50, 69, 70, 89, 90].map(total => stars(:gala, total, 100)) == [0, 1, 1, 2, 2, 3]
+expect [44, 45, 64, 65, 79, 80].map(total => stars(:gala, total, 100)) == [0, 1, 1, 2, 2, 3]
 expect Takings { tips: 20, street_fines: 1, drive_fines: 2, fire_lane_fines: 4 }.total() == 13
 expect Takings { tips: 3, street_fines: 2, fire_lane_fines: 2 }.total() == 0
+expect Takings { tips: 3, bonuses: 5, street_fines: 4, curb_fines: 1 }.total() == 3
 
 test "a tip melts while the guest waits, and counts only once the car has come" {
   var night = packed_night()
@@ -129,4 +133,111 @@ test "a car is in the street from the second that it arrives until it turns into
 
   // The cars that have gone home are out of sight too.
   expect night.is_over_at(night.now) and cars_in_street(night, night.now) == []
+}
+
+test "a dinner with nothing asked for takes home what it did, and its stars count the callers" {
+  night = left_to_the_valets(:dinner, 7, at(13, 0))
+  takings = takings_at(night, night.now)
+  expect (takings.total(), takings.bonuses, takings.curb_fines) == (148, 0, 0)
+  expect (possible_tips(night), par(night)) == (167, 167 + 25)
+  expect [148, 163, 164].map(total => stars(:dinner, total, par(night))) == [1, 1, 2]
+}
+
+test "the gala's stars are at $170, $246 and $302" {
+  night = new_night(:gala, 7)
+  expect (caller_count(night), possible_tips(night)) == (11, 322)
+  expect [169, 170, 245, 246, 301, 302].map(total => stars(:gala, total, par(night)))
+    == [0, 1, 1, 2, 2, 3]
+}
+
+// What came in during this second.
+fn given_at(night: Night, time: Int) -> (Int, Int) {
+  (before, after) = (takings_at(night, time - 1), takings_at(night, time))
+  (after.tips - before.tips, after.bonuses - before.bonuses)
+}
+
+test "a car that's waiting earns the whole tip and the bonus, as its guest comes out" {
+  var night = left_to_the_valets(:dinner, 7, at(8, 16))
+  expect night.ask_for(farouk)
+  leave_to_the_valets_until(edit night, at(13, 0))
+  expect given_at(night, at(8, 29)) == (10, 5) and wait_of(night, farouk, night.now) == 0
+  expect takings_at(night, night.now).bonuses == 5 and takings_at(night, night.now).curb_fines == 0
+}
+
+test "a guest who didn't ring gives the bonus too" {
+  var night = left_to_the_valets(:dinner, 7, at(7, 58))
+  expect night.ask_for(mort) and night.park(chaudhry, space_named(night, "fire lane 1"))
+  night.advance_to(mort_leaves_at)
+  expect given_at(night, mort_leaves_at) == (6, 5)
+}
+
+test "a car that's still on its way earns no bonus, and the wait runs until it stops" {
+  var night = left_to_the_valets(:dinner, 7, at(8, 28))
+  expect night.ask_for(farouk)
+  stops = night.traffic.free_from(farouk) - 1
+  leave_to_the_valets_until(edit night, at(13, 0))
+  expect wait_of(night, farouk, night.now) == stops - at(8, 29)
+  expect given_at(night, stops) == (10, 0) and takings_at(night, night.now).bonuses == 0
+}
+
+test "a car that stops in the very second earns the bonus, and one that's a second late doesn't" {
+  var trial = night_of([(at(6, 0), at(11, 0))])
+  trial.advance_to(at(6, 10))
+  expect trial.ask_for(0)
+  late = each(-1, 0, 1)
+  var night = night_of([(at(6, 0), trial.last_move() - 1 - late)])
+  night.advance_to(at(6, 10))
+  expect night.ask_for(0)
+  night.advance_to(at(7, 0))
+  expect wait_of(night, 0, night.now) == max(late, 0)
+  expect takings_at(night, night.now) == Takings { tips: 10, bonuses: if late > 0 { 0 } else { 5 } }
+}
+
+test "the curb's first dollar comes fifteen minutes after a car stops there" {
+  var night = left_to_the_valets(:dinner, 7, at(7, 50))
+  expect night.ask_for(abara)
+  stops = night.traffic.free_from(abara) - 1
+  leave_to_the_valets_until(edit night, at(13, 0))
+  expect [899, 900].map(it => takings_at(night, stops + it).curb_fines) == [0, 1]
+  expect takings_at(night, night.now).drive_fines == 0
+}
+
+test "a car's free minutes at the curb last the night, and its fine stops when its guest is out" {
+  var night = night_of([(at(6, 0), at(9, 0))])
+  night.advance_to(at(6, 10))
+  expect night.ask_for(0)
+  night.advance_to(at(6, 30))
+  expect night.park(0, space_named(night, "A1"))
+  night.advance_to(at(8, 0))
+  expect night.ask_for(0)
+  stops = night.last_move() - 1
+  night.advance_to(at(11, 0))
+  [_, up, back, ..] = night.traffic.tracks[0] else panic("the car wasn't parked again")
+  seconds = (back.start - up.end()) + (at(9, 0) - stops)
+  expect takings_at(night, night.now).curb_fines == (seconds - 600) / 300
+}
+
+test "at every second of a night of bets, the curb's fine and the bonuses are a watcher's" {
+  set_time_limit(120s)
+  night = ask_at_random(:dinner, each(0..4), 0.8, (_, _) => {})
+  var stood = night.guests.map(_ => 0), overstayed = 0, bonuses = 0
+  for time in at(6, 0)..night.last_move() + 60 {
+    standing = List
+      .filled_by(stood.size, car => car)
+      .filter(
+        car => night.traffic.pose_of(car, time) == lot.curb.pose()
+          and not night.traffic.tracks[car].any(
+            leg => leg.start <= time < leg.end() and not leg.is_farewell
+          )
+      )
+    bonuses += 5 * standing.count(car => night.guests[car].leaves_at == time)
+    takings = takings_at(night, time)
+    expect (takings.curb_fines, takings.bonuses) == (overstayed / 300, bonuses)
+    for car in standing.filter(car => time < night.guests[car].leaves_at) {
+      stood[car] += 1
+      if stood[car] > 600 { overstayed += 1 }
+    }
+  }
+
+  expect overstayed > 300 and bonuses > 0
 }

@@ -66,7 +66,7 @@ pub view Till() {
 
   <div class="till">
     <dl>
-      <div><dt>"Tips"</dt><dd class="tips">"${@takings.tips}"</dd></div>
+      <div><dt>"Tips"</dt><dd class="tips">"${@takings.earned()}"</dd></div>
       <div>
         <dt>"Fines"</dt>
         <dd class="fines" class.owed={@takings.fines() > 0}>"${@takings.fines()}"</dd>

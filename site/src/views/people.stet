@@ -2,7 +2,7 @@
 import ../game
 import ../rules/box { Point }
 import ../rules/strolls { whereabouts }
-import ../rules/takings { has_tipped, tip_of }
+import ../rules/takings { bonus_of, has_tipped, tip_of }
 import ./hall { seat_of }
 
 const outfits: List<Literal> = [
@@ -65,7 +65,7 @@ view Thanks(guest: Int) {
   if @is_fresh {
     tipped_at = game.night.handed_over_at(guest) else panic("a guest tipped without a car")
     age = F64(game.second - tipped_at) / F64(seconds_of_thanks)
-    tip = tip_of(game.night, guest, game.second)
+    tip = tip_of(game.night, guest, game.second) + bonus_of(game.night, guest, game.second)
     <text
       class="thanks"
       class.stingy={tip == 0}

@@ -2,8 +2,11 @@
 import fields
 import extra/data_table
 import ../game
+import ../rules/calls { rings_at }
 import ../rules/evening { clock, minute }
-import ../rules/takings { best_possible, star_marks, stars, takings_at, tip_of, wait_of }
+import ../rules/takings {
+  bonus_of, par, possible_tips, star_marks, stars, takings_at, tip_of, wait_of,
+}
 
 table verdict(star_count: Int) -> Str {
   0    => "The manager would like a word."
@@ -20,7 +23,7 @@ pub view Stars(count: Int) {
 
 pub view Receipt() {
   live takings = takings_at(game.night, game.night.last_move())
-  live best = best_possible(game.night)
+  live best = par(game.night)
   live star_count = stars(game.occasion, @takings.total(), @best)
 
   <article class="receipt" aria-label="Receipt">
@@ -28,10 +31,14 @@ pub view Receipt() {
     <Stars count={@star_count}/>
     <p class="verdict">{verdict(@star_count)}</p>
     <dl>
-      <div><dt>"Tips, of a possible ${@best}"</dt><dd>"${@takings.tips}"</dd></div>
+      <div>
+        <dt>"Tips, of a possible ${possible_tips(game.night)}"</dt><dd>"${@takings.tips}"</dd>
+      </div>
+      <div><dt>"Ready and waiting"</dt><dd>"${@takings.bonuses}"</dd></div>
       <div><dt>"Blocking the street"</dt><dd>{charge(@takings.street_fines)}</dd></div>
       <div><dt>"Standing in the drive"</dt><dd>{charge(@takings.drive_fines)}</dd></div>
       <div><dt>"Using the fire lane"</dt><dd>{charge(@takings.fire_lane_fines)}</dd></div>
+      <div><dt>"Standing at the curb"</dt><dd>{charge(@takings.curb_fines)}</dd></div>
       if @takings.paid_by_hall() > 0 {
         <div><dt>"Fines paid by the hall"</dt><dd>"+${@takings.paid_by_hall()}"</dd></div>
       }
@@ -57,9 +64,11 @@ data Stub {
   name: Text,
   remark: Text,
   meant: Int,
+  rang: Int?,
   left: Int,
   waited: Int,
   tip: Int,
+  bonus: Int,
   guest: Int,
 }
 
@@ -72,9 +81,11 @@ fn stub_of(number: Int) -> Stub {
     name: guest.name,
     remark: guest.remark.words,
     meant: guest.remark.span.from,
+    rang: rings_at(game.night, number),
     left: guest.leaves_at,
     waited: wait_of(game.night, number, end),
     tip: tip_of(game.night, number, end),
+    bonus: bonus_of(game.night, number, end),
     guest: number,
   }
 }
@@ -84,11 +95,13 @@ pub view Stubs() {
   live columns = [
     data_table.column("ticket", "No.", width: 64),
     data_table.column("name", "Guest", width: 170, cell_class: "card-top"),
-    data_table.column("remark", "Said", sortable: false, width: 480, cell_class: "wrap"),
+    data_table.column("remark", "Said", sortable: false, width: 340, cell_class: "wrap"),
     data_table.column("meant", "Meant", width: 130),
+    data_table.column("rang", "Rang", width: 90),
     data_table.column("left", "Left", width: 90),
     data_table.column("waited", "Waited", width: 100),
     data_table.column("tip", "Tip", width: 110),
+    data_table.column("bonus", "Bonus", width: 100),
   ]
   live table = data_table.table(
     @stubs,
@@ -105,11 +118,13 @@ pub view Stubs() {
         guest = game.night.guests[stub.guest]
         match field {
           "meant" => "{guest.remark.span.words()}"
+          "rang" => if stub.rang is some(time) { "{clock(time)}" } else { "—" }
           "left" => "{clock(stub.left)}"
           "waited" => "{stub.waited / minute} min"
           "tip" => <span class.short={stub.tip < guest.car.model.best_tip}>
             "${stub.tip} of ${guest.car.model.best_tip}"
           </span>
+          "bonus" => if stub.bonus > 0 { "${stub.bonus}" } else { "—" }
           else => "{@table.cell_text(stub, field)}"
         }
       }

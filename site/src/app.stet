@@ -12,12 +12,13 @@ import ./views/replay { ReplayControls }
 import ./views/results { Receipt, Stubs }
 import ./views/scene { Scene }
 
-type Command = pause | hurry | valets_choice | put_down | toggle_replay
+type Command = pause | hurry | valets_choice | bring_up | put_down | toggle_replay
 
 const commands: List<shortcuts.Command<Command>> = [
   shortcuts.Command { id: :pause, label: "Pause, and keep giving orders", keys: "p" },
   shortcuts.Command { id: :hurry, label: "Hurry the clock", keys: "h" },
   shortcuts.Command { id: :valets_choice, label: "Valet's choice", keys: "v" },
+  shortcuts.Command { id: :bring_up, label: "Bring it up", keys: "b" },
   shortcuts.Command { id: :put_down, label: "Put down a car", keys: "escape" },
 ]
 
@@ -35,6 +36,7 @@ fn press(key: KeyEvent) {
     :pause => game.set_paused(not game.is_paused)
     :hurry => game.toggle_hurry()
     :valets_choice => game.let_valet_choose()
+    :bring_up => game.bring_up()
     :put_down => game.put_down()
     :toggle_replay => game.toggle_replay()
   }

@@ -1,5 +1,5 @@
 import test_tabs { BrowserTab, becomes_true, css, open_tab, wait }
-import ./helpers { park_arrivals, reach_first_jam, start_dinner, wait_for_ticket }
+import ./helpers { crossed_tickets, park_arrivals, reach_first_jam, start_dinner, wait_for_ticket }
 
 with test_tabs
 
@@ -87,12 +87,6 @@ test "every key of the game acts when it goes down, and not again while it's hel
     tab.key_repeat(key)
     expect tab.screen() == after
   }
-}
-
-fn crossed_tickets(tab: BrowserTab) -> List<Int> {
-  List
-    .filled_by(16, i => i + 1)
-    .filter(ticket => tab.count(css(".tag[data-ticket='{ticket}'] .cross")) == 1)
 }
 
 test "pointing at a space shows the way there, and marks any car that's on it" {

@@ -50,8 +50,14 @@ live next_event = @night.next_event()
 live last_move = @night.last_move()
 pub live standing_calls = calls_at(@night, @second)
 
-live is_deciding = @phase == :playing
-  and (@hand is not none or not @night.jams.is_empty() or not @standing_calls.is_empty())
+pub live holdups = @night.holdups()
+pub live has_blocked_car = @holdups.any(jam => not jam.blockers.is_empty())
+
+live has_unanswered_call =
+  @standing_calls.any(call => @night.asked_for() != call.car and not @night.is_brought_up(call.car))
+
+live is_deciding =
+  @phase == :playing and (@hand is not none or @has_blocked_car or @has_unanswered_call)
 
 // The clock never passes an arrival or a departure that the night hasn't dealt with.
 tested claim (@next_event else Int.max_value()) > @second
@@ -145,10 +151,7 @@ fn end_night() {
     :menu => show_menu()
     :playing => {
       dollars = takings_at(@night, @last_move).total()
-      saved.record(@occasion, saved.Best {
-        dollars,
-        stars: stars(@occasion, dollars, par(@night)),
-      })
+      saved.record(@occasion, saved.Best { dollars, stars: stars(@occasion, dollars, par(@night)) })
 
       show(:replay, @occasion, @night, @occasion.doors_open)
     }
@@ -195,11 +198,16 @@ pub fn put_down() { hold(next_hand(@night, none)) }
 
 pub fn point_at(space: Int?) { @pointed_space = space }
 
-// A taken space picks up its car, or puts it down again. A free one is where to park the one in
+// A taken space picks up its car, or puts it down again. A free one is where to send the one in
 // hand.
 pub fn choose(space: Int) {
-  car = @night.car_in(space) else return park_in(space)
-  if car == @hand?.car { put_down() } else { pick(car) }
+  if @night.car_in(space) is some(car) {
+    if car == @hand?.car { put_down() } else { pick(car) }
+  } else if space == lot.curb_space {
+    bring_up()
+  } else {
+    park_in(space)
+  }
 }
 
 fn park_in(space: Int) {
@@ -208,6 +216,19 @@ fn park_in(space: Int) {
   is_parked = @night.park(car, space)
   @refused_space = if is_parked { none } else { space }
   if is_parked { put_down() }
+}
+
+pub live can_bring_up = @hand is some(held) and @night.can_ask_for(held.car)
+
+pub fn bring_up() {
+  car = @hand?.car else return
+  @night.advance_to(@second)
+  if @night.ask_for(car) { put_down() }
+}
+
+pub fn leave_parked() {
+  @night.cancel_request()
+  hold(next_hand(@night, @hand))
 }
 
 pub fn let_valet_choose() {

@@ -44,6 +44,12 @@ pub fn reach_first_jam(tab: BrowserTab) {
   wait_for_ticket(tab, "Rev. Adeyemi")
 }
 
+pub fn crossed_tickets(tab: BrowserTab) -> List<Int> {
+  List
+    .filled_by(16, i => i + 1)
+    .filter(ticket => tab.count(css(".tag[data-ticket='{ticket}'] .cross")) == 1)
+}
+
 // Takes Valet's choice for every car that's offered, in the frame that it's offered.
 pub fn let_valets_choose(tab: BrowserTab) {
   while tab.is_visible("Valet's choice")

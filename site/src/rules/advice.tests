@@ -3,8 +3,8 @@ import ./box { are_apart }
 import ./evening { at }
 import ./guests { Occasion }
 import ./helpers {
-  left_to_the_valets, new_night, night_of, packed_night, space_named, spaces_of, abara, ask_at_random, chaudhry,
-  farouk, mort, mort_leaves_at, xiang, leave_to_the_valets_until,
+  left_to_the_valets, new_night, night_of, packed_night, space_named, spaces_of, abara,
+  ask_at_random, chaudhry, farouk, mort, mort_leaves_at, xiang, leave_to_the_valets_until,
 }
 import ./strolls { hall_door, whereabouts }
 

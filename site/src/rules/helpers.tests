@@ -63,17 +63,22 @@ pub fn spaces_of(night: Night, cars: [Int]) -> List<Text> {
 }
 
 // Some of the cars at the dinner with guest list 7, and where the valets put them.
-pub const xiang = 0  // D3
-pub const mort = 3  // D2, and out at 8:11:38
-pub const abara = 6  // A1
+pub const xiang = 0     // D3
+pub const mort = 3      // D2, and out at 8:11:38
+pub const abara = 6     // A1
 pub const chaudhry = 9  // D1
-pub const farouk = 11  // F1, and out at 8:29:00
+pub const farouk = 11   // F1, and out at 8:29:00
 
 pub const mort_leaves_at = at(8, 11) + 38
 
 // Orders are given as each guest comes or leaves, and at some moment in the minutes before. `check`
 // gets the night as it was before and after each.
-pub fn ask_at_random(occasion: Occasion, seed: Int, diligence: F64, check: fn(Night, Night)) -> Night {
+pub fn ask_at_random(
+  occasion: Occasion,
+  seed: Int,
+  diligence: F64,
+  check: fn(Night, Night),
+) -> Night {
   var night = new_night(occasion, seed), rng = random.new(seed)
   while night.next_event() is some(event) {
     for time in [max(event - rng.between(1, 200), night.now), event] {

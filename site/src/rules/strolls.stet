@@ -76,14 +76,19 @@ fn on_the_way_home(night: Night, guest: Int, time: Int) -> Whereabouts {
   spot = Point { x: 25 * cell + spot_of(night, guest) * 170, y: 11 * cell / 2 }
   stroll = Walk.along(hall_door.x, hall_door, spot, leaves_at, strolling_speed)
   if night.handed_over_at(guest) is some(handed_over) and handed_over <= time {
-    // A guest who hasn't got to the spot yet keeps to the terrace as far as the car.
-    (from, car_door) = (stroll.point_at(handed_over), drivers_door(lot.curb.pose()))
-    spine = if from == spot { spot.x } else { car_door.x }
-    walk = Walk.along(spine, from, car_door, handed_over, hurrying_speed)
+    walk = walk_to_car(stroll.point_at(handed_over), spot, handed_over)
     return if time < walk.end() { :getting_in(walk.point_at(time)) } else { :away }
   }
 
   :waiting(stroll.point_at(time))
+}
+
+// A guest who hasn't got to the spot yet goes along the row of spots as far as the car.
+fn walk_to_car(from: Point, spot: Point, start: Int) -> Walk {
+  door = drivers_door(lot.curb.pose())
+  if from == spot { return Walk.along(spot.x, spot, door, start, hurrying_speed) }
+  corners = [from, Point { x: from.x, y: spot.y }, Point { x: door.x, y: spot.y }, door]
+  Walk { start, corners, speed: hurrying_speed }
 }
 
 // A guest holds a spot from the second of coming out `until` the car comes, if that's known yet.

@@ -6,16 +6,20 @@ q { font: italic 0.92rem/1.25 var(--font-heading) }
 
 .lull { display: grid; place-content: center; min-height: 9rem; margin: 0; padding: 16px 24px; text-align: center; color: var(--muted-foreground); border: 2px dashed #fff2; border-radius: 10px }
 
-.curb li, .line li, .calls button { display: flex; align-items: center; gap: 10px; padding: 7px 10px; background: var(--panel); border-radius: 8px }
+.curb li, .line li, .calls button, .request { display: flex; align-items: center; gap: 10px; padding: 7px 10px; background: var(--panel); border-radius: 8px }
 .curb li.jammed { background: #45191d; box-shadow: inset 3px 0 #ff5548 }
 .curb li.jammed small { color: #f6c9c4 }
-li :global(.car-picture) { width: 48px }
+li :global(.car-picture), .request :global(.car-picture) { flex: none; width: 48px }
 .meter { margin-inline-start: auto; text-align: end; white-space: nowrap; font-variant-numeric: tabular-nums }
 
 .calls button { width: 100%; min-height: 44px; text-align: start; cursor: pointer }
 .calls button:hover { background: #272d47 }
 .calls button[aria-disabled="true"] { background: var(--panel); opacity: 1; cursor: default }
 .named { margin-inline-start: auto; padding: 1px 10px; color: #fff; background: #10131f; border: 2px solid #fff; border-radius: 1em; font-variant-numeric: tabular-nums }
+
+.request { font-size: 0.88rem; box-shadow: inset 3px 0 #7cc4ff }
+.request button { margin-top: 6px }
+.left-for-guest { margin: 0; font-size: 0.88rem; color: #7cc4ff }
 
 .valets { gap: 2px; color: var(--muted-foreground) }
 .valets b { color: var(--foreground) }

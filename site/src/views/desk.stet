@@ -3,13 +3,15 @@ import ../game
 import ../rules/calls { Call }
 import ../rules/crew { Valet }
 import ../rules/evening { clock, minute }
+import ../rules/lot
+import ../rules/night { Jam }
 import ../rules/takings { has_tipped, tip_of, wait_of }
 import ./ticket { CarPicture, Ticket, car_list }
 
 pub view Desk() {
   if game.hand is some(hand) {
     <Ticket hand={hand}/>
-  } else if not game.night.jams.is_empty() {
+  } else if game.has_blocked_car {
     <p class="lull">
       "There's nowhere to put the marked cars. Shuffle others to make room, or wait."
     </p>
@@ -17,6 +19,8 @@ pub view Desk() {
     <p class="lull">"Nothing needs you just now. To get ahead, click a parked car and move it."</p>
   }
   <Calls/>
+  if game.night.request is some(request) { <Request request={request}/> }
+  <LeftForGuests/>
   <Curb/>
   <Line/>
   <section aria-label="Valets">
@@ -34,7 +38,9 @@ fn doing(valet: Valet) -> Text {
     :resting => "is free"
     :returning => "is jogging back"
     :running_to(job) => "is getting {car_list([job.car])}"
-    :driving(job) => if job.space is some(space) {
+    :driving(job) => if job.space == lot.curb_space {
+      "is bringing up {car_list([job.car])}"
+    } else if job.space is some(space) {
       "is parking in {game.night.spaces()[space].name}"
     } else {
       "is driving to the curb"
@@ -72,10 +78,44 @@ view Caller(call: Call) {
 }
 
 fn whereabouts_of(car: Int) -> Text {
+  if game.night.berths[car] is :left_for_guest(_) { return "Left at the curb" }
   space = game.night.space_of(car) else return "In line"
   place = game.night.spaces()[space]
   if not game.can_pick(car) { return "On its way to {place.name}" }
-  if place.kind == :stand { "At {place.name}" } else { "In {place.name}" }
+  if place.kind is :stand | :curb { "At {place.name}" } else { "In {place.name}" }
+}
+
+view Request(request: Jam) {
+  live guest = game.night.guests[request.car]
+
+  <section aria-label="Asked for">
+    <h2>"Asked for"</h2>
+    <div class="request">
+      <CarPicture car={@guest.car}/>
+      <div>
+        <b>"{@guest.name}'s {@guest.car.words()}"</b>
+        <small>
+          if request.blockers.is_empty() {
+            "Guests outside come first"
+          } else {
+            "Blocked by {blockers_words(request.blockers)}"
+          }
+        </small>
+        <button class="small" on.click={game.leave_parked()}>"Leave it parked"</button>
+      </div>
+    </div>
+  </section>
+}
+
+// This says why an order to park a car again hasn't moved it.
+view LeftForGuests() {
+  for car, berth in game.night.berths key car {
+    if berth is :left_for_guest(_) {
+      <p class="left-for-guest" role="status">
+        "{game.night.guests[car].name} will be out before a valet can move {car_list([car])} off the curb, so it's left there."
+      </p>
+    }
+  }
 }
 
 view Curb() {

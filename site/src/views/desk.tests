@@ -1,7 +1,7 @@
-import test_tabs { BrowserTab, css, wait }
+import test_tabs { BrowserTab, css, becomes_true, open_blank_tab, wait }
 import ../helpers {
-  idle_until, leave_to_valets_until, minutes_of, park_arrivals, seventh_dinner_at, start_dinner,
-  time_on, wait_for_ticket,
+  crossed_tickets, idle_until, leave_to_valets_until, minutes_of, park_arrivals, seventh_dinner_at,
+  start_dinner, time_on, wait_for_ticket,
 }
 
 with test_tabs
@@ -65,4 +65,146 @@ test "a call for a car that can't be picked up leaves the hand as it was" {
   expect label_of(tab, 3) == ["8:09"] and tab.attribute(call, "aria-disabled") == "true"
   tab.press_in(call, "enter")
   expect tab.texts(css(".ticket h2")) == ["Mrs. Ivanova"]
+}
+
+const at_the_curb = "translate(3900 1040) rotate(0.0)"
+
+fn place_of(tab: BrowserTab, ticket: Int) -> Text? {
+  tab.attribute(css(".car[data-ticket='{ticket}']"), "transform")
+}
+
+test "a caller's car is brought up by B, earns its bonus, and shows in the receipt and the replay" {
+  set_time_limit(240s)
+  tab = seventh_dinner_at("8:16")
+  tab.click(call)
+  tab.press("b")
+  expect tab.texts(call) == ["Mrs. Farouk On its way to the curb 8:29"]
+  expect tab.count(css(".ticket")) == 0 and minutes_gone(tab) >= 2
+  leave_to_valets_until(tab, "8:20")
+  expect tab.has_text(css(".valets"), "is bringing up the gold sedan")
+  leave_to_valets_until(tab, "8:23")
+  expect place_of(tab, 12) == at_the_curb and tab.texts(call) == ["Mrs. Farouk At the curb 8:29"]
+  leave_to_valets_until(tab, "8:28")
+  expect tab.texts(css(".tips")) == ["$5"] and not tab.has_text(css(".valets"), "gold sedan")
+  leave_to_valets_until(tab, "8:29")
+  expect tab.texts(css(".tips")) == ["$20"] and tab.texts(css(".thanks")) == ["+$15"]
+  expect place_of(tab, 12) == at_the_curb and tab.count(css(".curb li, .bubble")) == 0
+
+  leave_to_valets_until(tab, "11:44")
+  tab.click("Hurry")
+  expect becomes_true(1m, () => tab.is_visible("Take-home"))
+  lines = tab.texts(css(".receipt dl div"))
+  expect lines.has("Ready and waiting $5") and lines.has("Standing at the curb $0")
+  expect tab.is_visible("Tips, of a possible $167") and tab.is_visible("The next star is at $164.")
+  stub = tab.texts(css("tbody tr:nth-of-type(2) td"))
+  expect stub[1] == "Mrs. Farouk" and stub[4..] == ["8:14", "8:29", "0 min", "$10 of $10", "$5"]
+  expect tab.texts(css("tbody td:last-child")).count(bonus => bonus != "—") == 1
+
+  tab.type("Time in the replay", "{8 * 60 + 25}")
+  expect place_of(tab, 12) == at_the_curb and tab.texts(css(".tips")) == ["$5"]
+}
+
+test "a blocked car that's asked for is marked, can be replaced or cancelled, and goes up by itself" {
+  set_time_limit(120s)
+  tab = seventh_dinner_at("7:58")
+  tab.press("p")
+  before = tab.screen()
+  tab.click("Move the plum hatchback from D2")
+  tab.click("Bring it up")
+  expect crossed_tickets(tab) == [10] and label_of(tab, 4) == ["ASKED FOR"]
+  expect tab.texts(css(".ticket h2")) == ["Dr. Chaudhry"] and tab.count(css(".asked-way")) == 1
+
+  tab.click("Move the green pickup from D3")
+  tab.press_in("Bring it up to the curb", "enter")
+  expect tab.texts(css(".request b")) == ["Mr. Xiang's green pickup"]
+  expect crossed_tickets(tab) == [4, 10]
+  expect label_of(tab, 1) == ["ASKED FOR"] and label_of(tab, 4) == ["8:00"]
+  tab.press_in("Leave it parked", "enter")
+  expect tab.screen() == before and tab.count(css(".tag .cross, .asked-way, .reserved")) == 0
+
+  tab.click("Move the plum hatchback from D2")
+  tab.click("Bring it up to the curb")
+  tab.click("Park in fire lane 1")
+  expect tab.count(css(".request, .tag .cross, .ticket")) == 0
+  tab.press("p")
+  idle_until(tab, "8:10")
+  expect place_of(tab, 4) == at_the_curb and tab.texts(css(".tips")) == ["$0"]
+  idle_until(tab, "8:12")
+  expect tab.texts(css(".tips")) == ["$11"]
+}
+
+test "a car at the curb is fined, and is marked and offered first when a guest comes out" {
+  set_time_limit(120s)
+  tab = seventh_dinner_at("7:50")
+  tab.click("Move the white pickup from A1")
+  tab.press("b")
+  expect tab.texts(css(".fines")) == ["$1"]
+  idle_until(tab, "8:12")
+  expect tab.texts(css(".fines")) == ["$2"] and crossed_tickets(tab) == [7, 10]
+  expect tab.texts(css(".ticket h2")) == ["Mrs. Abara"] and not tab.is_visible("Bring it up")
+  expect tab.is_visible("It's blocking Uncle Mort. Choose a space out of the way.")
+}
+
+test "the desk says when a car is held for the guests outside, whose own cars can't be asked for" {
+  set_time_limit(120s)
+  tab = seventh_dinner_at("8:11")
+  idle_until(tab, "8:14")
+  tab.click("Move the plum hatchback from D2")
+  tab.press("b")
+  expect not tab.is_visible("Bring it up") and tab.texts(css(".ticket h2")) == ["Uncle Mort"]
+
+  tab.click(call)
+  tab.click("Bring it up")
+  expect tab.texts(css(".request small")) == ["Guests outside come first"]
+  expect label_of(tab, 12) == ["ASKED 8:29"] and tab.texts(call) == ["Mrs. Farouk In F1 8:29"]
+  tab.click("Park in fire lane 1")
+  expect tab.texts(call) == ["Mrs. Farouk On its way to the curb 8:29"]
+}
+
+test "the desk says why a car stays at the curb, when its guest is too near for it to be moved" {
+  set_time_limit(120s)
+  tab = seventh_dinner_at("8:16")
+  tab.click(call)
+  tab.press("b")
+  leave_to_valets_until(tab, "8:27")
+
+  // The clock crawls while the car is in hand, so this is 8:28:30 or a few seconds more.
+  tab.click(call)
+  idle_until(tab, "8:28")
+  wait(1s)
+  tab.click("Park in F1")
+  expect tab.texts(css(".left-for-guest")) == [
+    "Mrs. Farouk will be out before a valet can move the gold sedan off the curb, so it's left there.",
+  ]
+  expect tab.texts(call) == ["Mrs. Farouk Left at the curb 8:29"] and label_of(tab, 12) == ["8:29"]
+  idle_until(tab, "8:29")
+  expect tab.texts(css(".tips")) == ["$20"] and tab.count(css(".left-for-guest")) == 0
+}
+
+// The control has to be within the screen's width.
+fn tap_on_phone(tab: BrowserTab, selector: Str) {
+  box = tab.bounding_box(css(selector))
+  expect box.x >= 0.0 and box.x + box.width <= 390.0 and not tab.overflows_horizontally(css("html"))
+  tab.tap(css(selector))
+}
+
+test "on a phone, a gala's caller is pressed, brought up, picked up at the curb and parked again" {
+  set_time_limit(240s)
+  tab = open_blank_tab()
+  tab.add_touch_screen()
+  tab.resize(390, 800)
+  tab.visit("/?guests=7")
+  tab.set_frame_rate(4)
+  tab.click("The Mayor's Gala")
+  leave_to_valets_until(tab, "8:54")
+  expect tab.texts(call) == ["Mrs. Rossi In aisle 6 9:08"] and not tab.overflows_horizontally(call)
+  tap_on_phone(tab, ".calls button")
+  tap_on_phone(tab, ".space.pick-up")
+  leave_to_valets_until(tab, "9:00")
+  expect place_of(tab, 30) == at_the_curb
+
+  tap_on_phone(tab, "[aria-label='Move the red hatchback from the curb']")
+  expect tab.texts(css(".ticket h2")) == ["Mrs. Rossi"]
+  tap_on_phone(tab, "[aria-label='Park in fire lane 4']")
+  expect tab.texts(call) == ["Mrs. Rossi On its way to fire lane 4 9:08"]
 }

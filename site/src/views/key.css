@@ -9,3 +9,4 @@ i { flex: none; min-width: 26px; height: 16px; border-radius: 5px; font: 700 0.7
 .cross { min-width: 16px; color: #fff; background: #e0362f; border-radius: 50% }
 .time { padding: 0 5px; color: #10131f; background: hsl(100 90% 76%) }
 .rung { color: #fff; background: #10131f; border-radius: 8px; outline: 1.5px solid #fff }
+.asked { color: #fff; background: #1763ad }

@@ -94,3 +94,15 @@ test "the key under the lot gives each fine's rule" {
     "The drive is free until 20 minutes after a guest arrives, and then costs $1 for every 5.",
   )
 }
+
+test "the key gives the rules for calls, the curb and the stars" {
+  tab = start_dinner()
+  for rule in [
+    "Every third ticket rings down 15 minutes before coming out.",
+    "A guest who finds the car standing there adds $5 to a whole tip.",
+    "Each car has 10 free minutes there, and then costs $1 for every 5.",
+    "Stars go by the possible tips, plus $5 for each caller.",
+  ] {
+    expect tab.has_text(css(".key"), rule)
+  }
+}

@@ -1,5 +1,6 @@
 polyline, rect { fill: none; pointer-events: none; stroke-linecap: round; stroke-linejoin: round }
-.wanted-way { stroke: #ffb347; stroke-width: 16; stroke-dasharray: 1 44 }
+.wanted-way, .asked-way { stroke: #ffb347; stroke-width: 16; stroke-dasharray: 1 44 }
+.asked-way { stroke: #7cc4ff }
 
 .preview { color: #8ff0bd }
 .preview.blocked { color: #ff6b5e }

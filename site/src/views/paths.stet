@@ -1,4 +1,4 @@
-// Lines on the pavement: where a car would go, and where a wanted one can't.
+// Lines on the pavement: where a car would go, and where one that's wanted or asked for can't yet.
 import ../game
 import ../rules/box { Box }
 import ../rules/hand { Hand }
@@ -17,13 +17,12 @@ pub fn trail(poses: [Box]) -> Text {
 }
 
 pub view Paths() {
-  for jam in game.night.jams key jam.car { <WantedWay moves={jam.moves}/> }
+  for jam in game.night.jams key jam.car { <WayOut class="wanted-way" moves={jam.moves}/> }
+  if game.night.request is some(request) { <WayOut class="asked-way" moves={request.moves}/> }
   if game.previewed is some(option) { <Preview option={option}/> }
 }
 
-view WantedWay(moves: List<Move>) {
-  <polyline class="wanted-way" points={trail(drive(moves))}/>
-}
+view WayOut(moves: List<Move>, ...polyline) {<polyline points={trail(drive(moves))} .../>}
 
 // The outlines show all the ground that the body would sweep, nose and tail included.
 view Preview(option: Option) {

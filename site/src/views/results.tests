@@ -147,7 +147,7 @@ test "in the replay, P does just what the button does, once, and the other keys 
       wind_to(tab, position, is_playing)
       tab.focus(css(control))
       before = tab.screen()
-      for key in ["h", "v", "escape"] {
+      for key in ["h", "v", "b", "escape"] {
         tab.press(key)
         expect tab.screen() == before
       }

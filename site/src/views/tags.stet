@@ -15,7 +15,9 @@ fn shorthand(span: Span) -> Text {
 
 // The valets pencil in the time once a car has been given a space.
 pub fn is_time_known(car: Int) -> Bool {
-  saved.shows_times or (game.night.space_of(car) else lot.stand_space) != lot.stand_space
+  saved.shows_times
+    or game.night.is_brought_up(car)
+    or (game.night.space_of(car) else lot.stand_space) != lot.stand_space
 }
 
 // The minute that the car's guest has rung down for.
@@ -23,18 +25,19 @@ pub fn named_time(car: Int) -> Int? {
   game.standing_calls.first_where(call => call.car == car)?.named
 }
 
-type Mark = plain | in_hand | wanted | blocker
+type Mark = plain | in_hand | wanted | asked | blocker
 
 pub fn is_wanted(car: Int) -> Bool { game.night.jams.any(jam => jam.car == car) }
 
 pub fn is_blocker(car: Int) -> Bool {
-  game.night.jams.any(jam => jam.blockers.has(car))
+  game.holdups.any(jam => jam.blockers.has(car))
     or (game.previewed is some(option) and option.blockers.has(car))
 }
 
 fn mark_of(car: Int) -> Mark {
   if game.hand?.car == car { return :in_hand }
-  if is_blocker(car) { :blocker } else if is_wanted(car) { :wanted } else { :plain }
+  if is_blocker(car) { return :blocker }
+  if is_wanted(car) { :wanted } else if game.night.asked_for() == car { :asked } else { :plain }
 }
 
 pub view Tags() {
@@ -74,6 +77,11 @@ view Label(car: Int, at: Placement) {
     if is_wanted(car) {
       <rect class="label" fill="#fff" x="-150" y="-50" width="300" height="100" rx="26"/>
       <text class="call">"WANTED"</text>
+    } else if game.night.asked_for() == car {
+      <rect class="label asked" x="-175" y="-50" width="350" height="100" rx="26"/>
+      <text class="asked">
+        if named_time(car) is some(named) { "ASKED {clock(named)}" } else { "ASKED FOR" }
+      </text>
     } else if named_time(car) is some(named) {
       <rect class="label rung" x="-140" y="-50" width="280" height="100" rx="50"/>
       <text class="rung">{clock(named)}</text>

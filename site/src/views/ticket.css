@@ -23,6 +23,7 @@ blockquote { margin: 0; padding: 10px 16px 12px; border: 0; color: inherit; font
 footer { display: grid; gap: 8px; padding: 10px 16px 12px; border-top: 2px dashed #cdbb94; font-size: 0.9rem }
 footer p { margin: 0 }
 .refused { color: #a81f28; font-weight: 600 }
-button { color: #2b2118; background: #fffaf0; border: 1px solid #8f7c58 }
+.row { gap: 6px }
+button { padding-inline: 9px; color: #2b2118; background: #fffaf0; border: 1px solid #8f7c58 }
 button:hover:enabled { background: #fff }
 button:focus-visible { outline: 2px solid #27508f }

@@ -42,6 +42,16 @@ pub view Ticket(hand: Hand) {
         <button class="small" disabled={not @can_delegate} on.click={game.let_valet_choose()}>
           "Valet's choice"
         </button>
+        if game.can_bring_up {
+          <button
+            class="small"
+            data-tip="Have it waiting at the curb"
+            data-tip-keys="B"
+            on.click={game.bring_up()}
+          >
+            "Bring it up"
+          </button>
+        }
         if hand.is_picked {
           <button class="small" on.click={game.put_down()}>"Never mind"</button>
         }
@@ -58,6 +68,13 @@ fn instruction(hand: Hand) -> Text {
 
   if game.night.jams.first_where(jam => jam.blockers.has(hand.car)) is some(jam) {
     return "It's blocking {game.night.guests[jam.car].name}. Choose a space out of the way."
+  }
+
+  if game.night.request is some(request) {
+    if request.car == hand.car { return "It's asked for. Giving it a space cancels that." }
+    if request.blockers.has(hand.car) {
+      return "It's blocking {car_list([request.car])}, which you asked for. Choose a space out of the way."
+    }
   }
 
   if game.night.space_of(hand.car) == lot.stand_space {

@@ -30,12 +30,9 @@ pub fn call_from(night: Night, guest: Int, time: Int) -> Call? {
       and ticket % 3 == 0
       and caller.leaves_at - 15 * 60 <= time < caller.leaves_at)
 
-  // The guest isn't out before the minute that was named, and is by the end of it.
+  // The guest comes out in the minute that was named.
   claim if result is some(call) {
-    call.car == guest
-      and call.named % 60 == 0
-      and not caller.has_left(call.named - 1)
-      and caller.has_left(call.named + 59)
+    call.car == guest and call.named % 60 == 0 and call.named <= caller.leaves_at < call.named + 60
   }
 
   leaves_at = night.guests[guest].leaves_at

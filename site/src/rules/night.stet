@@ -15,6 +15,8 @@ import ./steering { Move, Node, drive }
 import ./tickets { Ticket, TicketBook }
 import ./traffic { Leg, Traffic }
 
+part proofs/night
+
 const seconds_to_get_in = 15
 const seconds_to_hand_over = 45
 
@@ -74,10 +76,21 @@ pub type Night {
     if @berths[car] is :sent_home(time) { guest.has_left(@now) and time >= guest.leaves_at }
   }
   claim every car, guest in @guests {
+    if @berths[car] is :left_for_guest(time) { time >= guest.leaves_at }
+  }
+  // A guest has no wait only if the car is at the curb in the second that the guest comes out.
+  claim every car, guest in @guests {
+    if @berths[car] is :left_for_guest(time) | :sent_home(time) and time == guest.leaves_at {
+      @traffic.pose_of(car, time) == lot.curb.pose()
+    }
+  }
+  claim every car, guest in @guests {
     every leg in @traffic.tracks[car] { not leg.is_farewell or leg.start > guest.leaves_at }
   }
   // The car that was sent for is one that really drives away.
-  claim every car, berth in @berths { berth is not :sent_home(_) or @traffic.is_leaving(car) }
+  claim every car, berth in @berths {
+    if berth is :left_for_guest(_) | :sent_home(_) { @traffic.is_leaving(car) }
+  }
   // A space holds one car at most.
   claim every a, berth in @berths {
     every b in 0..a { berth is not :in_space(_) or @berths[b] != berth }
@@ -96,7 +109,8 @@ fn is_in_order_of_arrival(guests: [Guest]) -> Bool {
 }
 
 // What neither time nor an order can change: the lot, the guests and when they leave, which car a
-// ticket is for, and when a car was handed over. And only the car that was `moved` changes spaces.
+// ticket is for, and when a car was handed over. And only the car that was `moved` changes spaces,
+// apart from the one that was asked for, which may go to the curb. No other comes to be asked for.
 spec fn carries_on_moving(before: Night, after: Night, moved: Int?) -> Bool {
   after.layout == before.layout
     and identical(after.map, before.map)
@@ -109,11 +123,16 @@ spec fn carries_on_moving(before: Night, after: Night, moved: Int?) -> Bool {
       match berth {
         :sent_home(_) => after.berths[car] == berth
         :left_for_guest(time) => after.berths[car] == berth or after.berths[car] == :sent_home(time)
-        :in_space(_) =>
-          after.berths[car] == berth or after.berths[car] is :sent_home(_) or car == moved
+        :in_space(_) => after.berths[car] == berth
+          or after.berths[car] is :sent_home(_)
+          or car == moved
+          or (car == before.asked_for() and after.space_of(car) == lot.curb_space)
         :expected | :in_line(_) => true
       }
     })
+    and (after.asked_for() is none
+      or after.asked_for() == before.asked_for()
+      or after.asked_for() == moved)
 }
 
 spec fn carries_on(before: Night, after: Night) -> Bool { carries_on_moving(before, after, none) }
@@ -129,7 +148,7 @@ pub proof fn cars_miss_the_walls(night: Night, car: Int, time: Int) {
 pub fn Night.new(layout: Layout, guests: [Guest], start: Int) -> Night {
   require is_in_order_of_arrival(guests) and guests.all(guest => guest.arrives_at > start)
   claim result.layout == layout and result.guests == guests and result.now == start
-  claim result.has_every_jam_marked()
+  claim result.has_every_jam_marked() and result.request is none
 
   Night {
     layout,
@@ -191,11 +210,13 @@ pub fn Night.next_event(self) -> Int? {
 pub fn Night.advance_to(edit self, time: Int) {
   claim carries_on(old self, self) and @now == max(old @now, time)
   claim if (old self).has_every_jam_marked() { @has_every_jam_marked() }
+  claim if (old self).has_request_marked() { @has_request_marked() }
 
   while @next_event() is some(next) and next <= time {
     invariant carries_on(old self, self) and old @now <= @now <= max(old @now, time)
 
     invariant if (old self).has_every_jam_marked() { @has_every_jam_marked() }
+    invariant if (old self).has_request_marked() { @has_request_marked() }
 
     @admit_arrivals_by(next)
     @fetch_cars()
@@ -314,13 +335,17 @@ pub fn Night.park(edit self, car: Int, space: Int) -> Bool {
     0 <= space < old @map.spaces.size and is_for_parking(space) and (old self).car_in(space) is none
   claim if is_free and (old self).has_clear_way(car, (old @map.spaces)[space].node) { result }
   claim if result {
-    is_free and (@space_of(car) == space or @berths[car] is :sent_home(_))
+    is_free
+      and @asked_for() != car
+      and (@space_of(car) == space
+        or @berths[car] is :sent_home(_)
+        or (@berths[car] is :left_for_guest(_) and (old self).space_of(car) == lot.curb_space))
   } else {
     identical(self, old self)
   }
 
   claim carries_on_moving(old self, self, car) and @now == old @now
-  claim if result { @has_every_jam_marked() }
+  claim if result { @has_every_jam_marked() and @has_request_marked() }
 
   option = @options(car).first_where(option => option.space == space) else return false
   if not option.route.is_clear() { return false }
@@ -345,7 +370,14 @@ fn Night.is_too_late_to_move(self, car: Int, space: Int, moves: [Move]) -> Bool 
 }
 
 fn Night.move(edit self, car: Int, space: Int, moves: [Move]) {
-  proved require space != lot.stand_space and @car_in(space) is none and @space_of(car) is not none
+  require @car_in(space) is none
+  proved require space != lot.stand_space and @space_of(car) is not none
+
+  // Guests outside come first, and only the car that was asked for goes up to wait at the curb.
+  proved require space != lot.curb_space
+    or (@asked_for() == car and every other in 0..@guests.size { not @is_wanted(other) })
+  claim carries_on_moving(old self, self, car) and @now == old @now
+  claim @space_of(car) == space and @asked_for() != car and identical(@jams, old @jams)
 
   poses = drive(moves)
   _ = @assign(car, space, poses, poses.size - 1)
@@ -361,13 +393,34 @@ pub fn Night.can_ask_for(self, car: Int) -> Bool {
 // Has the car brought up to the curb as soon as it can be, in place of any that hasn't set off.
 // It returns false, and does nothing, unless the car can be asked for.
 pub fn Night.ask_for(edit self, car: Int) -> Bool {
+  claim result
+    == ((old self).space_of(car) is some(space)
+      and space != lot.curb_space
+      and @now < @guests[car].leaves_at)
+  claim if result {
+    (@asked_for() == car or @space_of(car) == lot.curb_space)
+      and @has_every_jam_marked()
+      and @has_request_marked()
+  } else {
+    identical(self, old self)
+  }
+
+  claim carries_on_moving(old self, self, car) and @now == old @now
+
   if not @can_ask_for(car) { return false }
   @request = Jam { car, blockers: [] }
   @fetch_cars()
   true
 }
 
-pub fn Night.cancel_request(edit self) { @request = none }
+pub fn Night.cancel_request(edit self) {
+  claim identical(self, Night { ..old self, request: none })
+  claim if (old self).has_every_jam_marked() { @has_every_jam_marked() }
+
+  spec before = self
+  @request = none
+  proof ways_ignore_the_request(before, self)
+}
 
 fn Night.routes_from(self, origin: Int, depth_limit: Int = Int.max_value()) -> Routes {
   // The search misses no clear way, and is only ever blocked by other cars.
@@ -419,6 +472,8 @@ pub fn Night.line(self) -> List<Int> {
 
 fn Night.roll_line(edit self) {
   claim carries_on(old self, self) and @now == old @now
+  claim identical(self, Night { ..old self, traffic: @traffic, berths: @berths })
+  claim every car in 0..@guests.size { @is_brought_up(car) == (old self).is_brought_up(car) }
 
   for place, car in @line() {
     // Only the first in line can roll up to the stand, and nothing has moved by then.
@@ -436,17 +491,42 @@ spec fn Night.is_wanted(self, car: Int) -> Bool {
   0 <= car < @guests.size and @guests[car].has_left(@now) and @berths[car] is not :sent_home(_)
 }
 
+// No guest is outside while the car that was brought up for them is still anyone else's to move.
+spec fn Night.are_waiting_cars_handed_over(self) -> Bool {
+  every car in 0..@guests.size { not (@is_wanted(car) and @is_brought_up(car)) }
+}
+
 // A wanted car is only still here if it has no clear way to the curb, and then it's in `jams`, with
-// at least one other car marked. If it's parked, they're just the ones that have to move.
+// at least one other car marked. If it's parked, they're just the ones that have to move, and if
+// it's in the line, any car at the curb is among them.
 spec fn Night.has_every_jam_marked(self) -> Bool {
   (every car in 0..@guests.size { not @is_wanted(car) or @jams.any(jam => jam.car == car) })
     and every jam in @jams {
       @is_wanted(jam.car)
+        and not @is_brought_up(jam.car)
         and not @has_clear_way(jam.car, lot.curb)
         and not jam.blockers.is_empty()
         and not jam.blockers.has(jam.car)
-        and (@space_of(jam.car) is none or are_just_enough_to_leave(self, jam.car, jam.blockers))
+        and if @space_of(jam.car) is none {
+          @car_in(lot.curb_space) is not some(at_curb) or jam.blockers.has(at_curb)
+        } else {
+          are_just_enough_to_leave(self, jam.car, jam.blockers)
+        }
     }
+}
+
+// A car that's asked for is only still in its space if it has no clear way to the curb, and then
+// just the cars that have to move are marked, or if some guest outside hasn't had a car sent for.
+spec fn Night.has_request_marked(self) -> Bool {
+  request = @request else return true
+  0 <= request.car < @guests.size
+    and @space_of(request.car) is some(space)
+    and space != lot.curb_space
+    and not @guests[request.car].has_left(@now)
+    and not request.blockers.has(request.car)
+    and request.blockers.is_empty() == @has_clear_way(request.car, lot.curb)
+    and are_just_enough_to_leave(self, request.car, request.blockers)
+    and not (request.blockers.is_empty() and @jams.is_empty())
 }
 
 // The route is clear if any is, and only other cars' spaces block it.
@@ -477,7 +557,7 @@ fn Night.wanted_cars(self) -> List<Int> {
 
 // Guests outside come first.
 fn Night.fetch_cars(edit self) {
-  claim @has_every_jam_marked()
+  claim @has_every_jam_marked() and @has_request_marked()
   claim carries_on(old self, self) and @now == old @now
 
   @hand_over_at_curb()
@@ -487,6 +567,9 @@ fn Night.fetch_cars(edit self) {
 
 // Gives each guest who is out the car that was brought up for them.
 fn Night.hand_over_at_curb(edit self) {
+  claim @are_waiting_cars_handed_over()
+  claim carries_on(old self, self) and @now == old @now
+
   if @car_in(lot.curb_space) is some(car) and @guests[car].has_left(@now) { @leave_for_guest(car) }
   for car in 0..@guests.size {
     if @berths[car] is :left_for_guest(time) and @guests[car].has_left(@now) {
@@ -496,6 +579,10 @@ fn Night.hand_over_at_curb(edit self) {
 }
 
 fn Night.fetch_asked_car(edit self) {
+  proved require @has_every_jam_marked()
+  claim @has_every_jam_marked() and @has_request_marked()
+  claim carries_on(old self, self) and @now == old @now
+
   car = @asked_for() else return
   if not @can_ask_for(car) { return @cancel_request() }
   var known = Map<Int, Route>()
@@ -503,17 +590,23 @@ fn Night.fetch_asked_car(edit self) {
   if jam.blockers.is_empty() and @jams.is_empty() {
     @move(car, lot.curb_space, jam.moves)
   } else {
+    spec before = self
     @request = @without_needless_marks(jam)
+    proof ways_ignore_the_request(before, self)
+    prove @has_clear_way(car, lot.curb) == before.has_clear_way(car, lot.curb)
+    proof marks_still_hold(before, self, car, @request?.blockers else [])
   }
 }
 
 // Sends for every wanted car that can get out. One that leaves may free another.
 fn Night.fetch_wanted_cars(edit self) {
+  proved require @are_waiting_cars_handed_over()
   claim @has_every_jam_marked()
   claim carries_on(old self, self) and @now == old @now
 
   loop {
     invariant carries_on(old self, self) and @now == old @now
+    invariant @are_waiting_cars_handed_over()
 
     var known = Map<Int, Route>()
     jams = @wanted_cars().map(car => {
@@ -544,6 +637,9 @@ fn Night.way_out(self, car: Int, edit known: Map<Int, Route>) -> Jam {
   claim @are_fair(known)
   claim result.car == car and not result.blockers.has(car)
   claim result.blockers.is_empty() or not @has_clear_way(car, lot.curb)
+  claim if @space_of(car) is none and @car_in(lot.curb_space) is some(at_curb) {
+    result.blockers.has(at_curb)
+  }
 
   if @space_of(car) is none {
     var ahead = @line().filter(other => other < car).reversed()
@@ -568,12 +664,13 @@ fn Night.way_out(self, car: Int, edit known: Map<Int, Route>) -> Jam {
 // A car in the line needs every car ahead of it to move, and any at the curb, so its marks are left
 // as they are.
 fn Night.without_needless_marks(self, jam: Jam) -> Jam {
-  claim result.car == jam.car
+  claim result.car == jam.car and (@space_of(jam.car) is not none or identical(result, jam))
   claim if result.blockers.is_empty() {
-    jam.blockers.is_empty() or @has_clear_way(jam.car, lot.curb)
+    @space_of(jam.car) is none or @has_clear_way(jam.car, lot.curb)
   }
 
   claim result.blockers.all(car => jam.blockers.has(car))
+  claim if jam.blockers.is_empty() { result.blockers.is_empty() }
   claim @space_of(jam.car) is none or are_just_enough_to_leave(self, jam.car, result.blockers)
 
   if @space_of(jam.car) is none { return jam }
@@ -613,7 +710,8 @@ fn Night.route_to_curb(self, car: Int, edit known: Map<Int, Route>) -> Route {
 fn Night.leave_for_guest(edit self, car: Int) {
   proved require @space_of(car) == lot.curb_space
 
-  handed_over = max(@guests[car].leaves_at, @traffic.free_from(car) - 1)
+  stops = @traffic.tracks[car].last()?.end() else panic("a car got to the curb without a drive")
+  handed_over = max(@guests[car].leaves_at, stops)
   poses = List.filled(seconds_to_walk_up, lot.curb.pose()) + drive(lot.way_home)
   _ = @book_soonest(car, Leg { start: handed_over + 1, poses, is_farewell: true })
   @berths[car] = :left_for_guest(handed_over)
@@ -621,8 +719,8 @@ fn Night.leave_for_guest(edit self, car: Int) {
 
 // The whole way home is one leg, so a car never holds up the curb for longer than was planned.
 fn Night.send_home(edit self, car: Int, moves: [Move]) {
-  proved require @is_wanted(car)
-  claim carries_on(old self, self) and @now == old @now
+  proved require @is_wanted(car) and @are_waiting_cars_handed_over()
+  claim carries_on(old self, self) and @now == old @now and @are_waiting_cars_handed_over()
 
   var poses = drive(moves)
   seconds_driven = poses.size - 1

@@ -56,6 +56,14 @@ pub fn has_tipped(night: Night, guest: Int, time: Int) -> Bool {
 
 // The bonus that the guest has given by this time.
 pub fn bonus_of(night: Night, guest: Int, time: Int) -> Int {
+  // It's only for a car that was at the curb as its guest came out, and it comes with the whole
+  // tip.
+  claim result == 0
+    or (result == 5
+      and night.traffic.pose_of(guest, night.guests[guest].leaves_at) == lot.curb.pose()
+      and has_tipped(night, guest, time)
+      and tip_of(night, guest, time) == night.guests[guest].car.model.best_tip)
+
   leaves_at = night.guests[guest].leaves_at
   if night.handed_over_at(guest) == leaves_at and leaves_at <= time { ready_bonus } else { 0 }
 }
@@ -94,6 +102,9 @@ pub fn Takings.total(self) -> Int {
 }
 
 pub fn takings_at(night: Night, time: Int) -> Takings {
+  // Each car's bonus is counted once.
+  claim result.bonuses == range_list(0, night.guests.size).sum(car => bonus_of(night, car, time))
+
   var tips = 0, bonuses = 0, in_street = 0, in_drive = 0, in_fire_lane = 0, at_curb = 0
   for car in 0..night.guests.size {
     if has_tipped(night, car, time) { tips += tip_of(night, car, time) }

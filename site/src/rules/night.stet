@@ -213,6 +213,7 @@ pub fn Night.advance_to(edit self, time: Int) {
   claim if (old self).has_request_marked() { @has_request_marked() }
 
   while @next_event() is some(next) and next <= time {
+    // No event undoes what an earlier one settled.
     invariant carries_on(old self, self) and old @now <= @now <= max(old @now, time)
 
     invariant if (old self).has_every_jam_marked() { @has_every_jam_marked() }
@@ -572,6 +573,13 @@ fn Night.hand_over_at_curb(edit self) {
 
   if @car_in(lot.curb_space) is some(car) and @guests[car].has_left(@now) { @leave_for_guest(car) }
   for car in 0..@guests.size {
+    // The only ones still to be handed over are further on, and have their drives home booked.
+    invariant every other in 0..@guests.size {
+      if @is_wanted(other) and @is_brought_up(other) {
+        other >= car and @berths[other] is :left_for_guest(_)
+      }
+    }
+
     if @berths[car] is :left_for_guest(time) and @guests[car].has_left(@now) {
       @berths[car] = :sent_home(time)
     }
@@ -593,7 +601,6 @@ fn Night.fetch_asked_car(edit self) {
     spec before = self
     @request = @without_needless_marks(jam)
     proof ways_ignore_the_request(before, self)
-    prove @has_clear_way(car, lot.curb) == before.has_clear_way(car, lot.curb)
     proof marks_still_hold(before, self, car, @request?.blockers else [])
   }
 }
@@ -709,6 +716,9 @@ fn Night.route_to_curb(self, car: Int, edit known: Map<Int, Route>) -> Route {
 // handed over in the first second that it and its guest are both there.
 fn Night.leave_for_guest(edit self, car: Int) {
   proved require @space_of(car) == lot.curb_space
+  claim identical(self, Night { ..old self, traffic: @traffic, berths: @berths })
+  claim @berths[car] is :left_for_guest(_)
+  claim every other, berth in old @berths { other == car or @berths[other] == berth }
 
   stops = @traffic.tracks[car].last()?.end() else panic("a car got to the curb without a drive")
   handed_over = max(@guests[car].leaves_at, stops)
@@ -754,6 +764,11 @@ fn Night.book_soonest(edit self, car: Int, take leg: Leg) -> Int {
     or (@guests.get(car) is some(guest) and leg.start > guest.leaves_at)
   claim identical(self, Night { ..old self, traffic: @traffic })
   claim result >= old leg.start and @traffic.is_leaving(car) == old leg.is_farewell
+
+  // From the end of its last drive, the car stands where this one begins.
+  claim if (old @traffic.tracks)[car].last() is some(last) {
+    every time in last.end()..result { @traffic.pose_of(car, time) == old leg.poses[0] }
+  }
 
   quiet = @last_move()
   leg.start = max(leg.start, @traffic.free_from(car))

@@ -4,7 +4,7 @@ part of night
 proof fn ways_ignore_the_request(before: Night, after: Night) {
   require identical(after, Night { ..before, request: after.request })
   claim if before.has_every_jam_marked() { after.has_every_jam_marked() }
-  claim every car: Int {
+  claim every car in 0..before.guests.size {
     before.has_clear_way(car, lot.curb) == after.has_clear_way(car, lot.curb)
   }
 

@@ -3,7 +3,7 @@
 import ./evening { minute }
 import ./night { Night }
 
-// How long before coming out a guest rings.
+// How long before coming out a guest rings, unless a coffee makes it longer.
 pub const notice = 15 * minute
 
 const tickets_per_caller = 3
@@ -19,7 +19,7 @@ pub fn will_ring(night: Night, guest: Int) -> Bool {
 pub fn caller_count(night: Night) -> Int { night.guests.size / tickets_per_caller }
 
 pub fn rings_at(night: Night, guest: Int) -> Int? {
-  if will_ring(night, guest) { night.guests[guest].leaves_at - notice } else { none }
+  if will_ring(night, guest) { night.guests[guest].would_leave_at - notice } else { none }
 }
 
 // A call stands from the second of ringing until the guest comes out.
@@ -28,16 +28,20 @@ pub fn call_from(night: Night, guest: Int, time: Int) -> Call? {
   claim (result is not none)
     == (night.tickets.ticket_for(guest) is some(ticket)
       and ticket % 3 == 0
-      and caller.leaves_at - 15 * 60 <= time < caller.leaves_at)
+      and caller.would_leave_at - 15 * 60 <= time < caller.leaves_at)
 
-  // The guest comes out in the minute that was named.
+  // The guest comes out in the last minute that was named. One that was named before a coffee is
+  // ten minutes sooner.
+  spec added = if caller.coffee_at is some(taken) and time < taken { 10 * 60 } else { 0 }
   claim if result is some(call) {
-    call.car == guest and call.named % 60 == 0 and call.named <= caller.leaves_at < call.named + 60
+    call.car == guest
+      and call.named % 60 == 0
+      and call.named + added <= caller.leaves_at < call.named + added + 60
   }
 
-  leaves_at = night.guests[guest].leaves_at
-  if time < (try rings_at(night, guest)) or time >= leaves_at { return none }
-  Call { car: guest, named: leaves_at - leaves_at.floor_mod(minute) }
+  due = night.guests[guest].due_as_of(time)
+  if time < (try rings_at(night, guest)) or time >= due { return none }
+  Call { car: guest, named: due - due.floor_mod(minute) }
 }
 
 // The calls that stand at this time, soonest first.

@@ -37,25 +37,54 @@ pub data Car { paint: Paint, model: Model }
 
 pub fn Car.words(self) -> Text { "{@paint.name} {@model.label}" }
 
-// Nothing can change `leaves_at` once the guest is made, so nobody's plans depend on the parking.
+// How much later a guest who takes a coffee comes out.
+pub const coffee_break = 10 * minute
+
+// Only a coffee can change `leaves_at` once the guest is made, so nobody's plans depend on the
+// parking. `would_leave_at` is what it is without one, and `coffee_at` is when one was taken.
 pub type Guest {
   pub readonly name: Text,
   pub readonly car: Car,
   pub readonly remark: Remark,
   pub readonly arrives_at: Int,
+  pub readonly would_leave_at: Int,
   pub readonly leaves_at: Int,
+  pub readonly coffee_at: Int? = none,
 }
-  claim @arrives_at < @remark.span.from <= @leaves_at <= @remark.span.to
+  claim @arrives_at < @remark.span.from <= @would_leave_at <= @leaves_at <= @remark.span.to
+  // A coffee is taken in the hall, and keeps its guest there for just ten minutes more.
+  claim if @coffee_at is some(time) {
+    time < @would_leave_at and @leaves_at == @would_leave_at + 10 * 60
+  } else {
+    @leaves_at == @would_leave_at
+  }
   // A guest who has a part in something on the program arrives before it starts.
   claim if @remark.part_in is some(highlight) { @arrives_at < highlight.time }
 
 // `whim` is any number, and picks the second of the span at which the guest leaves.
 pub fn Guest.new(name: Str, car: Car, remark: Remark, arrives_at: Int, whim: u32) -> Guest {
   require arrives_at < remark.span.from and remark.is_in_time(arrives_at)
-  claim result.remark == remark and result.arrives_at == arrives_at
+  claim result.remark == remark and result.arrives_at == arrives_at and result.coffee_at is none
 
   span = remark.span
-  Guest { name, car, remark, arrives_at, leaves_at: span.from + whim % (span.to - span.from + 1) }
+  leaves_at = span.from + whim % (span.to - span.from + 1)
+  Guest { name, car, remark, arrives_at, would_leave_at: leaves_at, leaves_at }
+}
+
+// The guest who has taken a coffee at this time. It's none if there isn't time for one within the
+// remark's span, which no guest stays past.
+pub fn Guest.with_coffee(self, time: Int) -> Guest? {
+  proved require @coffee_at is none and time < @leaves_at
+
+  leaves_at = @leaves_at + coffee_break
+  if leaves_at > @remark.span.to { none } else { Guest { ..self, leaves_at, coffee_at: time } }
+}
+
+pub fn Guest.has_had_coffee(self, time: Int) -> Bool { @coffee_at is some(taken) and taken <= time }
+
+// When the guest meant to come out, as things stood at this time.
+pub fn Guest.due_as_of(self, time: Int) -> Int {
+  if @has_had_coffee(time) { @leaves_at } else { @would_leave_at }
 }
 
 // Whether the guest has left the hall to ask for the car.

@@ -9,10 +9,11 @@ import ./remarks { Remark }
 
 const small_lot = Layout { rows: 3, west_depth: 1, east_depth: 3 }
 
-// Each visit is when a guest arrives, and when that guest leaves.
-pub fn night_of(visits: [(Int, Int)], layout: Layout = small_lot) -> Night {
+// Each visit is when a guest arrives, and when that guest leaves, with `to_spare` seconds of the
+// remark's span still to go.
+pub fn night_of(visits: [(Int, Int)], layout: Layout = small_lot, to_spare: Int = 60) -> Night {
   guests = visits.map(((arrives, leaves)) => {
-    remark = Remark { words: "Soon.", span: Span { from: leaves, to: leaves + 60 } }
+    remark = Remark { words: "Soon.", span: Span { from: leaves, to: leaves + to_spare } }
     Guest("Ann", Car { paint: :red, model: :sedan }, remark, arrives, 0)
   })
 
@@ -70,6 +71,10 @@ pub const chaudhry = 9  // D1
 pub const farouk = 11   // F1, and out at 8:29:00
 
 pub const mort_leaves_at = at(8, 11) + 38
+
+// A caller at the dinner with guest list 100.
+pub const fontaine = 11
+pub const fontaine_would_leave_at = at(9, 4) + 8
 
 // Orders are given as each guest comes or leaves, and at some moment in the minutes before. `check`
 // gets the night as it was before and after each.

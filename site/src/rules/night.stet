@@ -5,6 +5,7 @@ import ./blockers {
   needed_to_reach,
 }
 import ./box { Box, are_apart }
+import ./calls { call_from }
 import ./crew { Job, Valet }
 import ./guests { Guest }
 import ./line
@@ -42,6 +43,9 @@ pub data Jam { car: Int, blockers: List<Int>, moves: List<Move> = [], crosses: L
 
 // A free space, and the best way to it.
 pub data Option { space: Int, route: Route, blockers: List<Int> }
+
+// What comes of offering a coffee. It's `not_on_offer` to a guest who has no call, or has had one.
+pub type CoffeeReply = taken | not_on_offer | cannot_stay | curb_is_needed
 
 // A car has the same number as the guest who came in it.
 pub type Night {
@@ -108,9 +112,10 @@ fn is_in_order_of_arrival(guests: [Guest]) -> Bool {
   }
 }
 
-// What neither time nor an order can change: the lot, the guests and when they leave, which car a
-// ticket is for, and when a car was handed over. And only the car that was `moved` changes spaces,
-// apart from the one that was asked for, which may go to the curb. No other comes to be asked for.
+// What neither time nor an order for a car can change: the lot, the guests and when they leave,
+// which car a ticket is for, and when a car was handed over. And only the car that was `moved`
+// changes spaces, apart from the one that was asked for, which may go to the curb. No other comes
+// to be asked for.
 spec fn carries_on_moving(before: Night, after: Night, moved: Int?) -> Bool {
   after.layout == before.layout
     and identical(after.map, before.map)
@@ -421,6 +426,18 @@ pub fn Night.cancel_request(edit self) {
   spec before = self
   @request = none
   proof ways_ignore_the_request(before, self)
+}
+
+// It does nothing unless the coffee is taken.
+pub fn Night.offer_coffee(edit self, guest: Int) -> CoffeeReply {
+  if call_from(self, guest, @now) is none or @guests[guest].coffee_at is not none {
+    return :not_on_offer
+  }
+
+  lingering = @guests[guest].with_coffee(@now) else return :cannot_stay
+  if @berths[guest] is :left_for_guest(_) { return :curb_is_needed }
+  @guests[guest] = lingering
+  :taken
 }
 
 fn Night.routes_from(self, origin: Int, depth_limit: Int = Int.max_value()) -> Routes {

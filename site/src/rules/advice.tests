@@ -1,11 +1,14 @@
 import random
 import ./box { are_apart }
+import ./calls { call_from }
 import ./evening { at }
 import ./guests { Occasion }
 import ./helpers {
   left_to_the_valets, new_night, night_of, packed_night, space_named, spaces_of, abara,
   ask_at_random, chaudhry, farouk, mort, mort_leaves_at, xiang, leave_to_the_valets_until,
+  serve_at_random,
 }
+import ./night { CoffeeReply }
 import ./strolls { hall_door, whereabouts }
 
 test "a blocker comes before an arrival, and the outer blocker before the inner one" {
@@ -196,6 +199,60 @@ test "a car that's left for its guest isn't in the way of the next, which comes 
   expect_rules_kept(night)
 }
 
+// Car 2's guest has rung for ten seconds past nine. At nine it's at the curb, and an order to park
+// it again has come too late. Cars 0 and 1 are in A1 and B1, and car 0 is wanted at `wanted_at`.
+fn left_for_a_caller(wanted_at: Int) -> Night {
+  visits = [(at(6, 0), wanted_at), (at(6, 1), at(11, 0)), (at(6, 2), at(9, 0) + 10)]
+  var night = night_of(visits, to_spare: 600)
+  night.advance_to(at(7, 0))
+  expect night.park(0, space_named(night, "A1")) and night.park(1, space_named(night, "B1"))
+  expect night.ask_for(2)
+  night.advance_to(at(9, 0))
+  expect night.park(2, space_named(night, "C1")) and night.berths[2] is :left_for_guest(_)
+  night
+}
+
+test "a car that was left for its guest waits through a coffee, and goes home with that guest" {
+  var night = left_for_a_caller(at(10, 0))
+  expect night.offer_coffee(2) == :taken and spaces_of(night, [2]) == ["the curb"]
+  leave_to_the_valets_until(edit night, at(12, 0))
+  expect night.handed_over_at(2) == at(9, 10) + 10
+  expect every time in at(9, 0)..at(9, 11) { night.traffic.pose_of(2, time) == lot.curb.pose() }
+  expect_rules_kept(night)
+}
+
+test "meanwhile it's marked for a guest who comes out, and can be parked again" {
+  var night = left_for_a_caller(at(9, 2))
+  expect night.offer_coffee(2) == :taken
+  night.advance_to(at(9, 2))
+  expect night.jams.map(jam => (jam.car, jam.blockers)) == [(0, [2])]
+  expect night.park(2, space_named(night, "C1")) and spaces_of(night, [2]) == ["C1"]
+  leave_to_the_valets_until(edit night, at(12, 0))
+  expect_rules_kept(night)
+}
+
+test "its guest turns the coffee down if another car has set off for the curb, wanted or asked for" {
+  is_wanted = each(true, false)
+  var night = left_for_a_caller(at(if is_wanted { 9 } else { 10 }, 0))
+  if not is_wanted { expect night.ask_for(1) }
+  before = copy night
+  expect night.offer_coffee(2) == :curb_is_needed and night == before
+  leave_to_the_valets_until(edit night, at(12, 0))
+  expect night.handed_over_at(2) == at(9, 0) + 10
+  expect_rules_kept(night)
+}
+
+test "but takes it if that car won't be there until afterward" {
+  var night = left_for_a_caller(at(10, 0))
+  for name in ["F3", "D3", "E3"] { expect night.park(1, space_named(night, name)) }
+  expect night.ask_for(1) and stops_at_curb(night, 1) > at(9, 13)
+  expect night.offer_coffee(2) == :taken and night.berths[2] == :left_for_guest(at(9, 10) + 10)
+  night.advance_to(at(9, 30))
+  leave_to_the_valets_until(edit night, at(12, 0))
+  expect night.handed_over_at(2) == at(9, 10) + 10
+  expect_rules_kept(night)
+}
+
 // The first second from `time` on at which the car is standing at the curb, as a watcher sees it.
 fn next_stands_at_curb(night: Night, car: Int, time: Int) -> Int {
   for second in time..night.last_move() {
@@ -339,4 +396,59 @@ test "so does one who asks for any car at any time, whether or not the valets he
   })
 
   expect_rules_kept(night)
+}
+
+// Whether another car is booked to touch one that stands at the curb, between these times.
+fn is_curb_needed(night: Night, car: Int, from: Int, to: Int) -> Bool {
+  any other in 0..night.guests.size {
+    other != car and any time in from..to {
+      night.traffic.pose_of(other, time) is some(pose) and not are_apart(pose, lot.curb.pose())
+    }
+  }
+}
+
+// A coffee is only turned down for a reason, changes nothing if it is, and moves no car if it
+// isn't.
+fn expect_fair_reply(before: Night, car: Int, reply: CoffeeReply, after: Night) {
+  guest = before.guests[car]
+  later = guest.leaves_at + 600
+  is_offered = call_from(before, car, before.now) is not none and guest.coffee_at is none
+  expect (reply == :not_on_offer) == not is_offered
+  expect (reply == :cannot_stay) == (is_offered and not guest.remark.span.has(later))
+  if reply == :curb_is_needed {
+    expect is_curb_needed(before, car, before.traffic.free_from(car), later + 120)
+  }
+
+  if reply != :taken {
+    expect after == before
+    return
+  }
+
+  expect after.guests[car].leaves_at == later and after.valets == before.valets
+  expect_cars_where_recorded(after)
+  for other, legs in before.traffic.tracks {
+    expect after.traffic.tracks[other].filter(leg => other != car or not leg.is_farewell)
+      == legs.filter(leg => other != car or not leg.is_farewell)
+    expect whereabouts(after, other, after.now) == whereabouts(before, other, after.now)
+  }
+}
+
+test "and so does one who offers a coffee to anyone at any time" {
+  set_time_limit(240s)
+  var seen = Set<(CoffeeReply, Bool, Bool)>()
+  for seed in 0..12 {
+    occasion: Occasion = if seed < 8 { :dinner } else { Occasion.all[1 + seed % 2] }
+    night = serve_at_random(occasion, seed, (before, car, reply, after) => {
+      expect_fair_reply(before, car, reply, after)
+      seen.add(
+        (reply, before.berths[car] is :left_for_guest(_), after.berths[car] is :left_for_guest(_))
+      )
+    })
+
+    expect_rules_kept(night)
+  }
+
+  // These nights have each way that it can go for a car that was left for its guest.
+  expect seen.has((:taken, true, false)) and seen.has((:taken, true, true))
+  expect seen.has((:curb_is_needed, true, true)) and seen.has((:cannot_stay, true, true))
 }

@@ -1,10 +1,11 @@
 // Nights for the rules' tests: small ones whose times a test chooses, and the game's own.
 import random
 import ./advice
+import ./calls { calls_at }
 import ./evening { Span, at }
 import ./guests { Car, Guest, Occasion, guest_list }
 import ./lot { Layout }
-import ./night { Night }
+import ./night { CoffeeReply, Night }
 import ./remarks { Remark }
 
 const small_lot = Layout { rows: 3, west_depth: 1, east_depth: 3 }
@@ -104,6 +105,35 @@ pub fn ask_at_random(
       }
 
       check(before, night)
+    }
+  }
+
+  night.advance_to(night.last_move())
+  night
+}
+
+// This player brings callers' cars up, orders them off the curb at the last moment, and offers
+// coffees to anyone. `check` gets the night as it was before and after each offer.
+pub fn serve_at_random(occasion: Occasion, seed: Int, check: fn(Night, Int, CoffeeReply, Night)) -> Night {
+  var night = new_night(occasion, seed), rng = random.new(seed)
+  while night.next_event() is some(event) {
+    night.advance_to(min(night.now + rng.between(20, 200), event))
+    if rng.chance(0.7) { advice.leave_it_to_the_valets(edit night) }
+    if rng.chance(0.3) and rng.choice(calls_at(night, night.now)) is some(call) {
+      _ = night.ask_for(call.car)
+    }
+
+    if night.car_in(lot.curb_space) is some(car)
+        and night.guests[car].leaves_at < night.now + 90
+        and advice.valets_choice(night, car) is some(space) {
+      expect night.park(car, space)
+    }
+
+    for guest in 0..night.guests.size {
+      if not rng.chance(if night.berths[guest] is :left_for_guest(_) { 0.8 } else { 0.04 }) { continue }
+      before = copy night
+      reply = night.offer_coffee(guest)
+      check(before, guest, reply, night)
     }
   }
 

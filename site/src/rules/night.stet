@@ -435,9 +435,29 @@ pub fn Night.offer_coffee(edit self, guest: Int) -> CoffeeReply {
   }
 
   lingering = @guests[guest].with_coffee(@now) else return :cannot_stay
-  if @berths[guest] is :left_for_guest(_) { return :curb_is_needed }
+  if @berths[guest] is :left_for_guest(_) and not @keep_at_curb(guest, lingering.leaves_at) {
+    return :curb_is_needed
+  }
+
   @guests[guest] = lingering
+  @fetch_cars()
   :taken
+}
+
+// Has a car that was left for its guest wait for a later coming out. Other cars may have set off to
+// pass there after it, and their drives stand. If there are none, it's an ordinary car at the curb
+// again. It returns false, and does nothing, if one is due before it would be gone.
+fn Night.keep_at_curb(edit self, car: Int, leaves_at: Int) -> Bool {
+  if @car_in(lot.curb_space) is none and @traffic.rebook(car, none) {
+    @berths[car] = :in_space(lot.curb_space)
+    return true
+  }
+
+  [.., up, _] = @traffic.tracks[car] else panic("a car got to the curb without a drive")
+  handed_over = max(leaves_at, up.end())
+  if not @traffic.rebook(car, drive_off(handed_over)) { return false }
+  @berths[car] = :left_for_guest(handed_over)
+  true
 }
 
 fn Night.routes_from(self, origin: Int, depth_limit: Int = Int.max_value()) -> Routes {
@@ -739,9 +759,13 @@ fn Night.leave_for_guest(edit self, car: Int) {
 
   stops = @traffic.tracks[car].last()?.end() else panic("a car got to the curb without a drive")
   handed_over = max(@guests[car].leaves_at, stops)
-  poses = List.filled(seconds_to_walk_up, lot.curb.pose()) + drive(lot.way_home)
-  _ = @book_soonest(car, Leg { start: handed_over + 1, poses, is_farewell: true })
+  _ = @book_soonest(car, drive_off(handed_over))
   @berths[car] = :left_for_guest(handed_over)
+}
+
+fn drive_off(handed_over: Int) -> Leg {
+  poses = List.filled(seconds_to_walk_up, lot.curb.pose()) + drive(lot.way_home)
+  Leg { start: handed_over + 1, poses, is_farewell: true }
 }
 
 // The whole way home is one leg, so a car never holds up the curb for longer than was planned.

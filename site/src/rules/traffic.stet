@@ -94,7 +94,10 @@ pub fn Traffic.book(edit self, car: Int, leg: Leg) -> Bool {
   spec is_drivable = misses_walls(leg, old @walls)
     and is_smooth(leg.poses)
     and (before[car].is_empty() or follows(before[car][before[car].size - 1], leg))
-  spec is_clear = every other in 0..before.size { other == car or is_clear_of(leg, before[other]) }
+  spec is_clear = every other in 0..before.size {
+    other == car or is_clear_of(leg, before[other], leg.start)
+  }
+
   claim result == (is_drivable and is_clear)
   claim if result { @tracks[car] == before[car] + [leg] } else { identical(self, old self) }
   claim @walls == old @walls and @tracks.size == before.size
@@ -102,7 +105,7 @@ pub fn Traffic.book(edit self, car: Int, leg: Leg) -> Bool {
 
   if @tracks[car].last() is some(last) and not follows(last, leg) { return false }
   for other, legs in @tracks {
-    if other != car and meets(leg, legs) { return false }
+    if other != car and meets(leg, legs, leg.start) { return false }
   }
 
   if not misses_walls(leg, @walls) or not is_smooth(leg.poses) { return false }
@@ -110,24 +113,47 @@ pub fn Traffic.book(edit self, car: Int, leg: Leg) -> Bool {
   true
 }
 
-spec fn is_clear_of(leg: Leg, legs: [Leg]) -> Bool {
+// Takes back the car's last leg, and books the one `instead` if there is one. It returns false, and
+// does nothing, if the car would then be standing or driving where another is due.
+pub fn Traffic.rebook(edit self, car: Int, instead: Leg?) -> Bool {
+  require 0 <= car < @tracks.size
+
+  [.., kept, dropped] = @tracks[car] else panic("a car's first leg can't be taken back")
+  if instead is some(leg)
+      and not (follows(kept, leg) and misses_walls(leg, @walls) and is_smooth(leg.poses)) {
+    return false
+  }
+
+  last = instead else kept
+  from = min(dropped.start, instead?.start else dropped.start)
+  for other, legs in @tracks {
+    if other != car and meets(last, legs, from) { return false }
+  }
+
+  _ = @tracks[car].pop()
+  if instead is some(leg) { @tracks[car].push(leg) }
+  true
+}
+
+// Until the leg starts, its car stands where it begins.
+spec fn is_clear_of(leg: Leg, legs: [Leg], from: Int) -> Bool {
   every time: Int {
-    time < leg.start or are_clear(leg.pose_at(time), pose_at(legs, time))
+    time < from or are_clear(leg.pose_at(time), pose_at(legs, time))
   }
 }
 
-fn meets(leg: Leg, legs: [Leg]) -> Bool {
-  claim result == not is_clear_of(leg, legs)
+fn meets(leg: Leg, legs: [Leg], from: Int) -> Bool {
+  claim result == not is_clear_of(leg, legs, from)
 
   last = legs.last() else return false
 
   // Once both cars have stopped or gone, every second is like the one before.
-  settled = max(leg.end(), last.end()) + 1
+  settled = max(max(leg.end(), last.end()) + 1, from)
   prove every time: Int {
     time < settled or pose_at(legs, time) == pose_at(legs, settled)
   }
 
-  for time in leg.start..settled + 1 {
+  for time in from..settled + 1 {
     if not are_clear(leg.pose_at(time), pose_at(legs, time)) { return true }
   }
 

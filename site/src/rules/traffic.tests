@@ -55,3 +55,31 @@ test "a car can't jump, within a leg or between two" {
   expect traffic.book(0, parked(-480, 0))
   expect not traffic.book(0, eastward(5))
 }
+
+// Car 0 stands in the middle of the world, and drives off at 100. Car 1 comes through at 500.
+fn one_after_another() -> Traffic {
+  var traffic = Traffic([], 2)
+  expect traffic.book(0, parked(0, 0)) and traffic.book(0, away(100))
+  expect traffic.book(1, southward(475))
+  traffic
+}
+
+fn away(start: Int) -> Leg {
+  Leg { start, poses: eastward(0).poses[25..], is_farewell: true }
+}
+
+test "a leg can be put off, but not until another car is due, nor until it has gone by" {
+  var traffic = one_after_another()
+  for instead in [none, some(away(500)), some(away(900)), some(eastward(200)), some(away(0))] {
+    expect not traffic.rebook(0, instead) and traffic == one_after_another()
+  }
+
+  expect traffic.rebook(0, away(400))
+  expect traffic.pose_of(0, 400) == square(0, 0) and traffic.pose_of(0, 426) is none
+}
+
+test "a car whose leg is taken back stays where it was, and is in the way again" {
+  var traffic = Traffic([], 2)
+  expect traffic.book(0, parked(0, 0)) and traffic.book(0, away(100)) and traffic.rebook(0, none)
+  expect traffic.pose_of(0, 9999) == square(0, 0) and not traffic.book(1, southward(475))
+}

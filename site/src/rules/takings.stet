@@ -27,6 +27,8 @@ pub const curb_grace = 10 * minute
 // A guest who finds the car standing at the curb gives this as well as the tip.
 pub const ready_bonus = 5
 
+pub const coffee_price = 2
+
 pub fn tip_after(wait: Int, best_tip: u8) -> Int {
   claim 0 <= result <= best_tip
   claim if wait <= prompt_wait { result == best_tip }
@@ -75,12 +77,14 @@ pub data Takings {
   drive_fines: Int = 0,
   fire_lane_fines: Int = 0,
   curb_fines: Int = 0,
+  coffees: Int = 0,
 }
 
 pub fn Takings.earned(self) -> Int { @tips + @bonuses }
 
+// The coffees count as fines.
 pub fn Takings.fines(self) -> Int {
-  @street_fines + @drive_fines + @fire_lane_fines + @curb_fines
+  @street_fines + @drive_fines + @fire_lane_fines + @curb_fines + @coffees
 }
 
 // The hall pays any fines that the tips and bonuses don't cover.
@@ -95,6 +99,7 @@ pub fn Takings.total(self) -> Int {
       - @drive_fines
       - @fire_lane_fines
       - @curb_fines
+      - @coffees
       + @paid_by_hall()
   claim result >= 0 and @paid_by_hall() >= 0 and (result == 0 or @paid_by_hall() == 0)
 
@@ -104,6 +109,10 @@ pub fn Takings.total(self) -> Int {
 pub fn takings_at(night: Night, time: Int) -> Takings {
   // Each car's bonus is counted once.
   claim result.bonuses == range_list(0, night.guests.size).sum(car => bonus_of(night, car, time))
+
+  // Each coffee is charged once, from the second that it's taken.
+  claim result.coffees
+    == 2 * night.guests.count(it => it.coffee_at is some(taken) and taken <= time)
 
   var tips = 0, bonuses = 0, in_street = 0, in_drive = 0, in_fire_lane = 0, at_curb = 0
   for car in 0..night.guests.size {
@@ -130,6 +139,7 @@ pub fn takings_at(night: Night, time: Int) -> Takings {
     drive_fines: in_drive / drive_allowance,
     fire_lane_fines: in_fire_lane / fire_lane_allowance,
     curb_fines: at_curb / curb_allowance,
+    coffees: coffee_price * night.guests.count(guest => guest.has_had_coffee(time)),
   }
 }
 

@@ -1,8 +1,12 @@
+import codec
 import random
+import sha256
+import ./calls { Call, call_from, calls_at }
 import ./evening { at }
 import ./helpers {
   abara, ask_at_random, chaudhry, farouk, leave_to_the_valets_until, mort, mort_leaves_at,
-  left_to_the_valets, new_night, night_of, packed_night, space_named,
+  left_to_the_valets, new_night, night_of, packed_night, space_named, fontaine, serve_at_random,
+  spaces_of,
 }
 
 expect [0, 6, 13, 19, 20].map(minutes => tip_after(minutes * 60, 10)) == [10, 10, 5, 1, 0]
@@ -10,6 +14,7 @@ expect [44, 45, 64, 65, 79, 80].map(total => stars(:gala, total, 100)) == [0, 1,
 expect Takings { tips: 20, street_fines: 1, drive_fines: 2, fire_lane_fines: 4 }.total() == 13
 expect Takings { tips: 3, street_fines: 2, fire_lane_fines: 2 }.total() == 0
 expect Takings { tips: 3, bonuses: 5, street_fines: 4, curb_fines: 1 }.total() == 3
+expect Takings { tips: 3, coffees: 4 }.paid_by_hall() == 1
 
 test "a tip melts while the guest waits, and counts only once the car has come" {
   var night = packed_night()
@@ -219,7 +224,12 @@ test "a car's free minutes at the curb last the night, and its fine stops when i
 
 test "at every second of a night of bets, the curb's fine and the bonuses are a watcher's" {
   set_time_limit(120s)
-  night = ask_at_random(:dinner, each(0..4), 0.8, (_, _) => {})
+  (overstayed, bonuses) = watch_the_curb(ask_at_random(:dinner, each(0..4), 0.8, (_, _) => {}))
+  expect overstayed > 300 and bonuses > 0
+}
+
+// Holds the takings to a watcher's at every second, and returns the seconds fined and the bonuses.
+fn watch_the_curb(night: Night) -> (Int, Int) {
   var stood = night.guests.map(_ => 0), overstayed = 0, bonuses = 0
   for time in at(6, 0)..night.last_move() + 60 {
     standing = List
@@ -239,5 +249,105 @@ test "at every second of a night of bets, the curb's fine and the bonuses are a 
     }
   }
 
-  expect overstayed > 300 and bonuses > 0
+  (overstayed, bonuses)
+}
+
+test "with coffees too, they go by the second that a guest comes out, and each coffee is $2 once" {
+  set_time_limit(120s)
+  var watched = List<(Int, Int)>()
+  for seed in 0..3 {
+    var taken_at = List<Int>()
+    night = serve_at_random(:dinner, seed, (before, _, reply, _) => {
+      if reply == :taken { taken_at.push(before.now) }
+    })
+
+    watched.push(watch_the_curb(night))
+    expect not taken_at.is_empty()
+    for time in taken_at.flat_map(it => [it - 1, it]) + [night.now] {
+      expect takings_at(night, time).coffees == 2 * taken_at.count(it => it <= time)
+    }
+  }
+
+  expect watched.any(((overstayed, bonuses)) => overstayed > 300 and bonuses > 0)
+}
+
+// The takings, once the rest of the night has been left to the valets.
+fn finish(edit night: Night) -> Takings {
+  leave_to_the_valets_until(edit night, at(13, 0))
+  takings_at(night, night.now)
+}
+
+test "the hundredth dinner takes home $138, or $136 with a coffee for Mr. Fontaine" {
+  var night = left_to_the_valets(:dinner, 100, at(8, 50))
+  has_coffee = each(false, true)
+  if has_coffee { expect night.offer_coffee(fontaine) == :taken }
+  takings = finish(edit night)
+  expect (takings.coffees, takings.total()) == if has_coffee { (2, 136) } else { (0, 138) }
+}
+
+test "Mrs. Ivanova's coffee puts her call after Mr. Thackeray's, and her tip goes from $7 to $10" {
+  var night = left_to_the_valets(:dinner, 100, at(7, 53))
+  [hers, his] = calls_at(night, night.now) else panic("there aren't two calls")
+  expect [hers, his].map(call => (night.guests[call.car].name, call.named))
+    == [("Mrs. Ivanova", at(8, 0)), ("Mr. Thackeray", at(8, 7))]
+  var without = copy night
+  expect night.offer_coffee(hers.car) == :taken
+  expect calls_at(night, night.now) == [his, Call { car: hers.car, named: at(8, 10) }]
+
+  _ = finish(edit night)
+  _ = finish(edit without)
+  expect night.guests[hers.car].leaves_at == at(8, 10) + 50
+  expect (tip_of(without, hers.car, at(13, 0)), tip_of(night, hers.car, at(13, 0))) == (7, 10)
+}
+
+test "a coffee gives Mr. Fontaine's car the time to earn its bonus" {
+  var night = left_to_the_valets(:dinner, 100, at(9, 2))
+  has_coffee = each(false, true)
+  if has_coffee { expect night.offer_coffee(fontaine) == :taken }
+  expect spaces_of(night, [fontaine]) == ["B1"] and night.ask_for(fontaine)
+  expect night.traffic.free_from(fontaine) - 1 == at(9, 8) + 8
+  takings = finish(edit night)
+  expect takings.bonuses == if has_coffee { 5 } else { 0 }
+  if has_coffee {
+    expect given_at(night, at(9, 14) + 8) == (8, 5) and takings.total() == 141
+  }
+}
+
+test "Uncle Mort's car stands at the curb through his coffee, is fined for it, and earns one bonus" {
+  var night = left_to_the_valets(:dinner, 5, at(10, 7))
+  car = night.tickets.car_for(15) else panic("there's no such ticket")
+  expect night.guests[car].name == "Uncle Mort"
+    and call_from(night, car, night.now)?.named == at(10, 21)
+  expect night.ask_for(car) and night.traffic.free_from(car) - 1 == at(10, 13) + 40
+  leave_to_the_valets_until(edit night, at(10, 15))
+  expect night.offer_coffee(car) == :taken
+
+  takings = finish(edit night)
+  out = at(10, 31) + 40
+  expect every time in at(10, 13) + 40..out + 1 {
+    night.traffic.pose_of(car, time) == lot.curb.pose()
+  }
+
+  expect given_at(night, out) == (15, 5)
+  expect (takings.bonuses, takings.curb_fines, takings.coffees, takings.total()) == (5, 1, 2, 167)
+}
+
+// Every drive of the night, and what it earned.
+fn fingerprint(night: Night) -> Text {
+  drives = night.traffic.tracks.flat_map(
+    legs => legs.map(
+      leg => "{leg.start} {leg.end()} {leg.last_pose().center.x} {leg.last_pose().center.y}"
+    )
+  )
+  takings = takings_at(night, night.now)
+  "{codec.hex(sha256.sha256(drives.join(" ").bytes)[..4])} +{takings.earned()} -{takings.fines()}"
+}
+
+// These were taken from the game as it was before it had coffee.
+test "a night with no coffee goes just as it did, with cars asked for or without" {
+  set_time_limit(120s)
+  expect Occasion.all.map(it => fingerprint(left_to_the_valets(it, 100, at(14, 0))))
+    == ["bb36ef86 +140 -2", "10aa8649 +236 -7", "b5463c39 +211 -8"]
+  expect Occasion.all.map(it => fingerprint(ask_at_random(it, 1, 0.8, (_, _) => {})))
+    == ["77854ab2 +128 -19", "ff71990b +183 -66", "594fdaee +73 -251"]
 }

@@ -97,7 +97,8 @@ test "a caller's car is brought up by B, earns its bonus, and shows in the recei
   expect lines.has("Ready and waiting $5") and lines.has("Standing at the curb $0")
   expect tab.is_visible("Tips, of a possible $167") and tab.is_visible("The next star is at $164.")
   stub = tab.texts(css("tbody tr:nth-of-type(2) td"))
-  expect stub[1] == "Mrs. Farouk" and stub[4..] == ["8:14", "8:29", "0 min", "$10 of $10", "$5"]
+  expect stub[1] == "Mrs. Farouk"
+    and stub[4..] == ["8:14", "—", "8:29", "0 min", "$10 of $10", "$5"]
   expect tab.texts(css("tbody td:last-child")).count(bonus => bonus != "—") == 1
 
   tab.type("Time in the replay", "{8 * 60 + 25}")

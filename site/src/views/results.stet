@@ -39,6 +39,7 @@ pub view Receipt() {
       <div><dt>"Standing in the drive"</dt><dd>{charge(@takings.drive_fines)}</dd></div>
       <div><dt>"Using the fire lane"</dt><dd>{charge(@takings.fire_lane_fines)}</dd></div>
       <div><dt>"Standing at the curb"</dt><dd>{charge(@takings.curb_fines)}</dd></div>
+      <div><dt>"Coffees"</dt><dd>{charge(@takings.coffees)}</dd></div>
       if @takings.paid_by_hall() > 0 {
         <div><dt>"Fines paid by the hall"</dt><dd>"+${@takings.paid_by_hall()}"</dd></div>
       }
@@ -65,6 +66,7 @@ data Stub {
   remark: Text,
   meant: Int,
   rang: Int?,
+  coffee: Int?,
   left: Int,
   waited: Int,
   tip: Int,
@@ -82,6 +84,7 @@ fn stub_of(number: Int) -> Stub {
     remark: guest.remark.words,
     meant: guest.remark.span.from,
     rang: rings_at(game.night, number),
+    coffee: guest.coffee_at,
     left: guest.leaves_at,
     waited: wait_of(game.night, number, end),
     tip: tip_of(game.night, number, end),
@@ -98,6 +101,7 @@ pub view Stubs() {
     data_table.column("remark", "Said", sortable: false, width: 340, cell_class: "wrap"),
     data_table.column("meant", "Meant", width: 130),
     data_table.column("rang", "Rang", width: 90),
+    data_table.column("coffee", "Coffee", width: 100),
     data_table.column("left", "Left", width: 90),
     data_table.column("waited", "Waited", width: 100),
     data_table.column("tip", "Tip", width: 110),
@@ -119,6 +123,7 @@ pub view Stubs() {
         match field {
           "meant" => "{guest.remark.span.words()}"
           "rang" => if stub.rang is some(time) { "{clock(time)}" } else { "—" }
+          "coffee" => if stub.coffee is some(time) { "{clock(time)}" } else { "—" }
           "left" => "{clock(stub.left)}"
           "waited" => "{stub.waited / minute} min"
           "tip" => <span class.short={stub.tip < guest.car.model.best_tip}>

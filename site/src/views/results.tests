@@ -25,13 +25,13 @@ fn expect_stubs_keep_the_rules(tab: BrowserTab) {
   for cells in stubs {
     is_caller = (cells[0].to_int() else 1) % 3 == 0
     expect if is_caller {
-      minutes_of(cells[4]) == minutes_of(cells[5]) - 15
+      minutes_of(cells[4]) == minutes_of(cells[6]) - 15
     } else {
       cells[4] == "—"
     }
 
     (from, to) = cells[3].cut_text("–")
-    expect minutes_of(from) <= minutes_of(cells[5]) <= minutes_of(to else "")
+    expect minutes_of(from) <= minutes_of(cells[6]) <= minutes_of(to else "")
   }
 }
 
@@ -47,11 +47,12 @@ test "the receipt adds up the stubs, and the fines can swallow all the tips" {
     "Standing in the drive",
     "Using the fire lane",
     "Standing at the curb",
+    "Coffees",
     "Fines paid by the hall",
     "Take-home",
   ]
   expect tab.texts(css(".receipt dd"))
-    == ["$57", "$0", "−$307", "−$129", "$0", "$0", "+${307 + 129 - 57}", "$0"]
+    == ["$57", "$0", "−$307", "−$129", "$0", "$0", "$0", "+${307 + 129 - 57}", "$0"]
   expect tab.is_visible("Tips, of a possible $139") and tab.is_visible("The next star is at $107.")
   expect tab.attribute(css(".receipt .stars"), "aria-label") == "0 of 3 stars"
 
@@ -63,13 +64,14 @@ test "the receipt adds up the stubs, and the fines can swallow all the tips" {
     "I came for the dinner. I will not sit through speeches.",
     "8:00–8:15",
     "7:54",
+    "—",
     "8:09",
     "5 min",
     "$6 of $6",
     "—",
   ]
   expect_stubs_keep_the_rules(tab)
-  expect stub(tab, 12)[3..] == ["10:00–10:30", "10:09", "10:24", "16 min", "$4 of $15", "—"]
+  expect stub(tab, 12)[3..] == ["10:00–10:30", "10:09", "—", "10:24", "16 min", "$4 of $15", "—"]
 
   tab.click("Same guests again")
   expect tab.texts(css(".ticket h2")) == ["Prof. Okafor"]

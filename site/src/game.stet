@@ -4,9 +4,9 @@ import ./rules/advice
 import ./rules/calls { calls_at }
 import ./rules/evening { at }
 import ./rules/guests { Occasion, guest_list }
-import ./rules/hand { Hand, next_hand }
+import ./rules/hand { Hand, next_hand, same_hand }
 import ./rules/lot
-import ./rules/night { Night, Option }
+import ./rules/night { CoffeeReply, Night, Option }
 import ./rules/takings { par, stars, takings_at }
 import ./saved
 
@@ -229,6 +229,13 @@ pub fn bring_up() {
 pub fn leave_parked() {
   @night.cancel_request()
   hold(next_hand(@night, @hand))
+}
+
+pub fn offer_coffee(guest: Int) -> CoffeeReply {
+  @night.advance_to(@second)
+  reply = @night.offer_coffee(guest)
+  hold(same_hand(@night, @hand))
+  reply
 }
 
 pub fn let_valet_choose() {

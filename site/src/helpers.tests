@@ -89,8 +89,10 @@ pub fn leave_to_valets_until(tab: BrowserTab, time: Str) { run_until(tab, time, 
 //   7    Mrs. Abara    white pickup    A1     11:30–11:55   11:34:17
 //   10   Dr. Chaudhry  gold pickup     D1     9:45–10:15    9:45:09
 //   12   Mrs. Farouk   gold sedan      F1     8:00–8:30     8:29:00
-pub fn seventh_dinner_at(time: Str) -> BrowserTab {
-  tab = open_tab("/?guests=7")
+pub fn seventh_dinner_at(time: Str) -> BrowserTab { dinner_at(7, time) }
+
+pub fn dinner_at(guests: Int, time: Str) -> BrowserTab {
+  tab = open_tab("/?guests={guests}")
   tab.set_frame_rate(4)
   tab.click("The Retirement Dinner")
   leave_to_valets_until(tab, time)

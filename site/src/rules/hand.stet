@@ -28,6 +28,13 @@ pub fn next_hand(night: Night, held: Hand?) -> Hand? {
   Hand.of(night, try advice.most_pressing(night), false)
 }
 
+// The hand after a coffee, which never takes a car out of it, whatever has come to be marked.
+pub fn same_hand(night: Night, held: Hand?) -> Hand? {
+  claim if held is some(hand) { result?.car == hand.car and result?.is_picked == hand.is_picked }
+
+  if held is some(hand) { Hand.of(night, hand.car, hand.is_picked) } else { next_hand(night, none) }
+}
+
 fn needs_moving(night: Night, car: Int) -> Bool {
   advice.arrival(night) == car or night.holdups().any(jam => jam.blockers.has(car))
 }

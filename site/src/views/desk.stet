@@ -4,7 +4,7 @@ import ../rules/calls { Call }
 import ../rules/crew { Valet }
 import ../rules/evening { clock, minute }
 import ../rules/lot
-import ../rules/night { Jam }
+import ../rules/night { CoffeeReply, Jam }
 import ../rules/takings { has_tipped, tip_of, wait_of }
 import ./ticket { CarPicture, Ticket, car_list }
 
@@ -61,11 +61,13 @@ view Calls() {
 }
 
 view Caller(call: Call) {
+  var reply: CoffeeReply? = none
   live guest = game.night.guests[call.car]
 
-  <li>
+  // The row takes the focus when its Coffee button goes, so that the keyboard keeps its place.
+  <li tabindex="-1">
     <button
-      class="plain"
+      class="plain caller"
       aria-disabled={not game.can_pick(call.car)}
       on.click={game.pick(call.car)}
     >
@@ -74,7 +76,27 @@ view Caller(call: Call) {
       " "
       <b class="named">{clock(call.named)}</b>
     </button>
+    if @guest.has_had_coffee(game.second) {
+      <small class="having-coffee" role="status">"Having coffee"</small>
+    } else {
+      <button
+        class="small coffee"
+        aria-label="Coffee for {@guest.name}"
+        on.click={@reply = game.offer_coffee(call.car)}
+      >
+        "Coffee"
+      </button>
+    }
+    if @reply is some(reply) and refusal(reply) is some(words) {
+      <small class="no-coffee" role="status">{words}</small>
+    }
   </li>
+}
+
+table refusal(reply: CoffeeReply) -> Str? {
+  :cannot_stay            => "“No coffee, thank you. I can't stay that long.”"
+  :curb_is_needed         => "“No coffee, thank you. There's a car coming up behind mine.”"
+  :taken or :not_on_offer => none
 }
 
 fn whereabouts_of(car: Int) -> Text {

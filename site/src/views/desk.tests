@@ -1,12 +1,12 @@
 import test_tabs { BrowserTab, css, becomes_true, open_blank_tab, wait }
 import ../helpers {
-  crossed_tickets, idle_until, leave_to_valets_until, minutes_of, park_arrivals, seventh_dinner_at,
-  start_dinner, time_on, wait_for_ticket,
+  crossed_tickets, dinner_at, idle_until, leave_to_valets_until, minutes_of, park_arrivals,
+  seventh_dinner_at, start_dinner, time_on, wait_for_ticket,
 }
 
 with test_tabs
 
-const call = css(".calls button")
+const call = css(".caller")
 
 fn label_of(tab: BrowserTab, ticket: Int) -> List<Text> {
   tab.texts(css(".tag[data-ticket='{ticket}'] text"))
@@ -189,17 +189,22 @@ fn tap_on_phone(tab: BrowserTab, selector: Str) {
   tab.tap(css(selector))
 }
 
-test "on a phone, a gala's caller is pressed, brought up, picked up at the curb and parked again" {
-  set_time_limit(240s)
+fn gala_on_a_phone_at(time: Str) -> BrowserTab {
   tab = open_blank_tab()
   tab.add_touch_screen()
   tab.resize(390, 800)
   tab.visit("/?guests=7")
   tab.set_frame_rate(4)
   tab.click("The Mayor's Gala")
-  leave_to_valets_until(tab, "8:54")
+  leave_to_valets_until(tab, time)
+  tab
+}
+
+test "on a phone, a gala's caller is pressed, brought up, picked up at the curb and parked again" {
+  set_time_limit(240s)
+  tab = gala_on_a_phone_at("8:54")
   expect tab.texts(call) == ["Mrs. Rossi In aisle 6 9:08"] and not tab.overflows_horizontally(call)
-  tap_on_phone(tab, ".calls button")
+  tap_on_phone(tab, ".caller")
   tap_on_phone(tab, ".space.pick-up")
   leave_to_valets_until(tab, "9:00")
   expect place_of(tab, 30) == at_the_curb
@@ -208,4 +213,113 @@ test "on a phone, a gala's caller is pressed, brought up, picked up at the curb 
   expect tab.texts(css(".ticket h2")) == ["Mrs. Rossi"]
   tap_on_phone(tab, "[aria-label='Park in fire lane 4']")
   expect tab.texts(call) == ["Mrs. Rossi On its way to fire lane 4 9:08"]
+}
+
+test "a coffee is charged, moves the minute and leaves the hand, and shows when the night is over" {
+  set_time_limit(240s)
+  tab = dinner_at(100, "8:50")
+  tab.press("p")
+  tab.click(css("[aria-label^='Move the'][aria-label$='from A1']"))
+  held = tab.texts(css(".ticket"))
+  expect tab.texts(css(".calls li")) == ["Mr. Fontaine In E1 9:04 Coffee"]
+  expect tab.texts(css(".fines")) == ["$2"] and held.size == 1
+
+  tab.click("Coffee for Mr. Fontaine")
+  expect tab.texts(css(".calls li")) == ["Mr. Fontaine In E1 9:14 Having coffee"]
+  expect tab.texts(css(".fines")) == ["$4"] and label_of(tab, 12) == ["9:14"]
+  expect tab.texts(css(".ticket")) == held and tab.count(css(".coffee")) == 0
+  tab.click(call)
+  expect tab.is_visible("Rang for 9:14")
+  tab.press("escape")
+  tab.press("p")
+
+  leave_to_valets_until(tab, "9:13")
+  expect tab.texts(call).has("Mr. Fontaine In B1 9:14")
+  leave_to_valets_until(tab, "9:15")
+  expect tab.has_text(css(".curb"), "Mr. Fontaine") and label_of(tab, 12) == []
+
+  leave_to_valets_until(tab, "11:30")
+  tab.click("Hurry")
+  expect becomes_true(1m, () => tab.is_visible("Take-home"))
+  lines = tab.texts(css(".receipt dl div"))
+  expect lines.has("Coffees −$2") and lines.has("Take-home $136")
+  stubs = List.filled_by(16, row => tab.texts(css("tbody tr:nth-of-type({row + 1}) td")))
+  expect stubs.filter(it => it[5] != "—").map(it => [it[1], it[4], it[5], it[6]])
+    == [["Mr. Fontaine", "8:49", "8:50", "9:14"]]
+
+  tab.type("Time in the replay", "{8 * 60 + 49}")
+  expect tab.texts(css(".fines")) == ["$2"]
+  tab.type("Time in the replay", "{8 * 60 + 51}")
+  expect tab.texts(css(".fines")) == ["$4"]
+}
+
+test "a call takes its new place in the list, and a double click or a held key buys one coffee" {
+  set_time_limit(120s)
+  tab = dinner_at(100, "7:53")
+  tab.press("p")
+  expect tab.texts(css(".caller b")) == ["Mrs. Ivanova", "8:00", "Mr. Thackeray", "8:07"]
+  if each(true, false) {
+    tab.point_at("Coffee for Mrs. Ivanova", 20.0, 20.0)
+    tab.double_click("Coffee for Mrs. Ivanova")
+  } else {
+    tab.focus("Coffee for Mrs. Ivanova")
+    tab.key_down("enter")
+    tab.key_repeat("enter")
+    tab.key_up("enter")
+  }
+
+  expect tab.texts(css(".caller b")) == ["Mr. Thackeray", "8:07", "Mrs. Ivanova", "8:10"]
+  expect tab.is_visible("Coffee for Mr. Thackeray") and tab.count(css(".ticket, .no-coffee")) == 0
+  tab.press("p")
+  expect tab.attribute("Pause", "aria-pressed") == "false"
+}
+
+test "a guest who can't stay for a coffee says so, and nothing else changes" {
+  set_time_limit(120s)
+  tab = seventh_dinner_at("8:16")
+  fines = tab.texts(css(".fines"))
+  tab.click("Coffee for Mrs. Farouk")
+  expect tab.texts(css(".calls li"))
+    == ["Mrs. Farouk In F1 8:29 Coffee “No coffee, thank you. I can't stay that long.”"]
+  expect tab.texts(css(".fines")) == fines
+  leave_to_valets_until(tab, "8:29")
+  expect tab.count(css(".calls li")) == 0 and tab.has_text(css(".curb"), "Mrs. Farouk")
+}
+
+test "a car that was left at the curb is an ordinary one there again, once its guest has a coffee" {
+  set_time_limit(120s)
+  tab = dinner_at(5, "10:07")
+  mort = css(".caller", showing: "Uncle Mort")
+  tab.click(mort)
+  tab.press("b")
+  leave_to_valets_until(tab, "10:20")
+  tab.click(mort)
+  idle_until(tab, "10:21")
+  tab.click("Valet's choice")
+  expect tab.texts(mort) == ["Uncle Mort Left at the curb 10:21"]
+  expect tab.count(css(".left-for-guest")) == 1
+
+  tab.click("Coffee for Uncle Mort")
+  expect tab.texts(mort) == ["Uncle Mort At the curb 10:31"]
+  expect tab.count(css(".left-for-guest")) == 0
+  leave_to_valets_until(tab, "10:31")
+  expect place_of(tab, 15) == at_the_curb
+}
+
+test "on a phone, a call can be read, and a tap or Tab and Enter offers its coffee" {
+  set_time_limit(240s)
+  tab = gala_on_a_phone_at("8:03")
+  tab.press("p")
+  judge = css(".caller", showing: "Judge Eklund")
+  expect tab.texts(judge)[0].ends_with(" 8:16") and not tab.overflows_horizontally(judge)
+  if each(true, false) {
+    tap_on_phone(tab, "[aria-label='Coffee for Judge Eklund']")
+  } else {
+    tab.focus(judge)
+    tab.press("tab")
+    tab.press("enter")
+  }
+
+  expect tab.texts(judge)[0].ends_with(" 8:26") and tab.is_visible("Having coffee")
+  expect tab.count(css(".ticket")) == 0 and not tab.overflows_horizontally(judge)
 }

@@ -1,8 +1,9 @@
 // What the marks on the lot mean, and how the money works.
 import ../rules/calls { notice }
 import ../rules/evening { minute }
+import ../rules/guests { coffee_break }
 import ../rules/takings {
-  curb_allowance, curb_grace, ready_bonus, drive_allowance, drive_grace, fire_lane_allowance,
+  coffee_price,  curb_allowance, curb_grace, ready_bonus, drive_allowance, drive_grace, fire_lane_allowance,
   hopeless_wait, prompt_wait, street_allowance,
 }
 
@@ -31,6 +32,12 @@ pub view Key() {
       "Each car has {curb_grace / minute} free minutes there, "
       "and then costs $1 for every {curb_allowance / minute}. "
       "Stars go by the possible tips, plus ${ready_bonus} for each caller."
+    </p>
+    <p>
+      "A caller who takes a coffee comes out {coffee_break / minute} minutes later. "
+      "It costs ${coffee_price}, and it's one to a guest. "
+      "A guest turns it down, at no cost, rather than stay longer than the remark implied, "
+      "or leave a car standing where another is already on its way."
     </p>
   </div>
 }

@@ -98,10 +98,10 @@ pub view Stubs() {
   live columns = [
     data_table.column("ticket", "No.", width: 64),
     data_table.column("name", "Guest", width: 170, cell_class: "card-top"),
-    data_table.column("remark", "Said", sortable: false, width: 340, cell_class: "wrap"),
+    data_table.column("remark", "Said", sortable: false, width: 250, cell_class: "wrap"),
     data_table.column("meant", "Meant", width: 130),
     data_table.column("rang", "Rang", width: 90),
-    data_table.column("coffee", "Coffee", width: 100),
+    data_table.column("coffee", "Coffee", width: 90),
     data_table.column("left", "Left", width: 90),
     data_table.column("waited", "Waited", width: 100),
     data_table.column("tip", "Tip", width: 110),

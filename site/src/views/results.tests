@@ -71,6 +71,11 @@ test "the receipt adds up the stubs, and the fines can swallow all the tips" {
     "—",
   ]
   expect_stubs_keep_the_rules(tab)
+
+  // On a laptop, the last column can be read without scrolling. Its padding hangs in the margin.
+  tab.resize(1280, 800)
+  (stubs, last) = (tab.bounding_box(css(".stubs")), tab.bounding_box(css("th:last-child")))
+  expect last.x + last.width <= stubs.x + stubs.width + 10.0
   expect stub(tab, 12)[3..] == ["10:00–10:30", "10:09", "—", "10:24", "16 min", "$4 of $15", "—"]
 
   tab.click("Same guests again")

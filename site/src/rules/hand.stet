@@ -30,7 +30,9 @@ pub fn next_hand(night: Night, held: Hand?) -> Hand? {
 
 // The hand after a coffee, which never takes a car out of it, whatever has come to be marked.
 pub fn same_hand(night: Night, held: Hand?) -> Hand? {
-  claim if held is some(hand) { result?.car == hand.car and result?.is_picked == hand.is_picked }
+  claim if held is some(hand) {
+    result?.car == hand.car and result?.is_picked == hand.is_picked
+  }
 
   if held is some(hand) { Hand.of(night, hand.car, hand.is_picked) } else { next_hand(night, none) }
 }

@@ -114,7 +114,11 @@ pub fn ask_at_random(
 
 // This player brings callers' cars up, orders them off the curb at the last moment, and offers
 // coffees to anyone. `check` gets the night as it was before and after each offer.
-pub fn serve_at_random(occasion: Occasion, seed: Int, check: fn(Night, Int, CoffeeReply, Night)) -> Night {
+pub fn serve_at_random(
+  occasion: Occasion,
+  seed: Int,
+  check: fn(Night, Int, CoffeeReply, Night),
+) -> Night {
   var night = new_night(occasion, seed), rng = random.new(seed)
   while night.next_event() is some(event) {
     night.advance_to(min(night.now + rng.between(20, 200), event))
@@ -130,7 +134,10 @@ pub fn serve_at_random(occasion: Occasion, seed: Int, check: fn(Night, Int, Coff
     }
 
     for guest in 0..night.guests.size {
-      if not rng.chance(if night.berths[guest] is :left_for_guest(_) { 0.8 } else { 0.04 }) { continue }
+      if not rng.chance(if night.berths[guest] is :left_for_guest(_) { 0.8 } else { 0.04 }) {
+        continue
+      }
+
       before = copy night
       reply = night.offer_coffee(guest)
       check(before, guest, reply, night)

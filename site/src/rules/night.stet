@@ -95,6 +95,12 @@ pub type Night {
   claim every car, berth in @berths {
     if berth is :left_for_guest(_) | :sent_home(_) { @traffic.is_leaving(car) }
   }
+  // Only a car that was brought up has its drive home booked before its guest is out.
+  claim every car, guest in @guests {
+    not @traffic.is_leaving(car)
+      or guest.has_left(@now)
+      or @berths[car] is :left_for_guest(_) | :in_space(lot.curb_space)
+  }
   // A space holds one car at most.
   claim every a, berth in @berths {
     every b in 0..a { berth is not :in_space(_) or @berths[b] != berth }
@@ -117,15 +123,19 @@ fn is_in_order_of_arrival(guests: [Guest]) -> Bool {
 // changes spaces, apart from the one that was asked for, which may go to the curb. No other comes
 // to be asked for.
 spec fn carries_on_moving(before: Night, after: Night, moved: Int?) -> Bool {
+  after.guests == before.guests and keeps_record(before, after, moved, none)
+}
+
+// All of that but the guests. A car that was brought up may be `kept` at the curb for a coffee.
+spec fn keeps_record(before: Night, after: Night, moved: Int?, kept: Int?) -> Bool {
   after.layout == before.layout
     and identical(after.map, before.map)
-    and after.guests == before.guests
     and (every ticket: Ticket {
       before.tickets.car_for(ticket) is none
         or after.tickets.car_for(ticket) == before.tickets.car_for(ticket)
     })
     and (every car, berth in before.berths {
-      match berth {
+      (car == kept and before.is_brought_up(car) and after.is_brought_up(car)) or match berth {
         :sent_home(_) => after.berths[car] == berth
         :left_for_guest(time) => after.berths[car] == berth or after.berths[car] == :sent_home(time)
         :in_space(_) => after.berths[car] == berth
@@ -430,12 +440,40 @@ pub fn Night.cancel_request(edit self) {
 
 // It does nothing unless the coffee is taken.
 pub fn Night.offer_coffee(edit self, guest: Int) -> CoffeeReply {
+  spec caller = (old @guests)[guest]
+  spec is_on_offer = (old @tickets).ticket_for(guest) is some(ticket)
+    and ticket % 3 == 0
+    and caller.coffee_at is none
+    and caller.leaves_at - 15 * 60 <= old @now < caller.leaves_at
+  claim (result == :not_on_offer) == not is_on_offer
+
+  // It's only turned down for the remark's span, or for a car whose drive home was booked.
+  claim (result == :cannot_stay)
+    == (is_on_offer and caller.leaves_at + 10 * 60 > caller.remark.span.to)
+  claim if result == :curb_is_needed {
+    (old self).is_brought_up(guest) and (old @traffic).is_leaving(guest)
+  }
+
+  claim if result == :taken {
+    @guests[guest].coffee_at == @now
+      and @guests[guest].leaves_at == caller.leaves_at + 10 * 60
+      and @guests[guest].remark == caller.remark
+      and @has_every_jam_marked()
+      and @has_request_marked()
+  } else {
+    identical(self, old self)
+  }
+
+  // Nobody else's evening changes.
+  claim every other, theirs in old @guests { other == guest or @guests[other] == theirs }
+  claim keeps_record(old self, self, none, guest) and @now == old @now
+
   if call_from(self, guest, @now) is none or @guests[guest].coffee_at is not none {
     return :not_on_offer
   }
 
   lingering = @guests[guest].with_coffee(@now) else return :cannot_stay
-  if @berths[guest] is :left_for_guest(_) and not @keep_at_curb(guest, lingering.leaves_at) {
+  if @traffic.is_leaving(guest) and not @keep_at_curb(guest, lingering.leaves_at) {
     return :curb_is_needed
   }
 
@@ -448,6 +486,21 @@ pub fn Night.offer_coffee(edit self, guest: Int) -> CoffeeReply {
 // pass there after it, and their drives stand. If there are none, it's an ordinary car at the curb
 // again. It returns false, and does nothing, if one is due before it would be gone.
 fn Night.keep_at_curb(edit self, car: Int, leaves_at: Int) -> Bool {
+  proved require 0 <= car < @guests.size
+    and @is_brought_up(car)
+    and leaves_at > @guests[car].leaves_at
+  claim identical(self, Night { ..old self, traffic: @traffic, berths: @berths })
+  claim every other, berth in old @berths { other == car or @berths[other] == berth }
+  claim if result {
+    @is_brought_up(car)
+      and (every leg in @traffic.tracks[car] { not leg.is_farewell or leg.start > leaves_at })
+      and if @berths[car] is :left_for_guest(time) {
+        time >= leaves_at and @traffic.pose_of(car, time) == lot.curb.pose()
+      }
+  } else {
+    identical(self, old self)
+  }
+
   if @car_in(lot.curb_space) is none and @traffic.rebook(car, none) {
     @berths[car] = :in_space(lot.curb_space)
     return true
@@ -802,7 +855,9 @@ fn Night.assign(edit self, car: Int, space: Int?, poses: [Box], seconds_driven: 
 // by the time that all the others have stopped.
 fn Night.book_soonest(edit self, car: Int, take leg: Leg) -> Int {
   proved require not leg.is_farewell
-    or (@guests.get(car) is some(guest) and leg.start > guest.leaves_at)
+    or (@guests.get(car) is some(guest)
+      and leg.start > guest.leaves_at
+      and (guest.has_left(@now) or @is_brought_up(car)))
   claim identical(self, Night { ..old self, traffic: @traffic })
   claim result >= old leg.start and @traffic.is_leaving(car) == old leg.is_farewell
 

@@ -3,8 +3,9 @@
 import ./box { Box, are_apart }
 
 // A stretch of driving, with one pose for each second from `start` on. Afterward the car stays at
-// the last pose, unless it's driving away for good.
-pub data Leg { start: Int, poses: List<Box>, is_farewell: Bool = false } where poses.size > 0
+// the last pose, unless it's driving away for good. Its end has to be a time too.
+pub data Leg { start: Int, poses: List<Box>, is_farewell: Bool = false }
+  where poses.size > 0 and start <= Int.max_value() - poses.size
 
 pub fn Leg.end(self) -> Int { @start + @poses.size - 1 }
 
@@ -78,7 +79,7 @@ pub fn Traffic.pose_of(self, car: Int, time: Int) -> Box? {
   pose_at(@tracks[car], time)
 }
 
-pub spec fn Traffic.is_leaving(self, car: Int) -> Bool {
+pub fn Traffic.is_leaving(self, car: Int) -> Bool {
   @tracks.get(car) is some(legs) and legs.last() is some(leg) and leg.is_farewell
 }
 
@@ -117,6 +118,18 @@ pub fn Traffic.book(edit self, car: Int, leg: Leg) -> Bool {
 // does nothing, if the car would then be standing or driving where another is due.
 pub fn Traffic.rebook(edit self, car: Int, instead: Leg?) -> Bool {
   require 0 <= car < @tracks.size
+  spec before = old @tracks
+  spec earlier = before[car][..before[car].size - 1]
+  claim if not result {
+    identical(self, old self)
+  } else if instead is some(leg) {
+    @tracks[car] == earlier + [leg]
+  } else {
+    @tracks[car] == earlier
+  }
+
+  claim @walls == old @walls and @tracks.size == before.size
+  claim every other in 0..before.size { other == car or @tracks[other] == before[other] }
 
   [.., kept, dropped] = @tracks[car] else panic("a car's first leg can't be taken back")
   if instead is some(leg)
@@ -130,8 +143,37 @@ pub fn Traffic.rebook(edit self, car: Int, instead: Leg?) -> Bool {
     if other != car and meets(last, legs, from) { return false }
   }
 
+  spec checked = last
   _ = @tracks[car].pop()
   if instead is some(leg) { @tracks[car].push(leg) }
+
+  // The car is where it always was until `from`, and after that it's where it was just checked.
+  prove every time: Int {
+    time >= from or pose_at(@tracks[car], time) == pose_at(before[car], time)
+  }
+
+  prove every time: Int {
+    if pose_at(@tracks[car], time) returns pose { time < from or pose == checked.pose_at(time) }
+  }
+
+  prove every other in 0..before.size {
+    every time: Int {
+      other == car or time < from or are_clear(checked.pose_at(time), pose_at(before[other], time))
+    }
+  }
+
+  prove every other in 0..before.size {
+    every time: Int {
+      other == car or are_clear(pose_at(@tracks[car], time), pose_at(before[other], time))
+    }
+  }
+
+  prove every other in 0..before.size {
+    every time: Int {
+      other == car or are_clear(pose_at(before[other], time), pose_at(@tracks[car], time))
+    }
+  }
+
   true
 }
 

@@ -3,8 +3,8 @@ import ../rules/calls { notice }
 import ../rules/evening { minute }
 import ../rules/guests { coffee_break }
 import ../rules/takings {
-  coffee_price,  curb_allowance, curb_grace, ready_bonus, drive_allowance, drive_grace, fire_lane_allowance,
-  hopeless_wait, prompt_wait, street_allowance,
+  coffee_price, curb_allowance, curb_grace, ready_bonus, drive_allowance, drive_grace,
+  fire_lane_allowance, hopeless_wait, prompt_wait, street_allowance,
 }
 
 pub view Key() {

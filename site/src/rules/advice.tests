@@ -416,7 +416,8 @@ fn expect_fair_reply(before: Night, car: Int, reply: CoffeeReply, after: Night) 
   expect (reply == :not_on_offer) == not is_offered
   expect (reply == :cannot_stay) == (is_offered and not guest.remark.span.has(later))
   if reply == :curb_is_needed {
-    expect is_curb_needed(before, car, before.traffic.free_from(car), later + 120)
+    drives_off = before.traffic.tracks[car].last()?.start else panic("the car has no drive")
+    expect is_curb_needed(before, car, drives_off, later + 120)
   }
 
   if reply != :taken {
@@ -436,8 +437,10 @@ fn expect_fair_reply(before: Night, car: Int, reply: CoffeeReply, after: Night) 
 test "and so does one who offers a coffee to anyone at any time" {
   set_time_limit(240s)
   var seen = Set<(CoffeeReply, Bool, Bool)>()
-  for seed in 0..12 {
-    occasion: Occasion = if seed < 8 { :dinner } else { Occasion.all[1 + seed % 2] }
+
+  // At dinner 378, a car comes through the curb while the one before it is still driving off.
+  for seed in List.filled_by(12, it => it) + [378] {
+    occasion: Occasion = if seed is 8..=11 { Occasion.all[1 + seed % 2] } else { :dinner }
     night = serve_at_random(occasion, seed, (before, car, reply, after) => {
       expect_fair_reply(before, car, reply, after)
       seen.add(

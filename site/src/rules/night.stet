@@ -376,7 +376,7 @@ pub fn Night.park(edit self, car: Int, space: Int) -> Bool {
 }
 
 // Whether the car would still be at the curb, or bound there, when its guest came out. The guest
-// gets it then, whatever its orders, and a drive can't be taken back once it's booked.
+// gets it then, whatever its orders, and a valet's drive can't be taken back once it's booked.
 fn Night.is_too_late_to_move(self, car: Int, space: Int, moves: [Move]) -> Bool {
   if not @is_brought_up(car) { return false }
   var trial = copy self

@@ -14,7 +14,7 @@ test "a night's take-home is kept as the best, and a worse night doesn't replace
   }
 
   // That's 80% of the possible $139 and five callers' $25, which is short of the second star.
-  expect tab.texts(css(".receipt dd")) == ["$133", "$0", "$0", "$0", "−$2", "$0", "$131"]
+  expect tab.texts(css(".receipt dd")) == ["$133", "$0", "$0", "$0", "−$2", "$0", "$0", "$131"]
   expect tab.attribute(css(".receipt .stars"), "aria-label") == "1 of 3 stars"
 
   tab.click("Same guests again")

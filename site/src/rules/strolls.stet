@@ -85,6 +85,9 @@ fn on_the_way_home(night: Night, guest: Int, time: Int) -> Whereabouts {
 
 // A guest who hasn't got to the spot yet goes along the row of spots as far as the car.
 fn walk_to_car(from: Point, spot: Point, start: Int) -> Walk {
+  // A guest who has had no wait still takes some time to get to the car.
+  claim if from == hall_door and from != spot and result.end() returns end { end > start }
+
   door = drivers_door(lot.curb.pose())
   if from == spot { return Walk.along(spot.x, spot, door, start, hurrying_speed) }
   corners = [from, Point { x: from.x, y: spot.y }, Point { x: door.x, y: spot.y }, door]

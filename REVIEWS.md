@@ -38,3 +38,47 @@ README.md names each of these gaps or choices. None breaks its rules, but a play
 
 The marks that "aren't always the fewest" did no harm that showed. On 450 nights left to the valets,
 no guest came out to several marked cars where moving one other would have done.
+
+## 2027-01-09, at c20d50e
+
+**No bug found.** This second review looked where the first didn't. Item 1 below comes nearest to one.
+
+### What was tried
+
+- **The valets and guests on foot,** on 120 nights of random requests and coffees. Each drive that needs
+  a valet had just one, who was at the car's door, never jumped, and never had two cars at once. Each
+  car stopped in its space, and each guest was in the hall before leaving and in the car before it went.
+- **The worst play,** on 12 galas in the built page: no orders at all, none after eight, none from eight
+  until half past eleven, and about 400 at random. Every night ended, with up to 31 guests waiting, and
+  no click or frame took more than 0.4 seconds.
+- **The replay,** whose Tips and Fines were held to what the night had shown, minute by minute, on six
+  weddings with calls and coffees. Also its slider by keyboard, and a gala's 35 stubs on a phone.
+- **Around a night:** three tabs that save their bests in turn, Back and then Forward, "Same guests
+  again" on a drawn list, the menu left running for seven nights, memory over six, and a whole gala on
+  the real clock with the processor slowed four times, which ran at 46 frames a second.
+- **Input and screens:** double clicks on a call, "Never mind", "Bring it up", "Stay" and the pick-up.
+  Caps Lock, Ctrl and Alt with P, and Enter held on a button. Widths from 320 to 1920 pixels, light mode
+  and forced colors. It was all in Chromium, and no real phone or screen reader was tried.
+
+### For the owner to decide
+
+Items 1 to 3 follow Valet's choice for every car, taken as it's offered.
+
+1. **A double click on the pick-up can bring up the wrong car.** At the dinner, `?guests=100`, pause at
+   8:50, pick up the gold convertible in D3, and double-click the pick-up. The first click asks for it,
+   and hands you its blocker, Mrs. Whitlock's red convertible. The second asks for hers instead, which
+   sets off at once and can't be called back. Your request is gone without a word, and her car is then
+   in Mr. Papadakis's way. A double tap does the same. It isn't counted as a bug only because README.md
+   says that two quick clicks are two orders. But the same double click on "Bring it up" gives one.
+2. **"On its way" can last 41 minutes.** README.md says that how soon a car comes isn't proved. At the
+   gala, `?guests=15`, Capt. Vance's car is sent for as he comes out at 8:37, but waits behind the orders
+   already given, and he tips nothing. The desk says "Nothing needs you just now", and doesn't show how
+   far behind the valets are. Over lists 0 to 59, a car that was sent for at once took 20 minutes or more
+   for 103 of 1,180 guests at the gala, 2 of 1,019 at the wedding and none of 688 at the dinner.
+3. **A car can seem to have another's time.** At 8:50 on that gala, the cars that are still standing in
+   B2 and B3 have a faded 11:30 and 10:45 on them. Those belong to the cars that will be parked there next.
+4. **A phone that's held sideways never shows the whole lot.** At 844 by 390 pixels the picture is about
+   480 high, with the clock above it and the ticket below. So each arrival takes a scroll down to read
+   the remark and one back to park, while the clock runs.
+5. **With forced colors,** as in Windows's high contrast, the program's strip and its colors don't show,
+   and the key's marks lose theirs. The lot itself is drawn as usual.

@@ -6,7 +6,8 @@
 //   3    Ms. Pemberton  silver hatchback  6:31     8:00–8:15     8:09
 //   4    Mrs. Farouk    green wagon       6:36     8:00–11:30    8:41
 //   5    Rev. Adeyemi   black hatchback   6:37     9:45–10:15    10:07
-import test_tabs { BrowserTab, becomes_true, css, open_tab, role, wait }
+import test_tabs { BrowserTab, becomes_true, css, open_blank_tab, open_tab, role, wait }
+import ./rules/guests { Occasion }
 
 pub fn start_dinner() -> BrowserTab {
   tab = open_tab("/?guests=1")
@@ -91,10 +92,27 @@ pub fn leave_to_valets_until(tab: BrowserTab, time: Str) { run_until(tab, time, 
 //   12   Mrs. Farouk   gold sedan      F1     8:00–8:30     8:29:00
 pub fn seventh_dinner_at(time: Str) -> BrowserTab { dinner_at(7, time) }
 
-pub fn dinner_at(guests: Int, time: Str) -> BrowserTab {
-  tab = open_tab("/?guests={guests}")
+pub fn dinner_at(guests: Int, time: Str) -> BrowserTab { night_at(:dinner, guests, time) }
+
+pub fn night_at(occasion: Occasion, guests: Int, time: Str) -> BrowserTab {
+  play_until(open_blank_tab(), occasion, guests, time)
+}
+
+pub fn on_a_phone_at(occasion: Occasion, guests: Int, time: Str) -> BrowserTab {
+  play_until(open_phone(390, 800), occasion, guests, time)
+}
+
+pub fn open_phone(width: Int, height: Int) -> BrowserTab {
+  tab = open_blank_tab()
+  tab.add_touch_screen()
+  tab.resize(width, height)
+  tab
+}
+
+fn play_until(tab: BrowserTab, occasion: Occasion, guests: Int, time: Str) -> BrowserTab {
+  tab.visit("/?guests={guests}")
   tab.set_frame_rate(4)
-  tab.click("The Retirement Dinner")
+  tab.click(occasion.title)
   leave_to_valets_until(tab, time)
   tab
 }

@@ -1,6 +1,6 @@
-import test_tabs { BrowserTab, css, becomes_true, open_blank_tab, wait }
+import test_tabs { BrowserTab, css, becomes_true, wait }
 import ../helpers {
-  crossed_tickets, dinner_at, idle_until, leave_to_valets_until, minutes_of, park_arrivals,
+  crossed_tickets, dinner_at, idle_until, leave_to_valets_until, minutes_of, on_a_phone_at, park_arrivals,
   seventh_dinner_at, start_dinner, time_on, wait_for_ticket,
 }
 
@@ -189,20 +189,9 @@ fn tap_on_phone(tab: BrowserTab, selector: Str) {
   tab.tap(css(selector))
 }
 
-fn gala_on_a_phone_at(time: Str) -> BrowserTab {
-  tab = open_blank_tab()
-  tab.add_touch_screen()
-  tab.resize(390, 800)
-  tab.visit("/?guests=7")
-  tab.set_frame_rate(4)
-  tab.click("The Mayor's Gala")
-  leave_to_valets_until(tab, time)
-  tab
-}
-
 test "on a phone, a gala's caller is pressed, brought up, picked up at the curb and parked again" {
   set_time_limit(240s)
-  tab = gala_on_a_phone_at("8:54")
+  tab = on_a_phone_at(:gala, 7, "8:54")
   expect tab.texts(call) == ["Mrs. Rossi In aisle 6 9:08"] and not tab.overflows_horizontally(call)
   tap_on_phone(tab, ".caller")
   tap_on_phone(tab, ".space.pick-up")
@@ -308,7 +297,7 @@ test "a car that was left at the curb is an ordinary one there again, once its g
 
 test "on a phone, a call can be read, and a tap or Tab and Enter offers its coffee" {
   set_time_limit(240s)
-  tab = gala_on_a_phone_at("8:03")
+  tab = on_a_phone_at(:gala, 7, "8:03")
   tab.press("p")
   judge = css(".caller", showing: "Judge Eklund")
   expect tab.texts(judge)[0].ends_with(" 8:16") and not tab.overflows_horizontally(judge)

@@ -1,5 +1,6 @@
+import random
 import test_tabs { BrowserTab, css, wait }
-import ../helpers { dinner_at, on_a_phone_at }
+import ../helpers { dinner_at, idle_until, leave_to_valets_until, on_a_phone_at }
 
 with test_tabs
 
@@ -51,4 +52,105 @@ test "a click a second later is a new order, and so is a second press of a key" 
 
   expect tab.count(css(".request")) == 0
   expect tab.texts(css(".valets li"))[2].starts_with("Sam is getting the red convertible")
+}
+
+test "the half second is counted from the first click, whether or not the clock is paused" {
+  set_time_limit(120s)
+  tab = dinner_at(100, "8:50")
+  pick_adeyemis_car(tab)
+  if each(true, false) { tab.press("p") }
+  tab.click(pick_up)
+  wait(490ms)
+  tab.click(pick_up)
+  expect_just_his_car_asked_for(tab)
+  wait(20ms)
+  tab.click(pick_up)
+  expect tab.has_text(css(".valets"), "Sam is getting the red convertible")
+}
+
+test "a double tap gives one order, even if the finger slips over the edge of the space" {
+  set_time_limit(120s)
+  tab = on_a_phone_at(:dinner, 100, "8:50")
+  pick_adeyemis_car(tab)
+
+  // These are six pixels apart, on the pick-up and then on fire lane 3.
+  for y in [1130.0, 1200.0] {
+    tab.finger_down(css("svg.action"), 3900.0, y)
+    tab.finger_up()
+    wait(200ms)
+  }
+
+  expect_just_his_car_asked_for(tab)
+}
+
+test "a double click on a space gives one order, even if the car is left at the curb instead" {
+  set_time_limit(120s)
+  tab = dinner_at(7, "8:16")
+  tab.click(css(".caller"))
+  tab.press("b")
+  leave_to_valets_until(tab, "8:27")
+  tab.click("Move the green pickup from D3")
+  tab.press("b")
+  idle_until(tab, "8:28")
+  wait(1s)
+  tab.double_click("Park in fire lane 1")
+  expect tab.count(css(".left-for-guest")) == 1 and tab.is_visible("Park in fire lane 1")
+}
+
+test "quick clicks or taps on two spaces are two orders" {
+  set_time_limit(120s)
+  tab = on_a_phone_at(:dinner, 1, "6:15")
+  tab.tap("Park in A1")
+  idle_until(tab, "6:37")
+  is_by_finger = each(true, false)
+  for space in ["Park in D3", "Park in E3"] {
+    if is_by_finger { tab.tap(space) } else { tab.click(space) }
+  }
+
+  expect tab.texts(css(".ticket h2")) == ["Mrs. Farouk"]
+}
+
+// The labels of the controls that can be pressed, and that begin with these words.
+fn controls(tab: BrowserTab, words: Str) -> List<Text> {
+  screen = tab.screen()
+  screen.split('[')
+    .list()
+    .map(part => Text(part.cut(']').0))
+    .filter(it => it.starts_with(words) and not it.ends_with(", disabled"))
+}
+
+fn paused_dinner() -> BrowserTab {
+  tab = dinner_at(1, "7:15")
+  tab.press("p")
+  tab
+}
+
+test "whatever gives an order, a double click on it does just what a single click does" {
+  set_time_limit(240s)
+  var rng = random.new(1), left_blocked = 0
+  (once, twice) = (paused_dinner(), paused_dinner())
+  for round in 0..16 {
+    // The curb is cleared first. A car that isn't at the front of its lane may well be blocked.
+    cars = controls(once, "Move the").filter(it => not it.ends_with("1"))
+    at_curb = cars.first_where(it => it.ends_with("the curb"))
+    if (at_curb else rng.choice(cars)) is some(car) {
+      for tab in [once, twice] { tab.press_in(car, "enter") }
+    }
+
+    request = if round % 4 == 3 { "Bring it up" } else { "Bring it up to the curb" }
+    for kind in [request, "Leave it parked", "Park in", "Valet's choice"] {
+      control = rng.choice(controls(once, kind)) else continue
+      once.click(control)
+      twice.double_click(control)
+      expect twice.screen() == once.screen()
+      if control == "Bring it up to the curb" { left_blocked += once.count(css(".request")) }
+      wait(1s)
+    }
+
+    for tab in [once, twice] { tab.press("p") }
+    wait(4s)
+    for tab in [once, twice] { tab.press("p") }
+  }
+
+  expect left_blocked >= 3
 }

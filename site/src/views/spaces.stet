@@ -39,6 +39,36 @@ table class_of(offer: Offer) -> Literal {
   :car(_)     => "taken"
 }
 
+// An order puts the next car in hand at once, so the rest of a double click would be an order for
+// that one. These are real milliseconds, which a pause doesn't stop.
+const double_click_time = 500.0
+
+// How many pixels a finger may slip between two taps that were meant for one spot.
+const finger_slip = 16.0
+
+data Click { space: Int, at: F64, finger: (F64, F64)? }
+
+// The last half second's clicks that gave an order, or were on the pick-up.
+var first_clicks: List<Click> = []
+
+fn click(space: Int, event: PointerEvent) {
+  finger: (F64, F64)? = if event.touch { (event.client_x, event.client_y) } else { none }
+  @first_clicks.retain(first => event.time_stamp - first.at <= double_click_time)
+  for first in @first_clicks {
+    if first.space == space or event.click_count > 1 or are_close(first.finger, finger) { return }
+  }
+
+  if space == lot.curb_space or offer_at(space) is :open | :in_the_way {
+    @first_clicks.push(Click { space, at: event.time_stamp, finger })
+  }
+
+  game.choose(space)
+}
+
+fn are_close(first: (F64, F64)?, second: (F64, F64)?) -> Bool {
+  first is some(a) and second is some(b) and (a.0 - b.0).hypot(a.1 - b.1) <= finger_slip
+}
+
 pub view Spaces() {
   for number, space in game.night.spaces() key number {
     <SpaceButton number={number} space={space}/>
@@ -55,7 +85,7 @@ view SpaceButton(number: Int, space: Space) {
     tabindex={if @offer == :nothing { -1 } else { 0 }}
     aria-label={label_of(@offer, space)}
     aria-disabled={@offer == :nothing}
-    on.click={game.choose(number)}
+    on.click={click(number, event)}
     on.keydown.enter={if not event.repeat { game.choose(number) }}
     on.keydown.space.prevent={if not event.repeat { game.choose(number) }}
     on.pointerenter={game.point_at(number)}

@@ -1,5 +1,5 @@
-import test_tabs { BrowserTab, css }
-import ../helpers { leave_to_valets_until, night_at }
+import test_tabs { BrowserTab, css, wait }
+import ../helpers { leave_to_valets_until, let_valets_choose, minutes_of, night_at, time_on }
 import ../rules/guests { Occasion, guest_list }
 import ../rules/lot { Space }
 
@@ -55,4 +55,56 @@ test "a car that's waiting to be moved keeps its time, and the car in its next s
   expect labels_of(tab, gala_ticket("Prof. Okafor")).1 == ["10:45"]
   expect labels_in(tab, "Mrs. Abara", "F2", bound_for: "C2") == (["9:24"], [])
   expect labels_in(tab, "Dr. Zielinski", "C2") == ([], [])
+}
+
+fn spot_at(tab: BrowserTab, target: Str) -> Text {
+  transform = tab.attribute(css(target), "transform") else panic("it isn't placed")
+  "{transform.cut(')').0})"
+}
+
+// A moving car has its headlights on.
+fn is_moving(tab: BrowserTab, car: Str) -> Bool { tab.count(css("{car} .beam")) > 0 }
+
+// Reads the lot as a player would, and returns how many cars are bound for a space that another is
+// still standing in.
+fn expect_own_labels(tab: BrowserTab, occasion: Occasion) -> Int {
+  spots = occasion.layout.spaces().map(spot_of)
+  var shared = 0
+  for ticket in 1..=occasion.early + occasion.late {
+    (car, ring) = (".car[data-ticket='{ticket}']", ".tag[data-ticket='{ticket}'] .reserved")
+    if tab.count(css(ring)) == 0 { continue }
+    (own, faded) = labels_of(tab, ticket)
+    if tab.count(css(car)) == 1 and spots.has(spot_at(tab, car)) and not is_moving(tab, car) {
+      expect own.size == 1 and (faded.is_empty() or faded == own)
+    }
+
+    other = ".car[transform^='{spot_at(tab, ring)}']:not([data-ticket='{ticket}'])"
+    if tab.count(css(other)) == 1 and not is_moving(tab, other) {
+      expect faded.is_empty()
+      shared += 1
+    }
+  }
+
+  shared
+}
+
+test "all through a night, a car that's standing in a space has its own label, and no other car's" {
+  set_time_limit(240s)
+  (occasion, guests) = each((Occasion.dinner, 100), (Occasion.wedding, 2), (Occasion.gala, 7))
+  tab = night_at(occasion, guests, "8:00")
+  var shared = 0
+  while minutes_of(time_on(tab)) < minutes_of("10:15") {
+    // Callers' cars are brought up, so that some are bound for the curb while another is there.
+    let_valets_choose(tab)
+    if tab.count(css(".calls li:first-child .caller[aria-disabled='false']")) == 1 {
+      tab.click(css(".calls li:first-child .caller"))
+      tab.press("b")
+      tab.press("escape")
+    }
+
+    shared += expect_own_labels(tab, occasion)
+    wait(1s)
+  }
+
+  expect shared >= 5
 }

@@ -79,6 +79,19 @@ pub fn Traffic.pose_of(self, car: Int, time: Int) -> Box? {
   pose_at(@tracks[car], time)
 }
 
+// A car stands from the second that it stops to the second that it moves off.
+pub fn Traffic.is_standing(self, car: Int, time: Int) -> Bool {
+  pose = @pose_of(car, time) else return false
+  @pose_of(car, time - 1) == pose or @pose_of(car, time + 1) == pose
+}
+
+// Whether any car but this one is standing on some of that ground.
+pub fn Traffic.has_other_standing_on(self, ground: Box, car: Int, time: Int) -> Bool {
+  any other in 0..@tracks.size {
+    other != car and not are_clear(ground, @pose_of(other, time)) and @is_standing(other, time)
+  }
+}
+
 pub fn Traffic.is_leaving(self, car: Int) -> Bool {
   @tracks.get(car) is some(legs) and legs.last() is some(leg) and leg.is_farewell
 }

@@ -22,6 +22,23 @@ test "a car is nowhere before its first leg, and stays where its last one ends" 
   expect traffic.free_from(0) == 61
 }
 
+test "a car stands on its ground from the second that it stops to the second that it moves off" {
+  var traffic = Traffic([], 2)
+  expect traffic.book(0, eastward(10))
+  expect traffic.book(0, Leg {
+    start: 100,
+    poses: [square(500, 0), square(520, 0), square(540, 0)],
+  })
+
+  expect [9, 59, 60, 100, 101, 102].map(time => traffic.is_standing(0, time))
+    == [false, false, true, true, false, true]
+
+  expect traffic.has_other_standing_on(square(450, 0), 1, 60)
+  expect not traffic.has_other_standing_on(square(450, 0), 1, 59)
+  expect not traffic.has_other_standing_on(square(450, 0), 0, 60)
+  expect not traffic.has_other_standing_on(square(350, 0), 1, 60)
+}
+
 test "two paths may cross, but not at the same time" {
   var traffic = Traffic([], 2)
   expect traffic.book(0, eastward(0))

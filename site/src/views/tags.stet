@@ -49,21 +49,30 @@ pub view Tags() {
 view Tag(car: Int) {
   live placement = placement_at(game.night.traffic, car, game.time)
   live mark = mark_of(car)
-  live is_on_its_way = game.second < game.night.traffic.free_from(car)
   live destination = game.night.space_of(car) else lot.stand_space
+  live has_order =
+    game.second < game.night.traffic.free_from(car) and @destination != lot.stand_space
+  live wears_label = not @has_order or game.night.traffic.is_standing(car, game.second)
 
   <g class="tag" data-ticket={game.night.tickets.ticket_for(car)}>
-    if @is_on_its_way and @destination != lot.stand_space {
-      berth = placed_at(game.night.spaces()[@destination].node.pose())
-      <Ring class="reserved" at={berth}/>
-      <g opacity="0.6"><Label car={car} at={berth}/></g>
-    }
+    if @has_order { <Reservation car={car} space={@destination}/> }
     if @placement is some(place) {
       if @mark != :plain { <Ring class="ring {@mark.name}" at={place}/> }
-      if not @is_on_its_way or @destination == lot.stand_space { <Label car={car} at={place}/> }
+      if @wears_label { <Label car={car} at={place}/> }
       if is_blocker(car) { <Cross at={place}/> }
     }
   </g>
+}
+
+// The space that a car is bound for. Its label would be taken for that of any car standing there.
+view Reservation(car: Int, space: Int) {
+  live pose = game.night.spaces()[space].node.pose()
+  live is_taken = game.night.traffic.has_other_standing_on(@pose, car, game.second)
+
+  <Ring class="reserved" at={placed_at(@pose)}/>
+  if not @is_taken {
+    <g opacity="0.6"><Label car={car} at={placed_at(@pose)}/></g>
+  }
 }
 
 view Ring(at: Placement, ...rect) {

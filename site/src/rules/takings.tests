@@ -285,6 +285,16 @@ test "the hundredth dinner takes home $138, or $136 with a coffee for Mr. Fontai
   expect (takings.coffees, takings.total()) == if has_coffee { (2, 136) } else { (0, 138) }
 }
 
+test "at the fifteenth gala, Capt. Vance's car stops at the curb at 9:19:32, and the take-home is $94" {
+  set_time_limit(120s)
+  var night = left_to_the_valets(:gala, 15, at(8, 50))
+  vance = night.guests.find_where(guest => guest.name == "Capt. Vance") else panic("he didn't come")
+  expect night.handed_over_at(vance) == at(9, 19) + 32
+  expect finish(edit night).total() == 94
+  expect night.traffic.pose_of(vance, at(9, 19) + 31) != lot.curb.pose()
+  expect night.traffic.pose_of(vance, at(9, 19) + 32) == lot.curb.pose()
+}
+
 test "Mrs. Ivanova's coffee puts her call after Mr. Thackeray's, and her tip goes from $7 to $10" {
   var night = left_to_the_valets(:dinner, 100, at(7, 53))
   [hers, his] = calls_at(night, night.now) else panic("there aren't two calls")

@@ -1,7 +1,7 @@
 import test_tabs { BrowserTab, css, becomes_true, wait }
 import ../helpers {
-  crossed_tickets, dinner_at, idle_until, leave_to_valets_until, minutes_of, on_a_phone_at, park_arrivals,
-  seventh_dinner_at, start_dinner, time_on, wait_for_ticket,
+  crossed_tickets, dinner_at, idle_until, leave_to_valets_until, minutes_of, night_at,
+  on_a_phone_at, park_arrivals, seventh_dinner_at, start_dinner, time_on, wait_for_ticket,
 }
 
 with test_tabs
@@ -311,4 +311,16 @@ test "on a phone, a call can be read, and a tap or Tab and Enter offers its coff
 
   expect tab.texts(judge)[0].ends_with(" 8:26") and tab.is_visible("Having coffee")
   expect tab.count(css(".ticket")) == 0 and not tab.overflows_horizontally(judge)
+}
+
+test "the desk says when each car that's been sent for is due, and how long each valet is busy" {
+  set_time_limit(120s)
+  tab = night_at(:gala, 15, "8:50")
+  expect tab.texts(css(".curb li > div:not(.meter) > *")) == [
+    "Mrs. Farouk", "On its way, due 8:58", "Col. Hastings", "On its way, due 9:01", "Ms. Halloran",
+    "On its way, due 9:08", "Ms. Pemberton", "On its way, due 9:16", "Capt. Vance",
+    "On its way, due 9:19",
+  ]
+  expect tab.texts(css(".valets li")).map(it => (it.cut(' ').0, it.cut(',').1))
+    == [("Mo", " busy until 9:16"), ("Pia", " busy until 9:14"), ("Sam", " busy until 9:19")]
 }

@@ -285,6 +285,12 @@ fn expect_rules_kept(night: Night) {
       expect handed_over == next_stands_at_curb(night, car, guest.leaves_at)
     }
 
+    // The car is still rolling until the second that it's due. A drive's very last second may be
+    // less than the centimeter that poses are rounded to, so this looks at the one before.
+    if not is_ready {
+      expect night.traffic.pose_of(car, handed_over - 2) != lot.curb.pose()
+    }
+
     // The car doesn't pull away until its guest is in it.
     var last_second = handed_over
     while night.traffic.pose_of(car, last_second + 1) == lot.curb.pose() { last_second += 1 }
@@ -301,6 +307,10 @@ fn expect_rules_kept(night: Night) {
   for valet in night.valets {
     expect every i in 1..valet.jobs.size { valet.jobs[i - 1].ends < valet.jobs[i].approach.start }
     expect valet.jobs.all(job => job.approach.end() < job.starts)
+    for job in valet.jobs {
+      goal = night.spaces()[job.space else lot.curb_space].node.pose()
+      expect night.traffic.pose_of(job.car, job.ends) == goal
+    }
   }
 
   for time in at(5, 0)..night.now by 7 {

@@ -1,7 +1,8 @@
 import test_tabs { BrowserTab, css, becomes_true, wait }
+import ../rules/guests { Occasion, guest_list }
 import ../helpers {
-  crossed_tickets, dinner_at, idle_until, leave_to_valets_until, minutes_of, night_at,
-  on_a_phone_at, park_arrivals, seventh_dinner_at, start_dinner, time_on, wait_for_ticket,
+  crossed_tickets, dinner_at, idle_until, leave_to_valets_until, let_valets_choose, minutes_of,
+  night_at, on_a_phone_at, park_arrivals, seventh_dinner_at, start_dinner, time_on, wait_for_ticket,
 }
 
 with test_tabs
@@ -323,4 +324,57 @@ test "the desk says when each car that's been sent for is due, and how long each
   ]
   expect tab.texts(css(".valets li")).map(it => (it.cut(' ').0, it.cut(',').1))
     == [("Mo", " busy until 9:16"), ("Pia", " busy until 9:14"), ("Sam", " busy until 9:19")]
+}
+
+// The minute that comes after these words, if they're in the text.
+fn minute_after(words: Str, text: Str) -> Int? {
+  minutes_of((try text.cut_text(words).1).cut(' ').0)
+}
+
+test "all through a rush, each car comes and each valet finishes in the minute that the desk gave" {
+  set_time_limit(240s)
+  (occasion, seed) = each((Occasion.dinner, 100), (Occasion.gala, 7))
+  guests = guest_list(occasion, seed)
+  tab = night_at(occasion, seed, "8:00")
+  var dues = List<Int?>.filled(guests.size, none), busy = List<Int?>.filled(3, none)
+  var last = minutes_of("8:00"), cars_come = 0, valets_done = 0
+  while last < minutes_of("10:15") {
+    now = minutes_of(time_on(tab))
+    for i, line in tab.texts(css(".valets li")) {
+      is_idle = line.ends_with("is free") or line.ends_with("is jogging back")
+      until = minute_after(", busy until ", line)
+      expect is_idle == (until is none)
+      if until is some(end) {
+        // A new drive can put the minute off, but nothing brings it forward.
+        expect now <= end and (busy[i] else now) <= end
+      } else if busy[i] is some(told) {
+        expect last <= told <= now
+        valets_done += 1
+      }
+    }
+
+    let_valets_choose(tab)
+    busy = tab.texts(css(".valets li")).map(line => minute_after(", busy until ", line))
+    rows = tab.texts(css(".curb li"))
+    for car, guest in guests {
+      row = rows.first_where(it => it.starts_with("{guest.name} "))
+      due = minute_after("On its way, due ", row else "")
+      if row is some(text) { expect text.contains("Blocked by") == (due is none) }
+      if dues[car] is some(told) {
+        if row is none {
+          expect last <= told <= now and place_of(tab, car + 1) == at_the_curb
+          cars_come += 1
+        } else {
+          expect due == told and now <= told and place_of(tab, car + 1) != at_the_curb
+        }
+      }
+
+      dues[car] = due
+    }
+
+    last = now
+    wait(250ms)
+  }
+
+  expect cars_come >= 8 and valets_done >= 3
 }

@@ -121,9 +121,9 @@ test "the desk lists the line's next remarks, and what each valet is doing" {
   wait(5s)
   tab.click("Park in E3")
   expect tab.texts(css(".valets li"))
-    == ["Mo is free", "Pia is free", "Sam is getting the red sedan"]
+    == ["Mo is free", "Pia is free", "Sam is getting the red sedan, busy until 6:24"]
   wait(2s)
-  expect tab.texts(css(".valets li"))[2] == "Sam is parking in E3"
+  expect tab.texts(css(".valets li"))[2] == "Sam is parking in E3, busy until 6:24"
 
   expect becomes_true(1m, () => tab.is_visible("In line: 4"))
   expect tab.texts(css(".line q")) == [

@@ -47,6 +47,16 @@ pub fn Valet.activity(self, time: Int) -> Activity {
   if time < job.way_back.end() { :returning } else { :resting }
 }
 
+// The second that the last of the valet's drives ends, unless they're all over by this time.
+pub fn Valet.busy_until(self, time: Int) -> Int? {
+  claim (result is none) == @jobs.all(job => job.ends < time)
+  claim if result is some(end) {
+    @jobs.any(job => job.ends == end) and @jobs.all(job => job.ends <= end)
+  }
+
+  @jobs.map(job => job.ends).filter(end => end >= time).max()
+}
+
 // This is none while the valet is in a car.
 pub fn Valet.point_at(self, time: Int) -> Point? {
   job = @job_at(time) else return @post

@@ -27,6 +27,8 @@ test "a valet runs to a car, drives it and comes back, and sets off again from w
   expect valet.point_at(199) == drivers_door(from)
   expect valet.activity(200) == :driving(job) and valet.point_at(300) is none
   expect valet.activity(301) == :returning and valet.point_at(999) == valet.post
+  expect valet.busy_until(100) == 300 and valet.busy_until(300) == 300
+  expect valet.busy_until(301) is none
 
   expect valet.approach(from, 150).start == 301
   expect valet.approach(from, 320).point_at(320) == valet.point_at(320)

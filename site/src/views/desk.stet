@@ -27,7 +27,7 @@ pub view Desk() {
     <h2>"Valets"</h2>
     <ul class="valets">
       for valet in game.night.valets key valet.name {
-        <li><b>{valet.name}</b>" {doing(valet)}"</li>
+        <li><b>{valet.name}</b>" {doing(valet)}{backlog(valet)}"</li>
       }
     </ul>
   </section>
@@ -46,6 +46,10 @@ fn doing(valet: Valet) -> Text {
       "is driving to the curb"
     }
   }
+}
+
+fn backlog(valet: Valet) -> Text {
+  if valet.busy_until(game.second) is some(end) { ", busy until {clock(end)}" } else { "" }
 }
 
 // These come below the ticket, so that a call doesn't move its buttons under the pointer.
@@ -168,7 +172,11 @@ view Waiting(guest: Int) {
     <div>
       <b>{game.night.guests[guest].name}</b>
       <small>
-        if @jam is some(jam) { "Blocked by {blockers_words(jam.blockers)}" } else { "On its way" }
+        if @jam is some(jam) {
+          "Blocked by {blockers_words(jam.blockers)}"
+        } else if game.night.handed_over_at(guest) is some(due) {
+          "On its way, due {clock(due)}"
+        }
       </small>
     </div>
     <div class="meter">

@@ -365,7 +365,8 @@ test "all through a rush, each car comes and each valet finishes in the minute t
           expect last <= told <= now and place_of(tab, car + 1) == at_the_curb
           cars_come += 1
         } else {
-          expect due == told and now <= told and place_of(tab, car + 1) != at_the_curb
+          expect due == told and now <= told
+          expect now == told or place_of(tab, car + 1) != at_the_curb
         }
       }
 

@@ -1,5 +1,6 @@
 import test_tabs { BrowserTab, css, role, wait }
 import ../helpers { open_phone }
+import ../rules/guests { Occasion }
 
 with test_tabs
 
@@ -32,4 +33,55 @@ test "a phone that's held sideways shows the clock, the lot and the ticket at on
   tab.tap("Park in H4")
   expect tab.count(css(".reserved")) == 1 and tab.has_text(css(".valets"), "is getting")
   expect not tab.is_visible("Park in H4")
+}
+
+// The last two are phones whose browser's bar is showing.
+const sideways_sizes = [(844, 390), (667, 375), (956, 440), (740, 360), (844, 340), (667, 331)]
+
+test "so does any sideways phone, from the start of any night" {
+  set_time_limit(120s)
+  size = sideways_sizes[each(0..6)]
+  tab = start_on_a_phone(size, Occasion.all[each(0..3)].title)
+  expect_all_in_view(tab, size)
+}
+
+test "and it goes on doing so, whatever is on the ticket" {
+  set_time_limit(240s)
+  tab = start_on_a_phone(sideways_sizes[0], "The Mayor's Gala")
+  tab.press("h")
+  var refusals = 0
+  for _ in 0..31 {
+    while tab.count(css(".ticket")) == 0 { wait(250ms) }
+
+    // The fullest ticket is a parked car's, with three buttons and all that's in the way of a
+    // space.
+    tab.press("v")
+    if tab.count(css(".taken")) > 0 { tab.press_in(css(":nth-last-child(1 of .taken)"), "enter") }
+    if tab.count(css(".cut-off")) > 0 {
+      tab.press_in(css(":nth-last-child(1 of .cut-off)"), "enter")
+      refusals += tab.count(css(".refused"))
+    }
+
+    wait(250ms)
+    for size in sideways_sizes {
+      tab.resize(size.0, size.1)
+      if tab.count(css(".ticket")) == 1 { expect_all_in_view(tab, size) }
+    }
+
+    tab.press("escape")
+  }
+
+  expect refusals >= 3
+}
+
+test "an upright phone has the ticket below the lot, and a desktop has it beside, however low" {
+  size = each((390, 800), (768, 1024), (1280, 800), (1280, 400))
+  tab = start_on_a_phone(size, "The Mayor's Gala")
+  (picture, ticket) = (tab.bounding_box(css(".scene")), tab.bounding_box(css(".ticket")))
+  expect picture.width >= min(F64(size.0) - 40.0, 640.0)
+  expect if size.0 < size.1 {
+    ticket.y >= picture.y + picture.height
+  } else {
+    ticket.x >= picture.x + picture.width and ticket.width == 320.0
+  }
 }

@@ -44,3 +44,16 @@
     padding: 8px 10px 18px;
   }
 }
+
+/* A phone that's held sideways has the desk beside the lot again. The views' style sheets and
+   game.stet use this query too. */
+@media (orientation: landscape) and (max-width: 980px) and (max-height: 500px) {
+  .page {
+    --lot-width: calc((100svh - 62px) * 1.72);
+    grid-template-areas: "masthead till" "stage desk" "below desk";
+    grid-template-rows: auto auto 1fr;
+    grid-template-columns: minmax(0, var(--lot-width)) minmax(250px, 1fr);
+    gap: 4px 8px;
+    padding: 4px 8px 18px;
+  }
+}

@@ -20,6 +20,9 @@ const idle_pace = 200.0
 const hurried_pace = 320.0
 const replay_pace = 480.0
 
+// The screens that style.css lays out as a phone that's held sideways.
+const sideways_phone = "(orientation: landscape) and (max-width: 980px) and (max-height: 500px)"
+
 const sample_occasion = Occasion.wedding
 const sample_start = at(7, 20)
 
@@ -97,6 +100,9 @@ pub fn start(chosen: Occasion) {
 pub fn start_again() {
   show(:playing, @occasion, new_night(@occasion, @seed), @occasion.doors_open)
   catch_up()
+
+  // The button that starts a night may be a scroll below all that's needed to play it.
+  if Window.matches_media(sideways_phone) { Window.scroll("html", 0, 0) }
 }
 
 fn show(next_phase: Phase, chosen: Occasion, take shown: Night, from: Int) {

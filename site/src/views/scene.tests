@@ -36,7 +36,7 @@ test "a phone that's held sideways shows the clock, the lot and the ticket at on
 }
 
 // The last two are phones whose browser's bar is showing.
-const sideways_sizes = [(844, 390), (667, 375), (956, 440), (740, 360), (844, 340), (667, 331)]
+const sideways_sizes = [(844, 390), (667, 375), (956, 440), (568, 320), (844, 340), (667, 331)]
 
 test "so does any sideways phone, from the start of any night" {
   set_time_limit(120s)

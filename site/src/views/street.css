@@ -1,8 +1,8 @@
 .street-sign { display: none }
 
-/* This is the width at which scene.css crops the street off. The sign stands on the lawn below the
-   west lanes, and is measured by the picture's width so that it stays there at any size. */
-@media (max-width: 600px) {
+/* These are the sizes at which scene.css crops the street off. The sign stands on the lawn below
+   the west lanes, and is measured by the picture's width so that it stays there at any size. */
+@media (max-width: 600px), (max-width: 720px) and (max-height: 500px) {
   .street-sign {
     position: absolute;
     inset: auto auto 1.5cqw 0;

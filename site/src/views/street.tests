@@ -37,11 +37,13 @@ test "on a phone, a sign counts the cars in the street, and shows when some are 
   expect tab.texts(css(".street-sign b")) == ["30"]
   expect tab.texts(css(".street-sign li")) == ["WANTED", "✕"]
 
-  // It's there at just the widths that hide the street.
-  for width in [600, 601, 1280] {
-    tab.resize(width, 800)
+  // It's there at just the sizes that hide the street.
+  for (width, height, is_cropped) in [
+    (600, 800, true), (601, 800, false), (1280, 800, false), (667, 375, true), (844, 390, false),
+  ] {
+    tab.resize(width, height)
     is_street_in_view = tab.bounding_box(css("svg.action")).x >= tab.bounding_box(css(".scene")).x
-    expect tab.is_visible(sign) == (width == 600) and is_street_in_view == (width != 600)
+    expect tab.is_visible(sign) == is_cropped and is_street_in_view != is_cropped
   }
 }
 

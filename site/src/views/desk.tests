@@ -379,3 +379,18 @@ test "all through a rush, each car comes and each valet finishes in the minute t
 
   expect cars_come >= 8 and valets_done >= 3
 }
+
+const has_rung = "A guest has rung down. To earn the bonus, have the car waiting at the curb."
+const all_quiet = "Nothing needs you just now. To get ahead, click a parked car and move it."
+
+test "the desk says that a guest has rung down, until the car is brought up" {
+  set_time_limit(120s)
+  tab = dinner_at(100, "8:50")
+  tab.press("p")
+  expect tab.texts(call) == ["Mr. Fontaine In E1 9:04"] and tab.texts(css(".lull")) == [has_rung]
+  expect tab.texts(css(".valets li")) == ["Mo is free", "Pia is free", "Sam is free"]
+  tab.click(call)
+  expect tab.count(css(".lull")) == 0
+  tab.click("Bring it up")
+  expect tab.texts(css(".lull")) == [all_quiet]
+}

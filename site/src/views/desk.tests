@@ -1,3 +1,4 @@
+import random
 import test_tabs { BrowserTab, css, becomes_true, wait }
 import ../rules/guests { Occasion, guest_list }
 import ../helpers {
@@ -380,6 +381,7 @@ test "all through a rush, each car comes and each valet finishes in the minute t
   expect cars_come >= 8 and valets_done >= 3
 }
 
+const no_room = "There's nowhere to put the marked cars. Shuffle others to make room, or wait."
 const has_rung = "A guest has rung down. To earn the bonus, have the car waiting at the curb."
 const all_quiet = "Nothing needs you just now. To get ahead, click a parked car and move it."
 
@@ -393,4 +395,59 @@ test "the desk says that a guest has rung down, until the car is brought up" {
   expect tab.count(css(".lull")) == 0
   tab.click("Bring it up")
   expect tab.texts(css(".lull")) == [all_quiet]
+}
+
+// The line that belongs above the rest of the desk, going by what the page shows.
+fn fitting_lull(tab: BrowserTab) -> List<Text> {
+  if tab.count(css(".ticket")) == 1 { return [] }
+  if tab.count(css(".tag .cross")) > 0 { return [no_room] }
+
+  asked = tab.texts(css(".request b")).join("")
+  names = tab.texts(css(".caller span b"))
+  for i, place in tab.texts(css(".caller small")) {
+    if not place.ends_with("the curb") and not asked.starts_with(names[i]) { return [has_rung] }
+  }
+
+  [all_quiet]
+}
+
+test "whatever is done about the calls, the desk's first line agrees with the rest of the page" {
+  set_time_limit(240s)
+  var rng = random.new(1), seen_with_a_call = Set<List<Text>>()
+  tab = night_at(:gala, 7, "7:50")
+  while minutes_of(time_on(tab)) < minutes_of("9:30") {
+    callers = tab.texts(css(".caller[aria-disabled='false'] span b"))
+    if rng.chance(0.2) and rng.choice(callers) is some(name) {
+      tab.press_in(css(".caller", showing: name), "enter")
+      tab.press(if rng.chance(0.7) { "b" } else { "escape" })
+    } else if rng.chance(0.1) and tab.is_visible("Leave it parked") {
+      tab.press_in("Leave it parked", "enter")
+    }
+
+    let_valets_choose(tab)
+    lull = tab.texts(css(".lull"))
+    expect lull == fitting_lull(tab)
+    if tab.count(call) > 0 { seen_with_a_call.add(lull) }
+    wait(1s)
+  }
+
+  expect seen_with_a_call.has([has_rung]) and seen_with_a_call.has([all_quiet])
+}
+
+test "the line about marked cars with nowhere to go comes before the one about a call" {
+  set_time_limit(120s)
+  tab = start_dinner()
+  guests = guest_list(:dinner, 1)
+  for car, space in [
+    "aisle 3", "D1", "F2", "E1", "C1", "A1", "fire lane 4", "aisle 4", "B1", "fire lane 1",
+    "aisle 2", "fire lane 3", "fire lane 2", "aisle 1",
+  ] {
+    park_arrivals(tab, [(guests[car].name[..], space[..])])
+  }
+
+  idle_until(tab, "7:58")
+  expect tab.texts(css(".lull")) == [has_rung]
+  tab.click("Move the red sedan from aisle 3")
+  tab.press("b")
+  expect tab.texts(css(".lull")) == [no_room] and tab.texts(call) == ["Ms. Pemberton In F2 8:09"]
 }

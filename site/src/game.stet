@@ -56,7 +56,7 @@ pub live standing_calls = calls_at(@night, @second)
 pub live holdups = @night.holdups()
 pub live has_blocked_car = @holdups.any(jam => not jam.blockers.is_empty())
 
-live has_unanswered_call =
+pub live has_unanswered_call =
   @standing_calls.any(call => @night.asked_for() != call.car and not @night.is_brought_up(call.car))
 
 live is_deciding =

@@ -15,6 +15,10 @@ pub view Desk() {
     <p class="lull">
       "There's nowhere to put the marked cars. Shuffle others to make room, or wait."
     </p>
+  } else if game.has_unanswered_call {
+    <p class="lull">
+      "A guest has rung down. To earn the bonus, have the car waiting at the curb."
+    </p>
   } else {
     <p class="lull">"Nothing needs you just now. To get ahead, click a parked car and move it."</p>
   }

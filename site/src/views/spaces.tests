@@ -110,6 +110,21 @@ test "quick clicks or taps on two spaces are two orders" {
   expect tab.texts(css(".ticket h2")) == ["Mrs. Farouk"]
 }
 
+test "a double tap on one of the ticket's buttons gives one order, even if the finger slips" {
+  set_time_limit(120s)
+  tab = on_a_phone_at(:dinner, 1, "6:15")
+  tab.tap("Park in A1")
+  idle_until(tab, "6:37")
+  button = each("Valet's choice", "Bring it up")
+  for x in [20.0, 26.0] {
+    tab.finger_down(button, x, 12.0)
+    tab.finger_up()
+    wait(400ms)
+  }
+
+  expect tab.texts(css(".ticket h2")) == ["Ms. Pemberton"] and tab.count(css(".request")) == 0
+}
+
 // The labels of the controls that can be pressed, and that begin with these words.
 fn controls(tab: BrowserTab, words: Str) -> List<Text> {
   screen = tab.screen()

@@ -1,5 +1,8 @@
 import test_tabs { BrowserTab, becomes_true, css, open_tab, wait }
-import ./helpers { crossed_tickets, park_arrivals, reach_first_jam, start_dinner, wait_for_ticket }
+import ./helpers {
+  car_of, crossed_tickets, labels_of, park_arrivals, place_of, reach_first_jam, start_night,
+  wait_for_ticket,
+}
 
 with test_tabs
 
@@ -11,21 +14,20 @@ test "the page opens on a lot full of cars, and a choice of nights" {
 }
 
 test "the first guest's car is driven to the chosen space, and backed in" {
-  tab = start_dinner()
+  tab = start_night(:dinner, 1)
   expect tab.texts(css(".serial")) == ["No. 001"]
   expect tab.is_visible("“Kickoff's at ten past nine, and I mean to be on my sofa.”")
   expect tab.is_visible("red sedan, tips up to $10") and tab.count(css(".pencil")) == 0
   wait(30s)
-  expect tab.attribute(css(".car"), "transform") == "translate(2080 1040) rotate(0.0)"
+  expect place_of(tab, ".car") == "translate(2080 1040) rotate(0.0)"
 
   tab.click("Park in E2")
   wait(6s)
-  expect tab.attribute(css(".car[data-ticket='1']"), "transform")
-    == "translate(4030 1950) rotate(180.0)"
+  expect place_of(tab, car_of(1)) == "translate(4030 1950) rotate(180.0)"
 }
 
 test "a space that's cut off names what's in the way, and the car stays in hand" {
-  tab = start_dinner()
+  tab = start_night(:dinner, 1)
   park_arrivals(tab, [("Prof. Okafor", "aisle 1")])
   wait_for_ticket(tab, "Mrs. Ivanova")
   tab.click("Park in B1, which is cut off")
@@ -36,7 +38,7 @@ test "a space that's cut off names what's in the way, and the car stays in hand"
 }
 
 test "a parked car can be picked up, put down and moved" {
-  tab = start_dinner()
+  tab = start_night(:dinner, 1)
   park_arrivals(tab, [("Prof. Okafor", "E2")])
   wait_for_ticket(tab, "Mrs. Ivanova")
   tab.click("Move the red sedan from E2")
@@ -52,7 +54,7 @@ test "a parked car can be picked up, put down and moved" {
 }
 
 test "a double click parks one car, and leaves the next in hand" {
-  tab = start_dinner()
+  tab = start_night(:dinner, 1)
   park_arrivals(tab, [("Prof. Okafor", "A1")])
   wait(30s)
   tab.double_click("Park in E3")
@@ -60,7 +62,7 @@ test "a double click parks one car, and leaves the next in hand" {
 }
 
 test "a V that's held a moment too long parks one car, and leaves the next ticket to be read" {
-  tab = start_dinner()
+  tab = start_night(:dinner, 1)
   park_arrivals(tab, [("Prof. Okafor", "A1")])
   wait(40s)
   expect tab.texts(css(".serial")) == ["No. 002"]
@@ -73,7 +75,7 @@ test "a V that's held a moment too long parks one car, and leaves the next ticke
 
 test "every key of the game acts when it goes down, and not again while it's held" {
   key = each(commands.map(command => Text(command.keys)) + ["enter", "space"])
-  tab = start_dinner()
+  tab = start_night(:dinner, 1)
   park_arrivals(tab, [("Prof. Okafor", "A1")])
   wait(40s)
   tab.click("Move the red sedan from A1")
@@ -90,7 +92,7 @@ test "every key of the game acts when it goes down, and not again while it's hel
 }
 
 test "pointing at a space shows the way there, and marks any car that's on it" {
-  tab = start_dinner()
+  tab = start_night(:dinner, 1)
   park_arrivals(tab, [("Prof. Okafor", "aisle 1")])
   wait(10s)
   tab.hover("Park in F3")
@@ -102,7 +104,7 @@ test "pointing at a space shows the way there, and marks any car that's on it" {
 }
 
 test "a car's time is penciled in once it's parked, or at once for a player who asks" {
-  tab = start_dinner()
+  tab = start_night(:dinner, 1)
   wait(5s)
   expect tab.count(css(".tag text")) == 0
   park_arrivals(tab, [
@@ -117,7 +119,7 @@ test "a car's time is penciled in once it's parked, or at once for a player who 
 }
 
 test "the desk lists the line's next remarks, and what each valet is doing" {
-  tab = start_dinner()
+  tab = start_night(:dinner, 1)
   wait(5s)
   tab.click("Park in E3")
   expect tab.texts(css(".valets li"))
@@ -134,7 +136,7 @@ test "the desk lists the line's next remarks, and what each valet is doing" {
 
 test "a buried car is dug out by moving its marked blockers, outermost first" {
   set_time_limit(120s)
-  tab = start_dinner()
+  tab = start_night(:dinner, 1)
   reach_first_jam(tab)
   expect tab.texts(css(".curb li"))
     == ["Ms. Pemberton Blocked by the green wagon and the black hatchback $6 0 min"]
@@ -150,12 +152,12 @@ test "a buried car is dug out by moving its marked blockers, outermost first" {
 
 test "with two guests blocked in at once, both are flagged and both sets of blockers are marked" {
   set_time_limit(120s)
-  tab = start_dinner()
+  tab = start_night(:dinner, 1)
   reach_first_jam(tab)
 
   // Ms. Guerrero, No. 7, comes out at 8:32. Her car is in F3, behind Nos. 9 and 12.
   expect becomes_true(2m, () => tab.count(css(".jammed")) == 2)
-  expect tab.texts(css(".tag[data-ticket='7'] text")) == ["WANTED"]
+  expect labels_of(tab, 7) == (["WANTED"], [])
   expect tab.count(css(".call")) == 2 and tab.count(css(".wanted-way")) == 2
   expect crossed_tickets(tab) == [4, 5, 9, 12]
 }
@@ -172,7 +174,7 @@ test "on a phone, the page doesn't scroll sideways and every space is on the scr
 
 test "clicking about at random breaks nothing" {
   set_time_limit(120s)
-  tab = start_dinner()
+  tab = start_night(:dinner, 1)
   tab.click("Hurry")
   wait(8s)
   tab.run_random_steps(80)
@@ -181,9 +183,9 @@ test "clicking about at random breaks nothing" {
 
 test "a blocked guest's car is flagged with its way out, and her tip melts as she waits" {
   set_time_limit(120s)
-  tab = start_dinner()
+  tab = start_night(:dinner, 1)
   reach_first_jam(tab)
-  expect tab.texts(css(".tag[data-ticket='3'] text")) == ["WANTED"] and tab.count(css(".call")) == 1
+  expect labels_of(tab, 3) == (["WANTED"], []) and tab.count(css(".call")) == 1
   way = tab.attribute(css(".wanted-way"), "points") else ""
   expect way.starts_with("4550,1690 ") and way.ends_with(" 3900,1040")
   expect tab.texts(css(".bubble")) == ["$6"] and tab.count(css(".melting")) == 0

@@ -1,3 +1,5 @@
+// Opening a night on the page, running its clock, and reading back what it shows.
+//
 // Most page tests play the Retirement Dinner with guest list 1, which begins like this.
 //
 //   No.  Guest          Car               Arrives  Remark means  Leaves
@@ -6,13 +8,44 @@
 //   3    Ms. Pemberton  silver hatchback  6:31     8:00–8:15     8:09
 //   4    Mrs. Farouk    green wagon       6:36     8:00–11:30    8:41
 //   5    Rev. Adeyemi   black hatchback   6:37     9:45–10:15    10:07
-import test_tabs { BrowserTab, becomes_true, css, open_blank_tab, open_tab, role, wait }
+//
+// With guest list 7, the dinner's lot is like this by 7:50, if it's left to the valets.
+//
+//   No.  Guest         Car             Space  Remark means  Leaves
+//   1    Mr. Xiang     green pickup    D3     10:15–10:45   10:38:15
+//   4    Uncle Mort    plum hatchback  D2     8:00–8:15     8:11:38
+//   7    Mrs. Abara    white pickup    A1     11:30–11:55   11:34:17
+//   10   Dr. Chaudhry  gold pickup     D1     9:45–10:15    9:45:09
+//   12   Mrs. Farouk   gold sedan      F1     8:00–8:30     8:29:00
+import test_tabs { BrowserTab, becomes_true, css, open_blank_tab, role, wait }
 import ./rules/guests { Occasion }
 
-pub fn start_dinner() -> BrowserTab {
-  tab = open_tab("/?guests=1")
+pub const upright = (390, 800)
+
+// Chooses a night from the menu, with this `?guests=` number. A `phone` is a touch screen's width
+// and height, and there the tap scrolls to the menu's button.
+pub fn start_night(occasion: Occasion, guests: Int, phone: (Int, Int)? = none) -> BrowserTab {
+  tab = open_blank_tab()
+  if phone is some((width, height)) {
+    tab.add_touch_screen()
+    tab.resize(width, height)
+  }
+
+  tab.visit("/?guests={guests}")
   tab.set_frame_rate(4)
-  tab.click("The Retirement Dinner")
+  if phone is none { tab.click(occasion.title) } else { tab.tap(occasion.title) }
+  tab
+}
+
+// The same night, once it has been left to the valets until `time`.
+pub fn night_at(
+  occasion: Occasion,
+  guests: Int,
+  time: Str,
+  phone: (Int, Int)? = none,
+) -> BrowserTab {
+  tab = start_night(occasion, guests, phone: phone)
+  leave_to_valets_until(tab, time)
   tab
 }
 
@@ -45,12 +78,6 @@ pub fn reach_first_jam(tab: BrowserTab) {
   wait_for_ticket(tab, "Rev. Adeyemi")
 }
 
-pub fn crossed_tickets(tab: BrowserTab) -> List<Int> {
-  List
-    .filled_by(16, i => i + 1)
-    .filter(ticket => tab.count(css(".tag[data-ticket='{ticket}'] .cross")) == 1)
-}
-
 // Takes Valet's choice for every car that's offered, in the frame that it's offered.
 pub fn let_valets_choose(tab: BrowserTab) {
   while tab.is_visible("Valet's choice")
@@ -60,65 +87,72 @@ pub fn let_valets_choose(tab: BrowserTab) {
   }
 }
 
-pub fn time_on(tab: BrowserTab) -> Text { tab.texts(role(:timer)).join("") }
-
 fn set_hurry(tab: BrowserTab, is_on: Bool) {
   if (tab.attribute("Hurry", "aria-pressed") == "true") != is_on { tab.click("Hurry") }
 }
 
-// A hurried frame is 80 seconds of the evening, and any other is less than a minute.
-fn run_until(tab: BrowserTab, time: Str, is_choosing: Bool) {
-  while minutes_of(time_on(tab)) < minutes_of(time) {
-    set_hurry(tab, minutes_of(time) - minutes_of(time_on(tab)) > 2)
-    if is_choosing { let_valets_choose(tab) }
-    wait(250ms)
+// Takes a `step`, which is told how many minutes are left, until the clock shows `time`.
+fn run_until(tab: BrowserTab, time: Str, step: fn(Int)) {
+  loop {
+    left = minutes_of(time) - minutes_of(time_on(tab))
+    if left <= 0 { break }
+    step(left)
   }
 
   expect time_on(tab) == time
 }
 
-pub fn idle_until(tab: BrowserTab, time: Str) { run_until(tab, time, false) }
-
-// The clock stops short at each arrival and departure, so each order is given in that second.
-pub fn leave_to_valets_until(tab: BrowserTab, time: Str) { run_until(tab, time, true) }
-
-// With guest list 7, the dinner's lot is like this by 7:50, if it's left to the valets.
-//
-//   No.  Guest         Car             Space  Remark means  Leaves
-//   1    Mr. Xiang     green pickup    D3     10:15–10:45   10:38:15
-//   4    Uncle Mort    plum hatchback  D2     8:00–8:15     8:11:38
-//   7    Mrs. Abara    white pickup    A1     11:30–11:55   11:34:17
-//   10   Dr. Chaudhry  gold pickup     D1     9:45–10:15    9:45:09
-//   12   Mrs. Farouk   gold sedan      F1     8:00–8:30     8:29:00
-pub fn seventh_dinner_at(time: Str) -> BrowserTab { dinner_at(7, time) }
-
-pub fn dinner_at(guests: Int, time: Str) -> BrowserTab { night_at(:dinner, guests, time) }
-
-pub fn night_at(occasion: Occasion, guests: Int, time: Str) -> BrowserTab {
-  play_until(open_blank_tab(), occasion, guests, time)
+// A hurried frame is 80 seconds of the evening, and any other is less than a minute. The clock
+// stops short at each arrival and departure, so each order is given in that second.
+pub fn leave_to_valets_until(tab: BrowserTab, time: Str) {
+  run_until(tab, time, left => {
+    set_hurry(tab, left > 2)
+    let_valets_choose(tab)
+    wait(250ms)
+  })
 }
 
-pub fn on_a_phone_at(occasion: Occasion, guests: Int, time: Str) -> BrowserTab {
-  play_until(open_phone(390, 800), occasion, guests, time)
+pub fn idle_until(tab: BrowserTab, time: Str) {
+  run_until(tab, time, left => {
+    set_hurry(tab, left > 2)
+    wait(250ms)
+  })
 }
 
-pub fn open_phone(width: Int, height: Int) -> BrowserTab {
-  tab = open_blank_tab()
-  tab.add_touch_screen()
-  tab.resize(width, height)
-  tab
+// This is for a night whose first car is never parked, where only a hurried clock runs. It halves
+// the frames to 40 seconds, so that one for each minute left never overshoots.
+pub fn hurry_until(tab: BrowserTab, time: Str) {
+  tab.set_frame_rate(8)
+  set_hurry(tab, true)
+  run_until(tab, time, left => wait(125ms * left))
 }
 
-fn play_until(tab: BrowserTab, occasion: Occasion, guests: Int, time: Str) -> BrowserTab {
-  tab.visit("/?guests={guests}")
-  tab.set_frame_rate(4)
-  tab.click(occasion.title)
-  leave_to_valets_until(tab, time)
-  tab
-}
+pub fn time_on(tab: BrowserTab) -> Text { tab.texts(role(:timer)).join("") }
 
 // The minutes since noon, for a time as the page prints it.
 pub fn minutes_of(time: Str) -> Int {
   (hour, minutes) = time.cut(':')
   60 * (hour.to_int() else panic("no hour")) + (minutes?.to_int() else panic("no minutes"))
+}
+
+// These select a ticket's car, and all that's drawn on top of it.
+pub fn car_of(ticket: Int) -> Text { ".car[data-ticket='{ticket}']" }
+
+pub fn tag_of(ticket: Int) -> Text { ".tag[data-ticket='{ticket}']" }
+
+// Where something on the lot is drawn, and which way it faces.
+pub fn place_of(tab: BrowserTab, selector: Str) -> Text {
+  tab.attribute(css(selector), "transform") else panic("it isn't placed")
+}
+
+pub const at_the_curb = "translate(3900 1040) rotate(0.0)"
+
+// What is written on the car itself, and what is faded in the space that it's bound for.
+pub fn labels_of(tab: BrowserTab, ticket: Int) -> (List<Text>, List<Text>) {
+  tag = tag_of(ticket)
+  (tab.texts(css("{tag} > g > text")), tab.texts(css("{tag} > [opacity] text")))
+}
+
+pub fn crossed_tickets(tab: BrowserTab) -> List<Int> {
+  List.filled_by(16, i => i + 1).filter(ticket => tab.count(css("{tag_of(ticket)} .cross")) == 1)
 }

@@ -1,11 +1,11 @@
 import test_tabs { becomes_true, css, open_tab, wait }
-import ./helpers { start_dinner }
+import ./helpers { start_night }
 
 with test_tabs
 
 test "a night's take-home is kept as the best, and a worse night doesn't replace it" {
   set_time_limit(240s)
-  tab = start_dinner()
+  tab = start_night(:dinner, 1)
   tab.click("Hurry")
   for _ in 0..200 {
     if tab.is_visible("Take-home") { break }

@@ -4,9 +4,8 @@ import ./calls { call_from }
 import ./evening { at }
 import ./guests { Occasion }
 import ./helpers {
-  left_to_the_valets, new_night, night_of, packed_night, space_named, spaces_of, abara,
-  ask_at_random, chaudhry, farouk, mort, mort_leaves_at, xiang, leave_to_the_valets_until,
-  serve_at_random,
+  abara, ask_at_random, chaudhry, farouk, leave_to_the_valets_until, left_to_the_valets, mort,
+  mort_leaves_at, new_night, night_of, packed_night, serve_at_random, space_named, spaces_of, xiang,
 }
 import ./night { CoffeeReply }
 import ./strolls { hall_door, whereabouts }

@@ -1,18 +1,18 @@
 import ./evening { at }
 import ./guests { Occasion }
 import ./helpers {
-  fontaine, fontaine_would_leave_at, leave_to_the_valets_until, left_to_the_valets, new_night,
-  night_of,
+  farouk, fontaine, fontaine_would_leave_at, leave_to_the_valets_until, left_to_the_valets, mort,
+  new_night, night_of,
 }
 import ./strolls { hall_door, whereabouts }
 
 test "Mrs. Farouk rings at 8:14 for 8:29, and Uncle Mort never rings" {
   night = left_to_the_valets(:dinner, 7, at(8, 14))
   expect calls_at(night, at(8, 14) - 1) == []
-  expect calls_at(night, at(8, 14)) == [Call { car: 11, named: at(8, 29) }]
-  expect night.guests[11].name == "Mrs. Farouk" and night.tickets.ticket_for(11) == 12
+  expect calls_at(night, at(8, 14)) == [Call { car: farouk, named: at(8, 29) }]
+  expect night.guests[farouk].name == "Mrs. Farouk" and night.tickets.ticket_for(farouk) == 12
   expect calls_at(night, at(8, 29) - 1).size == 1 and calls_at(night, at(8, 29)) == []
-  expect night.guests[3].name == "Uncle Mort" and rings_at(night, 3) is none
+  expect night.guests[mort].name == "Uncle Mort" and rings_at(night, mort) is none
 }
 
 test "calls are listed soonest first, and name the minute that the guest's second is in" {
@@ -75,5 +75,5 @@ test "a guest takes a coffee that ends with the remark's span, and not one that'
 test "Mrs. Farouk, who'll be gone by half past eight, turns down a coffee at 8:14" {
   var night = left_to_the_valets(:dinner, 7, at(8, 14))
   before = copy night
-  expect night.offer_coffee(11) == :cannot_stay and night == before
+  expect night.offer_coffee(farouk) == :cannot_stay and night == before
 }

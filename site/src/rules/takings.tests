@@ -4,9 +4,8 @@ import sha256
 import ./calls { Call, call_from, calls_at }
 import ./evening { at }
 import ./helpers {
-  abara, ask_at_random, chaudhry, farouk, leave_to_the_valets_until, mort, mort_leaves_at,
-  left_to_the_valets, new_night, night_of, packed_night, space_named, fontaine, serve_at_random,
-  spaces_of,
+  abara, ask_at_random, chaudhry, farouk, fontaine, leave_to_the_valets_until, left_to_the_valets,
+  mort, mort_leaves_at, new_night, night_of, packed_night, serve_at_random, space_named, spaces_of,
 }
 
 expect [0, 6, 13, 19, 20].map(minutes => tip_after(minutes * 60, 10)) == [10, 10, 5, 1, 0]

@@ -1,9 +1,8 @@
 import test_tabs { css, wait }
-import ../helpers { park_arrivals, start_dinner }
-import ../rules/guests { Model, Occasion, guest_list }
-import ../rules/helpers as nights { space_named }
+import ../helpers { car_of, park_arrivals, place_of, start_night }
+import ../rules/guests { Model, Occasion }
+import ../rules/helpers as nights { new_night, space_named }
 import ../rules/lot
-import ../rules/night { Night }
 import ../rules/steering { Gear, Heading, Maneuver, Move, Node, car_length, car_width, cell, drive }
 import ../rules/traffic { Leg }
 
@@ -40,25 +39,18 @@ test "at any instant of any drive, the car is drawn inside its pose for the near
   }
 }
 
-// The night that `start_dinner` opens, once its first guest has come.
-fn dinner() -> Night {
-  occasion = Occasion.dinner
-  var night = Night(occasion.layout, guest_list(occasion, 1), occasion.doors_open - 1)
-  night.advance_to(occasion.doors_open)
-  night
-}
-
 test "the page draws a moving car along the drives that were booked for it" with test_tabs {
-  var night = dinner()
+  var night = new_night(:dinner, 1)
+  night.advance_to(Occasion.dinner.doors_open)
   expect night.park(0, space_named(night, "E2"))
   poses = night.traffic.tracks[0].flat_map(leg => leg.poses)
 
-  tab = start_dinner()
+  tab = start_night(:dinner, 1)
   tab.click("Park in E2")
   var reached = 0, seen = Set<Text>()
   for _ in 0..60 {
     wait(250ms)
-    transform = tab.attribute(css(".car[data-ticket='1']"), "transform") else ""
+    transform = place_of(tab, car_of(1))
     reached += poses[reached..].find_where(pose => holds_car_at(pose, transform))
       else panic("the car has left its route")
     seen.add(transform)
@@ -70,10 +62,10 @@ test "the page draws a moving car along the drives that were booked for it" with
 test "every model, as the browser lays it out, is inside the pose that it was parked at"
     with test_tabs {
   set_time_limit(120s)
-  night = dinner()
+  night = new_night(:dinner, 1)
   names = ["D3", "E3", "F3", "D2", "E2", "F2", "D1", "A1", "B1", "C1", "aisle 3", "aisle 4"]
   expect Model.all.all(model => night.guests[..names.size].any(guest => guest.car.model == model))
-  tab = start_dinner()
+  tab = start_night(:dinner, 1)
   park_arrivals(
     tab,
     List.filled_by(names.size, car => (night.guests[car].name[..], names[car][..])),
@@ -87,7 +79,7 @@ test "every model, as the browser lays it out, is inside the pose that it was pa
     pose = night.spaces()[space_named(night, name)].node.pose()
     across = F64((pose.ahead.x + pose.aside.x).abs())
     down = F64((pose.ahead.y + pose.aside.y).abs())
-    parts = tab.bounding_boxes(css(".car[data-ticket='{car + 1}'] :not(.shadow, .beam)"))
+    parts = tab.bounding_boxes(css("{car_of(car + 1)} :not(.shadow, .beam)"))
     expect parts.any(part => max(part.width, part.height) * scale > 400.0)
     for part in parts {
       left = (part.x - picture.x) * scale - F64(pose.center.x)

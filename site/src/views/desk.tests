@@ -2,17 +2,14 @@ import random
 import test_tabs { BrowserTab, css, becomes_true, wait }
 import ../rules/guests { Occasion, guest_list }
 import ../helpers {
-  crossed_tickets, dinner_at, idle_until, leave_to_valets_until, let_valets_choose, minutes_of,
-  night_at, on_a_phone_at, park_arrivals, seventh_dinner_at, start_dinner, time_on, wait_for_ticket,
+  at_the_curb, car_of, crossed_tickets, idle_until, labels_of, leave_to_valets_until,
+  let_valets_choose, minutes_of, night_at, park_arrivals, place_of, start_night, time_on, upright,
+  wait_for_ticket,
 }
 
 with test_tabs
 
 const call = css(".caller")
-
-fn label_of(tab: BrowserTab, ticket: Int) -> List<Text> {
-  tab.texts(css(".tag[data-ticket='{ticket}'] text"))
-}
 
 // How far the clock goes in two seconds.
 fn minutes_gone(tab: BrowserTab) -> Int {
@@ -22,7 +19,7 @@ fn minutes_gone(tab: BrowserTab) -> Int {
 }
 
 test "every third ticket says that its guest will ring down" {
-  tab = start_dinner()
+  tab = start_night(:dinner, 1)
   for name in ["Prof. Okafor", "Mrs. Ivanova", "Ms. Pemberton", "Mrs. Farouk"] {
     wait_for_ticket(tab, name)
     expect tab.is_visible("Will ring down") == (name == "Ms. Pemberton")
@@ -32,15 +29,17 @@ test "every third ticket says that its guest will ring down" {
 
 test "a call is listed and put on its car, slows the clock, and fetches nothing" {
   set_time_limit(120s)
-  tab = seventh_dinner_at("8:13")
+  tab = night_at(:dinner, 7, "8:13")
   tab.click("Move the white pickup from A1")
   while time_on(tab) == "8:13" {
-    expect tab.count(call) == 0 and label_of(tab, 12) == ["8:00"] and tab.count(css(".rung")) == 1
+    expect tab.count(call) == 0
+      and labels_of(tab, 12) == (["8:00"], [])
+      and tab.count(css(".rung")) == 1
     wait(250ms)
   }
 
   expect tab.texts(call) == ["Mrs. Farouk In F1 8:29"]
-  expect tab.texts(css(".tag text.rung")) == ["8:29"] and label_of(tab, 12) == ["8:29"]
+  expect tab.texts(css(".tag text.rung")) == ["8:29"] and labels_of(tab, 12) == (["8:29"], [])
   expect tab.texts(css(".ticket h2")) == ["Mrs. Abara"]
 
   tab.press_in(call, "enter")
@@ -56,7 +55,7 @@ test "a call is listed and put on its car, slows the clock, and fetches nothing"
 
 test "a call for a car that can't be picked up leaves the hand as it was" {
   set_time_limit(120s)
-  tab = start_dinner()
+  tab = start_night(:dinner, 1)
   park_arrivals(tab, [("Prof. Okafor", "A1")])
 
   // Ms. Pemberton is behind Mrs. Ivanova in the line, and comes out at the end of 8:09.
@@ -64,20 +63,14 @@ test "a call for a car that can't be picked up leaves the hand as it was" {
   expect tab.count(call) == 0
   idle_until(tab, "7:55")
   expect tab.texts(call) == ["Ms. Pemberton In line 8:09"]
-  expect label_of(tab, 3) == ["8:09"] and tab.attribute(call, "aria-disabled") == "true"
+  expect labels_of(tab, 3) == (["8:09"], []) and tab.attribute(call, "aria-disabled") == "true"
   tab.press_in(call, "enter")
   expect tab.texts(css(".ticket h2")) == ["Mrs. Ivanova"]
 }
 
-const at_the_curb = "translate(3900 1040) rotate(0.0)"
-
-fn place_of(tab: BrowserTab, ticket: Int) -> Text? {
-  tab.attribute(css(".car[data-ticket='{ticket}']"), "transform")
-}
-
 test "a caller's car is brought up by B, earns its bonus, and shows in the receipt and the replay" {
   set_time_limit(240s)
-  tab = seventh_dinner_at("8:16")
+  tab = night_at(:dinner, 7, "8:16")
   tab.click(call)
   tab.press("b")
   expect tab.texts(call) == ["Mrs. Farouk On its way to the curb 8:29"]
@@ -85,12 +78,13 @@ test "a caller's car is brought up by B, earns its bonus, and shows in the recei
   leave_to_valets_until(tab, "8:20")
   expect tab.has_text(css(".valets"), "is bringing up the gold sedan")
   leave_to_valets_until(tab, "8:23")
-  expect place_of(tab, 12) == at_the_curb and tab.texts(call) == ["Mrs. Farouk At the curb 8:29"]
+  expect place_of(tab, car_of(12)) == at_the_curb
+    and tab.texts(call) == ["Mrs. Farouk At the curb 8:29"]
   leave_to_valets_until(tab, "8:28")
   expect tab.texts(css(".tips")) == ["$5"] and not tab.has_text(css(".valets"), "gold sedan")
   leave_to_valets_until(tab, "8:29")
   expect tab.texts(css(".tips")) == ["$20"] and tab.texts(css(".thanks")) == ["+$15"]
-  expect place_of(tab, 12) == at_the_curb and tab.count(css(".curb li, .bubble")) == 0
+  expect place_of(tab, car_of(12)) == at_the_curb and tab.count(css(".curb li, .bubble")) == 0
 
   leave_to_valets_until(tab, "11:44")
   tab.click("Hurry")
@@ -104,24 +98,24 @@ test "a caller's car is brought up by B, earns its bonus, and shows in the recei
   expect tab.texts(css("tbody td:last-child")).count(bonus => bonus != "—") == 1
 
   tab.type("Time in the replay", "{8 * 60 + 25}")
-  expect place_of(tab, 12) == at_the_curb and tab.texts(css(".tips")) == ["$5"]
+  expect place_of(tab, car_of(12)) == at_the_curb and tab.texts(css(".tips")) == ["$5"]
 }
 
 test "a blocked car that's asked for is marked, can be replaced or cancelled, and goes up by itself" {
   set_time_limit(120s)
-  tab = seventh_dinner_at("7:58")
+  tab = night_at(:dinner, 7, "7:58")
   tab.press("p")
   before = tab.screen()
   tab.click("Move the plum hatchback from D2")
   tab.click("Bring it up")
-  expect crossed_tickets(tab) == [10] and label_of(tab, 4) == ["ASKED FOR"]
+  expect crossed_tickets(tab) == [10] and labels_of(tab, 4) == (["ASKED FOR"], [])
   expect tab.texts(css(".ticket h2")) == ["Dr. Chaudhry"] and tab.count(css(".asked-way")) == 1
 
   tab.click("Move the green pickup from D3")
   tab.press_in("Bring it up to the curb", "enter")
   expect tab.texts(css(".request b")) == ["Mr. Xiang's green pickup"]
   expect crossed_tickets(tab) == [4, 10]
-  expect label_of(tab, 1) == ["ASKED FOR"] and label_of(tab, 4) == ["8:00"]
+  expect labels_of(tab, 1) == (["ASKED FOR"], []) and labels_of(tab, 4) == (["8:00"], [])
   tab.press_in("Leave it parked", "enter")
   expect tab.screen() == before and tab.count(css(".tag .cross, .asked-way, .reserved")) == 0
 
@@ -131,14 +125,14 @@ test "a blocked car that's asked for is marked, can be replaced or cancelled, an
   expect tab.count(css(".request, .tag .cross, .ticket")) == 0
   tab.press("p")
   idle_until(tab, "8:10")
-  expect place_of(tab, 4) == at_the_curb and tab.texts(css(".tips")) == ["$0"]
+  expect place_of(tab, car_of(4)) == at_the_curb and tab.texts(css(".tips")) == ["$0"]
   idle_until(tab, "8:12")
   expect tab.texts(css(".tips")) == ["$11"]
 }
 
 test "a car at the curb is fined, and is marked and offered first when a guest comes out" {
   set_time_limit(120s)
-  tab = seventh_dinner_at("7:50")
+  tab = night_at(:dinner, 7, "7:50")
   tab.click("Move the white pickup from A1")
   tab.press("b")
   expect tab.texts(css(".fines")) == ["$1"]
@@ -150,7 +144,7 @@ test "a car at the curb is fined, and is marked and offered first when a guest c
 
 test "the desk says when a car is held for the guests outside, whose own cars can't be asked for" {
   set_time_limit(120s)
-  tab = seventh_dinner_at("8:11")
+  tab = night_at(:dinner, 7, "8:11")
   idle_until(tab, "8:14")
   tab.click("Move the plum hatchback from D2")
   tab.press("b")
@@ -159,14 +153,15 @@ test "the desk says when a car is held for the guests outside, whose own cars ca
   tab.click(call)
   tab.click("Bring it up")
   expect tab.texts(css(".request small")) == ["Guests outside come first"]
-  expect label_of(tab, 12) == ["ASKED 8:29"] and tab.texts(call) == ["Mrs. Farouk In F1 8:29"]
+  expect labels_of(tab, 12) == (["ASKED 8:29"], [])
+    and tab.texts(call) == ["Mrs. Farouk In F1 8:29"]
   tab.click("Park in fire lane 1")
   expect tab.texts(call) == ["Mrs. Farouk On its way to the curb 8:29"]
 }
 
 test "the desk says why a car stays at the curb, when its guest is too near for it to be moved" {
   set_time_limit(120s)
-  tab = seventh_dinner_at("8:16")
+  tab = night_at(:dinner, 7, "8:16")
   tab.click(call)
   tab.press("b")
   leave_to_valets_until(tab, "8:27")
@@ -179,7 +174,8 @@ test "the desk says why a car stays at the curb, when its guest is too near for 
   expect tab.texts(css(".left-for-guest")) == [
     "Mrs. Farouk will be out before a valet can move the gold sedan off the curb, so it's left there.",
   ]
-  expect tab.texts(call) == ["Mrs. Farouk Left at the curb 8:29"] and label_of(tab, 12) == ["8:29"]
+  expect tab.texts(call) == ["Mrs. Farouk Left at the curb 8:29"]
+    and labels_of(tab, 12) == (["8:29"], [])
   idle_until(tab, "8:29")
   expect tab.texts(css(".tips")) == ["$20"] and tab.count(css(".left-for-guest")) == 0
 }
@@ -193,12 +189,12 @@ fn tap_on_phone(tab: BrowserTab, selector: Str) {
 
 test "on a phone, a gala's caller is pressed, brought up, picked up at the curb and parked again" {
   set_time_limit(240s)
-  tab = on_a_phone_at(:gala, 7, "8:54")
+  tab = night_at(:gala, 7, "8:54", phone: upright)
   expect tab.texts(call) == ["Mrs. Rossi In aisle 6 9:08"] and not tab.overflows_horizontally(call)
   tap_on_phone(tab, ".caller")
   tap_on_phone(tab, ".space.pick-up")
   leave_to_valets_until(tab, "9:00")
-  expect place_of(tab, 30) == at_the_curb
+  expect place_of(tab, car_of(30)) == at_the_curb
 
   tap_on_phone(tab, "[aria-label='Move the red hatchback from the curb']")
   expect tab.texts(css(".ticket h2")) == ["Mrs. Rossi"]
@@ -208,7 +204,7 @@ test "on a phone, a gala's caller is pressed, brought up, picked up at the curb 
 
 test "a coffee is charged, moves the minute and leaves the hand, and shows when the night is over" {
   set_time_limit(240s)
-  tab = dinner_at(100, "8:50")
+  tab = night_at(:dinner, 100, "8:50")
   tab.press("p")
   tab.click(css("[aria-label^='Move the'][aria-label$='from A1']"))
   held = tab.texts(css(".ticket"))
@@ -217,7 +213,7 @@ test "a coffee is charged, moves the minute and leaves the hand, and shows when 
 
   tab.click("Coffee for Mr. Fontaine")
   expect tab.texts(css(".calls li")) == ["Mr. Fontaine In E1 9:14 Having coffee"]
-  expect tab.texts(css(".fines")) == ["$4"] and label_of(tab, 12) == ["9:14"]
+  expect tab.texts(css(".fines")) == ["$4"] and labels_of(tab, 12) == (["9:14"], [])
   expect tab.texts(css(".ticket")) == held and tab.count(css(".coffee")) == 0
   tab.click(call)
   expect tab.is_visible("Rang for 9:14")
@@ -227,7 +223,7 @@ test "a coffee is charged, moves the minute and leaves the hand, and shows when 
   leave_to_valets_until(tab, "9:13")
   expect tab.texts(call).has("Mr. Fontaine In B1 9:14")
   leave_to_valets_until(tab, "9:15")
-  expect tab.has_text(css(".curb"), "Mr. Fontaine") and label_of(tab, 12) == []
+  expect tab.has_text(css(".curb"), "Mr. Fontaine") and labels_of(tab, 12) == ([], [])
 
   leave_to_valets_until(tab, "11:30")
   tab.click("Hurry")
@@ -246,7 +242,7 @@ test "a coffee is charged, moves the minute and leaves the hand, and shows when 
 
 test "a call takes its new place in the list, and a double click or a held key buys one coffee" {
   set_time_limit(120s)
-  tab = dinner_at(100, "7:53")
+  tab = night_at(:dinner, 100, "7:53")
   tab.press("p")
   expect tab.texts(css(".caller b")) == ["Mrs. Ivanova", "8:00", "Mr. Thackeray", "8:07"]
   if each(true, false) {
@@ -267,7 +263,7 @@ test "a call takes its new place in the list, and a double click or a held key b
 
 test "a guest who can't stay for a coffee says so, and nothing else changes" {
   set_time_limit(120s)
-  tab = seventh_dinner_at("8:16")
+  tab = night_at(:dinner, 7, "8:16")
   fines = tab.texts(css(".fines"))
   tab.click("Coffee for Mrs. Farouk")
   expect tab.texts(css(".calls li"))
@@ -279,7 +275,7 @@ test "a guest who can't stay for a coffee says so, and nothing else changes" {
 
 test "a car that was left at the curb is an ordinary one there again, once its guest has a coffee" {
   set_time_limit(120s)
-  tab = dinner_at(5, "10:07")
+  tab = night_at(:dinner, 5, "10:07")
   mort = css(".caller", showing: "Uncle Mort")
   tab.click(mort)
   tab.press("b")
@@ -294,12 +290,12 @@ test "a car that was left at the curb is an ordinary one there again, once its g
   expect tab.texts(mort) == ["Uncle Mort At the curb 10:31"]
   expect tab.count(css(".left-for-guest")) == 0
   leave_to_valets_until(tab, "10:31")
-  expect place_of(tab, 15) == at_the_curb
+  expect place_of(tab, car_of(15)) == at_the_curb
 }
 
 test "on a phone, a call can be read, and a tap or Tab and Enter offers its coffee" {
   set_time_limit(240s)
-  tab = on_a_phone_at(:gala, 7, "8:03")
+  tab = night_at(:gala, 7, "8:03", phone: upright)
   tab.press("p")
   judge = css(".caller", showing: "Judge Eklund")
   expect tab.texts(judge)[0].ends_with(" 8:16") and not tab.overflows_horizontally(judge)
@@ -363,11 +359,11 @@ test "all through a rush, each car comes and each valet finishes in the minute t
       if row is some(text) { expect text.contains("Blocked by") == (due is none) }
       if dues[car] is some(told) {
         if row is none {
-          expect last <= told <= now and place_of(tab, car + 1) == at_the_curb
+          expect last <= told <= now and place_of(tab, car_of(car + 1)) == at_the_curb
           cars_come += 1
         } else {
           expect due == told and now <= told
-          expect now == told or place_of(tab, car + 1) != at_the_curb
+          expect now == told or place_of(tab, car_of(car + 1)) != at_the_curb
         }
       }
 
@@ -387,7 +383,7 @@ const all_quiet = "Nothing needs you just now. To get ahead, click a parked car 
 
 test "the desk says that a guest has rung down, until the car is brought up" {
   set_time_limit(120s)
-  tab = dinner_at(100, "8:50")
+  tab = night_at(:dinner, 100, "8:50")
   tab.press("p")
   expect tab.texts(call) == ["Mr. Fontaine In E1 9:04"] and tab.texts(css(".lull")) == [has_rung]
   expect tab.texts(css(".valets li")) == ["Mo is free", "Pia is free", "Sam is free"]
@@ -436,7 +432,7 @@ test "whatever is done about the calls, the desk's first line agrees with the re
 
 test "the line about marked cars with nowhere to go comes before the one about a call" {
   set_time_limit(120s)
-  tab = start_dinner()
+  tab = start_night(:dinner, 1)
   guests = guest_list(:dinner, 1)
   for car, space in [
     "aisle 3", "D1", "F2", "E1", "C1", "A1", "fire lane 4", "aisle 4", "B1", "fire lane 1",

@@ -1,10 +1,10 @@
 import test_tabs { BrowserTab, becomes_true, css, open_tab, role, wait }
-import ../helpers { park_arrivals, reach_first_jam, start_dinner, time_on }
+import ../helpers { park_arrivals, reach_first_jam, start_night, time_on }
 
 with test_tabs
 
 test "the clock waits for the first choice, and then runs at half a minute a second while you think" {
-  tab = start_dinner()
+  tab = start_night(:dinner, 1)
   wait(1m)
   expect time_on(tab) == "6:19"
   expect tab.texts(css(".caption"))
@@ -18,7 +18,7 @@ test "the clock waits for the first choice, and then runs at half a minute a sec
 }
 
 test "orders can be given while the clock is paused, and are carried out when it runs" {
-  tab = start_dinner()
+  tab = start_night(:dinner, 1)
   tab.press("p")
   expect tab.attribute("Pause", "aria-pressed") == "true"
   expect tab.texts(css(".caption")) == ["Paused. You can still give orders."]
@@ -31,7 +31,7 @@ test "orders can be given while the clock is paused, and are carried out when it
 }
 
 test "walking out asks first, and stops the clock until it's answered" {
-  tab = start_dinner()
+  tab = start_night(:dinner, 1)
   tab.click("Walk out")
   wait(10s)
   tab.click("Stay")
@@ -43,7 +43,7 @@ test "walking out asks first, and stops the clock until it's answered" {
 }
 
 test "the browser asks before a half-played night is lost, and not once it's been left" {
-  tab = start_dinner()
+  tab = start_night(:dinner, 1)
   tab.click("Park in A1")
   tab.reload()
   expect tab.browser_messages() == ["Leave site?"]
@@ -56,13 +56,13 @@ test "the browser asks before a half-played night is lost, and not once it's bee
 }
 
 test "the program gives the times that the remarks are read against" {
-  tab = start_dinner()
+  tab = start_night(:dinner, 1)
   expect tab.texts(css(".program li")) == Highlight.all.map(it => "{it.label} {clock(it.time)}")
 }
 
 test "the program shows the span of the car in hand, in the right place" {
   set_time_limit(120s)
-  tab = start_dinner()
+  tab = start_night(:dinner, 1)
   reach_first_jam(tab)
 
   // Each hour after eight is 20% of the strip, and Rev. Adeyemi leaves between 9:45 and 10:15.
@@ -71,7 +71,7 @@ test "the program shows the span of the car in hand, in the right place" {
 }
 
 test "a prompt car earns its whole tip, and a line in the drive and the street is fined" {
-  tab = start_dinner()
+  tab = start_night(:dinner, 1)
   park_arrivals(tab, [("Prof. Okafor", "A1"), ("Mrs. Ivanova", "B1"), ("Ms. Pemberton", "C1")])
   expect tab.texts(css(".till dd")) == ["$0", "$0"]
   tab.click("Hurry")
@@ -87,7 +87,7 @@ test "a prompt car earns its whole tip, and a line in the drive and the street i
 }
 
 test "the key under the lot gives each fine's rule" {
-  tab = start_dinner()
+  tab = start_night(:dinner, 1)
   expect tab.has_text(css(".key"), "$1 for every 5 minutes in the street, or 10 in the fire lane.")
   expect tab.has_text(
     css(".key"),
@@ -96,7 +96,7 @@ test "the key under the lot gives each fine's rule" {
 }
 
 test "the key gives the rules for calls, the curb and the stars" {
-  tab = start_dinner()
+  tab = start_night(:dinner, 1)
   for rule in [
     "Every third ticket rings down 15 minutes before coming out.",
     "A guest who finds the car standing there adds $5 to a whole tip.",

@@ -1,5 +1,5 @@
 import test_tabs { BrowserTab, becomes_true, css, role, wait }
-import ../helpers { park_arrivals, start_dinner, time_on }
+import ../helpers { park_arrivals, start_night, time_on }
 import ./hall { seat_of }
 
 with test_tabs
@@ -11,7 +11,7 @@ fn is_seated(tab: BrowserTab, guest: Int) -> Bool {
 
 test "a guest is drawn in her seat until the minute that she leaves, and outside from then on" {
   set_time_limit(120s)
-  tab = start_dinner()
+  tab = start_night(:dinner, 1)
   park_arrivals(tab, [("Prof. Okafor", "A1"), ("Mrs. Ivanova", "B1"), ("Ms. Pemberton", "C1")])
 
   // Ms. Pemberton's remark means 8:00 to 8:15, and she's the first to leave, at 8:09.

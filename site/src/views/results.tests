@@ -1,11 +1,11 @@
-import test_tabs { BrowserTab, becomes_true, css, role, wait }
-import ../helpers { minutes_of, park_arrivals, start_dinner }
+import test_tabs { BrowserTab, becomes_true, css, wait }
+import ../helpers { car_of, minutes_of, park_arrivals, place_of, start_night, time_on }
 
 with test_tabs
 
 // Parks the first three cars where nothing can block them, and leaves the rest in the line.
 fn finish_lazily() -> BrowserTab {
-  tab = start_dinner()
+  tab = start_night(:dinner, 1)
   park_arrivals(tab, [("Prof. Okafor", "A1"), ("Mrs. Ivanova", "B1"), ("Ms. Pemberton", "C1")])
   tab.click("Hurry")
   wait(60s)
@@ -88,15 +88,14 @@ test "the replay runs by itself, can be wound to any time, and starts over from 
   set_time_limit(120s)
   tab = finish_lazily()
   wait(10s)
-  expect tab.texts(role(:timer)).join("").starts_with("7:3")
+  expect time_on(tab).starts_with("7:3")
 
   // At 6:45 the first three cars are parked and three more are in line. That's nine drives.
   tab.type("Time in the replay", "405")
   wait(2s)
-  expect tab.texts(role(:timer)) == ["6:45"]
+  expect time_on(tab) == "6:45"
   expect tab.count(css(".car")) == 6 and tab.count(css(".trail")) == 9
-  expect tab.attribute(css(".car[data-ticket='2']"), "transform")
-    == "translate(2210 1950) rotate(0.0)"
+  expect place_of(tab, car_of(2)) == "translate(2210 1950) rotate(0.0)"
   tab.type("Time in the replay", "540")
   expect tab.texts(css(".tips")) == ["$24"] and tab.count(css(".trail.homeward")) == 3
 
@@ -110,7 +109,7 @@ test "the replay runs by itself, can be wound to any time, and starts over from 
   wait(30s)
   expect tab.count(css(".car")) == 0 and tab.texts(css(".till dd")) == ["$57", "${307 + 129}"]
   tab.click("Play the replay")
-  expect tab.texts(role(:timer)) == ["6:15"]
+  expect time_on(tab) == "6:15"
 }
 
 test "P stops the replay, goes on from there, and starts it over from its end" {
@@ -119,19 +118,19 @@ test "P stops the replay, goes on from there, and starts it over from its end" {
   wait(10s)
   tab.press("p")
   expect tab.is_visible("Play the replay")
-  stopped_at = minutes_of(tab.texts(role(:timer))[0])
+  stopped_at = minutes_of(time_on(tab))
   wait(5s)
-  expect minutes_of(tab.texts(role(:timer))[0]) == stopped_at
+  expect minutes_of(time_on(tab)) == stopped_at
 
   // The replay runs at eight minutes a second.
   tab.press("p")
   expect tab.is_visible("Pause the replay")
   wait(1s)
-  expect minutes_of(tab.texts(role(:timer))[0]) == stopped_at + 8
+  expect minutes_of(time_on(tab)) == stopped_at + 8
 
   expect becomes_true(1m, () => tab.is_visible("Play the replay"))
   tab.press("p")
-  expect tab.texts(role(:timer)) == ["6:15"] and tab.is_visible("Pause the replay")
+  expect time_on(tab) == "6:15" and tab.is_visible("Pause the replay")
 }
 
 fn wind_to(tab: BrowserTab, position: Str, is_playing: Bool) {

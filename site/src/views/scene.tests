@@ -1,18 +1,8 @@
 import test_tabs { BrowserTab, css, role, wait }
-import ../helpers { open_phone }
+import ../helpers { start_night }
 import ../rules/guests { Occasion }
 
 with test_tabs
-
-// The night is chosen from the menu, whose button a tap scrolls to.
-fn start_on_a_phone(size: (Int, Int), title: Str) -> BrowserTab {
-  tab = open_phone(size.0, size.1)
-  tab.visit("/?guests=15")
-  tab.set_frame_rate(4)
-  tab.tap(title)
-  wait(1s)
-  tab
-}
 
 fn expect_all_in_view(tab: BrowserTab, size: (Int, Int)) {
   expect not tab.overflows_horizontally(css("html"))
@@ -28,7 +18,8 @@ fn expect_all_in_view(tab: BrowserTab, size: (Int, Int)) {
 
 test "a phone that's held sideways shows the clock, the lot and the ticket at once" {
   size = each((844, 390), (667, 375))
-  tab = start_on_a_phone(size, "The Mayor's Gala")
+  tab = start_night(:gala, 15, phone: size)
+  wait(1s)
   expect_all_in_view(tab, size)
   tab.tap("Park in H4")
   expect tab.count(css(".reserved")) == 1 and tab.has_text(css(".valets"), "is getting")
@@ -41,13 +32,15 @@ const sideways_sizes = [(844, 390), (667, 375), (956, 440), (568, 320), (844, 34
 test "so does any sideways phone, from the start of any night" {
   set_time_limit(120s)
   size = sideways_sizes[each(0..6)]
-  tab = start_on_a_phone(size, Occasion.all[each(0..3)].title)
+  tab = start_night(Occasion.all[each(0..3)], 15, phone: size)
+  wait(1s)
   expect_all_in_view(tab, size)
 }
 
 test "and it goes on doing so, whatever is on the ticket" {
   set_time_limit(240s)
-  tab = start_on_a_phone(sideways_sizes[0], "The Mayor's Gala")
+  tab = start_night(:gala, 15, phone: sideways_sizes[0])
+  wait(1s)
   tab.press("h")
   var refusals = 0
   for _ in 0..31 {
@@ -76,7 +69,8 @@ test "and it goes on doing so, whatever is on the ticket" {
 
 test "an upright phone has the ticket below the lot, and a desktop has it beside, however low" {
   size = each((390, 800), (768, 1024), (1280, 800), (1280, 400))
-  tab = start_on_a_phone(size, "The Mayor's Gala")
+  tab = start_night(:gala, 15, phone: size)
+  wait(1s)
   (picture, ticket) = (tab.bounding_box(css(".scene")), tab.bounding_box(css(".ticket")))
   expect picture.width >= min(F64(size.0) - 40.0, 640.0)
   expect if size.0 < size.1 {

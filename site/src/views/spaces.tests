@@ -1,6 +1,6 @@
 import random
 import test_tabs { BrowserTab, css, wait }
-import ../helpers { dinner_at, idle_until, leave_to_valets_until, on_a_phone_at }
+import ../helpers { idle_until, leave_to_valets_until, night_at, upright }
 
 with test_tabs
 
@@ -21,7 +21,7 @@ fn expect_just_his_car_asked_for(tab: BrowserTab) {
 
 test "a double click on the pick-up asks for the car in hand, and not for its blocker" {
   set_time_limit(120s)
-  tab = dinner_at(100, "8:50")
+  tab = night_at(:dinner, 100, "8:50")
   pick_adeyemis_car(tab)
   tab.double_click(pick_up)
   expect_just_his_car_asked_for(tab)
@@ -29,7 +29,7 @@ test "a double click on the pick-up asks for the car in hand, and not for its bl
 
 test "so do two quick taps on a phone" {
   set_time_limit(120s)
-  tab = on_a_phone_at(:dinner, 100, "8:50")
+  tab = night_at(:dinner, 100, "8:50", phone: upright)
   pick_adeyemis_car(tab)
   tab.tap(pick_up)
   wait(200ms)
@@ -39,7 +39,7 @@ test "so do two quick taps on a phone" {
 
 test "a click a second later is a new order, and so is a second press of a key" {
   set_time_limit(120s)
-  tab = dinner_at(100, "8:50")
+  tab = night_at(:dinner, 100, "8:50")
   pick_adeyemis_car(tab)
   match each("click", "b", "enter") {
     "click" => {
@@ -56,7 +56,7 @@ test "a click a second later is a new order, and so is a second press of a key" 
 
 test "the half second is counted from the first click, whether or not the clock is paused" {
   set_time_limit(120s)
-  tab = dinner_at(100, "8:50")
+  tab = night_at(:dinner, 100, "8:50")
   pick_adeyemis_car(tab)
   if each(true, false) { tab.press("p") }
   tab.click(pick_up)
@@ -70,7 +70,7 @@ test "the half second is counted from the first click, whether or not the clock 
 
 test "a double tap gives one order, even if the finger slips over the edge of the space" {
   set_time_limit(120s)
-  tab = on_a_phone_at(:dinner, 100, "8:50")
+  tab = night_at(:dinner, 100, "8:50", phone: upright)
   pick_adeyemis_car(tab)
 
   // These are six pixels apart, on the pick-up and then on fire lane 3.
@@ -85,7 +85,7 @@ test "a double tap gives one order, even if the finger slips over the edge of th
 
 test "a double click on a space gives one order, even if the car is left at the curb instead" {
   set_time_limit(120s)
-  tab = dinner_at(7, "8:16")
+  tab = night_at(:dinner, 7, "8:16")
   tab.click(css(".caller"))
   tab.press("b")
   leave_to_valets_until(tab, "8:27")
@@ -99,7 +99,7 @@ test "a double click on a space gives one order, even if the car is left at the 
 
 test "quick clicks or taps on two spaces are two orders" {
   set_time_limit(120s)
-  tab = on_a_phone_at(:dinner, 1, "6:15")
+  tab = night_at(:dinner, 1, "6:15", phone: upright)
   tab.tap("Park in A1")
   idle_until(tab, "6:37")
   is_by_finger = each(true, false)
@@ -112,7 +112,7 @@ test "quick clicks or taps on two spaces are two orders" {
 
 test "a double tap on one of the ticket's buttons gives one order, even if the finger slips" {
   set_time_limit(120s)
-  tab = on_a_phone_at(:dinner, 1, "6:15")
+  tab = night_at(:dinner, 1, "6:15", phone: upright)
   tab.tap("Park in A1")
   idle_until(tab, "6:37")
   button = each("Valet's choice", "Bring it up")
@@ -135,7 +135,7 @@ fn controls(tab: BrowserTab, words: Str) -> List<Text> {
 }
 
 fn paused_dinner() -> BrowserTab {
-  tab = dinner_at(1, "7:15")
+  tab = night_at(:dinner, 1, "7:15")
   tab.press("p")
   tab
 }

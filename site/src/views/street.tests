@@ -1,5 +1,5 @@
-import test_tabs { BrowserTab, becomes_true, css, open_tab, role, wait }
-import ../helpers { minutes_of }
+import test_tabs { css, wait }
+import ../helpers { hurry_until, start_night, upright }
 import ../rules/guests { Occasion }
 import ../rules/lot
 
@@ -7,33 +7,14 @@ with test_tabs
 
 const sign = css(".street-sign")
 
-fn hurry_through(occasion: Occasion, width: Int) -> BrowserTab {
-  tab = open_tab("/?guests=7")
-  tab.resize(width, 800)
-  tab.set_frame_rate(8)
-  tab.click(occasion.title)
-  tab.click("Hurry")
-  tab
-}
-
-// A frame is at most 40 seconds of the evening, so a frame for each minute left never overshoots.
-fn wait_until(tab: BrowserTab, hour: Int, minutes: Int) {
-  loop {
-    left = hour * 60 + minutes - minutes_of(tab.texts(role(:timer)).join(""))
-    expect left >= 0
-    if left == 0 { return }
-    wait(125ms * left)
-  }
-}
-
 test "on a phone, a sign counts the cars in the street, and shows when some are wanted or in the way" {
   set_time_limit(120s)
-  tab = hurry_through(:gala, 390)
-  wait_until(tab, 5, 20)
+  tab = start_night(:gala, 7, phone: upright)
+  hurry_until(tab, "5:20")
   expect not tab.is_visible(sign)
-  wait_until(tab, 6, 10)
+  hurry_until(tab, "6:10")
   expect tab.texts(css(".street-sign b")) == ["9"] and tab.count(css(".street-sign li")) == 0
-  wait_until(tab, 9, 11)
+  hurry_until(tab, "9:11")
   expect tab.texts(css(".street-sign b")) == ["30"]
   expect tab.texts(css(".street-sign li")) == ["WANTED", "✕"]
 
@@ -49,17 +30,18 @@ test "on a phone, a sign counts the cars in the street, and shows when some are 
 
 test "the sign has no cross while only cars in the drive are in the way" {
   set_time_limit(120s)
-  tab = hurry_through(:dinner, 390)
+  tab = start_night(:dinner, 7, phone: upright)
 
   // Uncle Mort comes out at 8:11, and his car is the first in the street.
-  wait_until(tab, 8, 15)
+  hurry_until(tab, "8:15")
   expect tab.count(css(".tag .cross")) == 3 and tab.texts(css(".street-sign li")) == ["WANTED"]
 }
 
 test "the sign is at the picture's street edge, and clear of all the ground that a car can be on" {
   set_time_limit(120s)
   occasion = Occasion.all[each(0..3)]
-  tab = hurry_through(occasion, 390)
+  tab = start_night(occasion, 7, phone: upright)
+  tab.click("Hurry")
   while tab.count(css(".street-sign li")) < 2 { wait(5s) }
   for width in [280, 320, 390, 600] {
     tab.resize(width, 800)

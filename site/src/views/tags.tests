@@ -1,15 +1,12 @@
 import test_tabs { BrowserTab, css, wait }
-import ../helpers { leave_to_valets_until, let_valets_choose, minutes_of, night_at, time_on }
+import ../helpers {
+  car_of, labels_of, leave_to_valets_until, let_valets_choose, minutes_of, night_at, place_of,
+  tag_of, time_on,
+}
 import ../rules/guests { Occasion, guest_list }
 import ../rules/lot { Space }
 
 with test_tabs
-
-// What is written on the car itself, and what is faded in the space that it's bound for.
-fn labels_of(tab: BrowserTab, ticket: Int) -> (List<Text>, List<Text>) {
-  tag = ".tag[data-ticket='{ticket}']"
-  (tab.texts(css("{tag} > g > text")), tab.texts(css("{tag} > [opacity] text")))
-}
 
 // How the transform of anything that's drawn in this space begins.
 fn spot_of(space: Space) -> Text {
@@ -33,10 +30,9 @@ fn labels_in(
   bound_for: Str? = none,
 ) -> (List<Text>, List<Text>) {
   ticket = gala_ticket(name)
-  expect tab.count(css(".car[data-ticket='{ticket}'][transform^='{gala_spot(space)}']")) == 1
+  expect tab.count(css("{car_of(ticket)}[transform^='{gala_spot(space)}']")) == 1
   if bound_for is some(goal) {
-    expect tab.count(css(".tag[data-ticket='{ticket}'] .reserved[transform^='{gala_spot(goal)}']"))
-      == 1
+    expect tab.count(css("{tag_of(ticket)} .reserved[transform^='{gala_spot(goal)}']")) == 1
   }
 
   labels_of(tab, ticket)
@@ -57,10 +53,7 @@ test "a car that's waiting to be moved keeps its time, and the car in its next s
   expect labels_in(tab, "Dr. Zielinski", "C2") == ([], [])
 }
 
-fn spot_at(tab: BrowserTab, target: Str) -> Text {
-  transform = tab.attribute(css(target), "transform") else panic("it isn't placed")
-  "{transform.cut(')').0})"
-}
+fn spot_in(spots: [Text], place: Str) -> Text? { spots.first_where(it => place.starts_with(it)) }
 
 // A moving car has its headlights on.
 fn is_moving(tab: BrowserTab, car: Str) -> Bool { tab.count(css("{car} .beam")) > 0 }
@@ -71,14 +64,17 @@ fn expect_own_labels(tab: BrowserTab, occasion: Occasion) -> Int {
   spots = occasion.layout.spaces().map(spot_of)
   var shared = 0
   for ticket in 1..=occasion.early + occasion.late {
-    (car, ring) = (".car[data-ticket='{ticket}']", ".tag[data-ticket='{ticket}'] .reserved")
+    (car, ring) = (car_of(ticket), "{tag_of(ticket)} .reserved")
     if tab.count(css(ring)) == 0 { continue }
     (own, faded) = labels_of(tab, ticket)
-    if tab.count(css(car)) == 1 and spots.has(spot_at(tab, car)) and not is_moving(tab, car) {
+    if tab.count(css(car)) == 1
+        and spot_in(spots, place_of(tab, car)) is not none
+        and not is_moving(tab, car) {
       expect own.size == 1 and (faded.is_empty() or faded == own)
     }
 
-    other = ".car[transform^='{spot_at(tab, ring)}']:not([data-ticket='{ticket}'])"
+    goal = spot_in(spots, place_of(tab, ring)) else panic("the car is bound for no space")
+    other = ".car[transform^='{goal}']:not([data-ticket='{ticket}'])"
     if tab.count(css(other)) == 1 and not is_moving(tab, other) {
       expect faded.is_empty()
       shared += 1

@@ -127,6 +127,15 @@ pub fn hurry_until(tab: BrowserTab, time: Str) {
   run_until(tab, time, left => wait(125ms * left))
 }
 
+// Leaves the rest of the night to the valets, until the receipt comes.
+pub fn finish_night(tab: BrowserTab) {
+  set_hurry(tab, true)
+  while not tab.is_visible("Take-home") {
+    let_valets_choose(tab)
+    wait(250ms)
+  }
+}
+
 pub fn time_on(tab: BrowserTab) -> Text { tab.texts(role(:timer)).join("") }
 
 // The minutes since noon, for a time as the page prints it.

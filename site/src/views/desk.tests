@@ -273,24 +273,47 @@ test "a guest who can't stay for a coffee says so, and nothing else changes" {
   expect tab.count(css(".calls li")) == 0 and tab.has_text(css(".curb"), "Mrs. Farouk")
 }
 
-test "a car that was left at the curb is an ordinary one there again, once its guest has a coffee" {
-  set_time_limit(120s)
+const mort = css(".caller", showing: "Uncle Mort")
+
+// His car is at the curb, and as the clock turns to 10:21 it's too late to park it again. The clock
+// is paused there.
+fn left_for_uncle_mort() -> BrowserTab {
   tab = night_at(:dinner, 5, "10:07")
-  mort = css(".caller", showing: "Uncle Mort")
   tab.click(mort)
   tab.press("b")
   leave_to_valets_until(tab, "10:20")
   tab.click(mort)
   idle_until(tab, "10:21")
+  tab.press("p")
   tab.click("Valet's choice")
+  tab
+}
+
+test "a car that was left at the curb is an ordinary one there again, once its guest has a coffee" {
+  set_time_limit(120s)
+  tab = left_for_uncle_mort()
   expect tab.texts(mort) == ["Uncle Mort Left at the curb 10:21"]
   expect tab.count(css(".left-for-guest")) == 1
 
   tab.click("Coffee for Uncle Mort")
   expect tab.texts(mort) == ["Uncle Mort At the curb 10:31"]
   expect tab.count(css(".left-for-guest")) == 0
+  tab.press("p")
   leave_to_valets_until(tab, "10:31")
   expect place_of(tab, car_of(15)) == at_the_curb
+}
+
+test "a guest turns a coffee down for a car that's coming up behind his, and his is still left" {
+  set_time_limit(120s)
+  tab = left_for_uncle_mort()
+  tab.click("Move the plum hatchback from B1")
+  expect tab.texts(css(".ticket h2")) == ["Aunt Bea"]
+  tab.press("b")
+  tab.click("Coffee for Uncle Mort")
+  expect tab.texts(css(".calls li", showing: "Uncle Mort")) == [
+    "Uncle Mort Left at the curb 10:21 Coffee “No coffee, thank you. There's a car coming up behind mine.”",
+  ]
+  expect tab.texts(css(".fines")) == ["$0"]
 }
 
 test "on a phone, a call can be read, and a tap or Tab and Enter offers its coffee" {

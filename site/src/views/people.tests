@@ -1,5 +1,5 @@
 import test_tabs { BrowserTab, becomes_true, css, role, wait }
-import ../helpers { park_arrivals, start_night, time_on }
+import ../helpers { leave_to_valets_until, night_at, park_arrivals, start_night, time_on }
 import ./hall { seat_of }
 
 with test_tabs
@@ -26,4 +26,16 @@ test "a guest is drawn in her seat until the minute that she leaves, and outside
 
   // All 14 who have come are drawn, though the last four's cars are still out of sight.
   expect is_seated(tab, 0) and is_seated(tab, 1) and tab.count(css(".guest")) == 14
+}
+
+test "a guest who has waited too long gives no tip, and the lot says so" {
+  set_time_limit(120s)
+
+  // Capt. Vance came out at 8:37, and his car comes at 9:19.
+  tab = night_at(:gala, 15, "9:19")
+  expect tab.has_text(css(".curb"), "Capt. Vance") and tab.texts(css(".tips")) == ["$15"]
+  leave_to_valets_until(tab, "9:20")
+  expect not tab.has_text(css(".desk"), "Capt. Vance") and tab.texts(css(".tips")) == ["$15"]
+  expect tab.texts(css(".thanks")) == ["No tip!"]
+  expect tab.texts(css(".valets li"))[0] == "Mo is driving to the curb, busy until 9:45"
 }

@@ -1,5 +1,7 @@
 import test_tabs { BrowserTab, becomes_true, css, wait }
-import ../helpers { car_of, minutes_of, park_arrivals, place_of, start_night, time_on }
+import ../helpers {
+  car_of, finish_night, minutes_of, park_arrivals, place_of, start_night, time_on,
+}
 
 with test_tabs
 
@@ -82,6 +84,25 @@ test "the receipt adds up the stubs, and the fines can swallow all the tips" {
   expect tab.texts(css(".ticket h2")) == ["Prof. Okafor"]
     and tab.texts(css(".till dd")) == ["$0", "$0"]
   expect tab.attribute("Hurry", "aria-pressed") == "false"
+}
+
+test "a finished night has its stars and verdict, stubs that sort, and a best on the menu" {
+  set_time_limit(240s)
+  tab = start_night(:dinner, 100)
+  finish_night(tab)
+  expect tab.attribute(css(".receipt .stars"), "aria-label") == "1 of 3 stars"
+  expect tab.texts(css(".verdict, .total dd, .next-star"))
+    == ["Everyone got home. Eventually.", "$138", "The next star is at $147."]
+
+  for (name, waited) in [("Prof. Okafor", "4 min"), ("Mrs. Ivanova", "10 min")] {
+    tab.click("Waited")
+    expect (stub(tab, 1)[1], stub(tab, 1)[7]) == (name, waited)
+  }
+
+  tab.click("Work another night")
+  expect tab.has_text(css("[aria-label='The Retirement Dinner'] .best"), "Best $138")
+  expect tab.count(css(".best")) == 1
+  expect tab.attribute(css(".best .stars"), "aria-label") == "1 of 3 stars"
 }
 
 test "the replay runs by itself, can be wound to any time, and starts over from its end" {

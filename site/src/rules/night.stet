@@ -103,39 +103,38 @@ fn is_in_order_of_arrival(guests: [Guest]) -> Bool {
   }
 }
 
-// What neither time nor an order for a car can change: the lot, the guests and when they leave,
-// which car a ticket is for, and when a car was handed over. And only the car that was `moved`
-// changes spaces, apart from the one that was asked for, which may go to the curb. No other comes
-// to be asked for.
-spec fn carries_on_moving(before: Night, after: Night, moved: Int?) -> Bool {
-  after.guests == before.guests and keeps_record(before, after, moved, none)
-}
+// Why the night has changed. What the clock and the valets do by themselves is `routine`.
+type Step = routine | order(car: Int) | coffee(guest: Int)
 
-// All of that but the guests. A car that was brought up may be `kept` at the curb for a coffee.
-spec fn keeps_record(before: Night, after: Night, moved: Int?, kept: Int?) -> Bool {
+// What no step can change: the lot, which car a ticket is for, and when a car was handed over.
+spec fn carries_on(before: Night, after: Night, step: Step) -> Bool {
   after.layout == before.layout
     and identical(after.map, before.map)
     and (every ticket: Ticket {
       before.tickets.car_for(ticket) is none
         or after.tickets.car_for(ticket) == before.tickets.car_for(ticket)
     })
+    // Only a coffee changes a guest, and only the one who takes it.
+    and after.guests.size == before.guests.size
+    and (every car, guest in before.guests { step == :coffee(car) or after.guests[car] == guest })
+    // A parked car changes spaces only by an order, or by going to the curb when it's asked for. A
+    // car that was brought up stays so through a coffee, but may be handed over later.
     and (every car, berth in before.berths {
-      (car == kept and before.is_brought_up(car) and after.is_brought_up(car)) or match berth {
-        :sent_home(_) => after.berths[car] == berth
-        :left_for_guest(time) => after.berths[car] == berth or after.berths[car] == :sent_home(time)
-        :in_space(_) => after.berths[car] == berth
-          or after.berths[car] is :sent_home(_)
-          or car == moved
-          or (car == before.asked_for() and after.space_of(car) == lot.curb_space)
-        :expected | :in_line(_) => true
-      }
+      (step == :coffee(car) and before.is_brought_up(car) and after.is_brought_up(car))
+        or match berth {
+          :sent_home(_) => after.berths[car] == berth
+          :left_for_guest(time) =>
+            after.berths[car] == berth or after.berths[car] == :sent_home(time)
+          :in_space(_) => after.berths[car] == berth
+            or after.berths[car] is :sent_home(_)
+            or step == :order(car)
+            or (car == before.asked_for() and after.space_of(car) == lot.curb_space)
+          :expected | :in_line(_) => true
+        }
     })
-    and (after.asked_for() is none
-      or after.asked_for() == before.asked_for()
-      or after.asked_for() == moved)
+    // No car comes to be asked for without an order.
+    and (after.asked_for() is not some(car) or before.asked_for() == car or step == :order(car))
 }
-
-spec fn carries_on(before: Night, after: Night) -> Bool { carries_on_moving(before, after, none) }
 
 // No car touches a wall of the lot, at any second.
 pub proof fn cars_miss_the_walls(night: Night, car: Int, time: Int) {
@@ -196,13 +195,13 @@ pub fn Night.next_event(self) -> Int? {
 
 // The night turns out the same whatever size its steps are.
 pub fn Night.advance_to(edit self, time: Int) {
-  claim carries_on(old self, self) and @now == max(old @now, time)
+  claim carries_on(old self, self, :routine) and @now == max(old @now, time)
   claim if (old self).has_every_jam_marked() { @has_every_jam_marked() }
   claim if (old self).has_request_marked() { @has_request_marked() }
 
   while @next_event() is some(next) and next <= time {
     // No event undoes what an earlier one settled.
-    invariant carries_on(old self, self) and old @now <= @now <= max(old @now, time)
+    invariant carries_on(old self, self, :routine) and old @now <= @now <= max(old @now, time)
 
     invariant if (old self).has_every_jam_marked() { @has_every_jam_marked() }
     invariant if (old self).has_request_marked() { @has_request_marked() }

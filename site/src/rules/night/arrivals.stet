@@ -3,7 +3,7 @@ part of night
 
 fn Night.admit_arrivals_by(edit self, time: Int) {
   proved require time >= @now
-  claim carries_on(old self, self) and @now == time
+  claim carries_on(old self, self, :routine) and @now == time
 
   @now = time
   for car in 0..@guests.size {
@@ -29,7 +29,7 @@ pub fn Night.line(self) -> List<Int> {
 }
 
 fn Night.roll_line(edit self) {
-  claim carries_on(old self, self) and @now == old @now
+  claim carries_on(old self, self, :routine) and @now == old @now
   claim identical(self, Night { ..old self, traffic: @traffic, berths: @berths })
   claim every car in 0..@guests.size { @is_brought_up(car) == (old self).is_brought_up(car) }
 

@@ -32,7 +32,7 @@ pub fn Night.offer_coffee(edit self, guest: Int) -> CoffeeReply {
 
   // Nobody else's evening changes.
   claim every other, theirs in old @guests { other == guest or @guests[other] == theirs }
-  claim keeps_record(old self, self, none, guest) and @now == old @now
+  claim carries_on(old self, self, :coffee(guest)) and @now == old @now
 
   if call_from(self, guest, @now) is none or @guests[guest].coffee_at is not none {
     return :not_on_offer

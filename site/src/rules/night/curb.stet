@@ -17,7 +17,7 @@ spec fn Night.are_waiting_cars_handed_over(self) -> Bool {
 // Gives each guest who is out the car that was brought up for them.
 fn Night.hand_over_at_curb(edit self) {
   claim @are_waiting_cars_handed_over()
-  claim carries_on(old self, self) and @now == old @now
+  claim carries_on(old self, self, :routine) and @now == old @now
 
   if @car_in(lot.curb_space) is some(car) and @guests[car].has_left(@now) { @leave_for_guest(car) }
   for car in 0..@guests.size {

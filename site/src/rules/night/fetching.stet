@@ -11,7 +11,7 @@ spec fn Night.is_wanted(self, car: Int) -> Bool {
 // Guests outside come first.
 fn Night.fetch_cars(edit self) {
   claim @has_every_jam_marked() and @has_request_marked()
-  claim carries_on(old self, self) and @now == old @now
+  claim carries_on(old self, self, :routine) and @now == old @now
 
   @hand_over_at_curb()
   @fetch_wanted_cars()
@@ -38,10 +38,10 @@ fn Night.wanted_cars(self) -> List<Int> {
 fn Night.fetch_wanted_cars(edit self) {
   proved require @are_waiting_cars_handed_over()
   claim @has_every_jam_marked()
-  claim carries_on(old self, self) and @now == old @now
+  claim carries_on(old self, self, :routine) and @now == old @now
 
   loop {
-    invariant carries_on(old self, self) and @now == old @now
+    invariant carries_on(old self, self, :routine) and @now == old @now
     invariant @are_waiting_cars_handed_over()
 
     var known = Map<Int, Route>()
@@ -70,7 +70,9 @@ fn Night.fetch_wanted_cars(edit self) {
 // The whole way home is one leg, so a car never holds up the curb for longer than was planned.
 fn Night.send_home(edit self, car: Int, moves: [Move]) {
   proved require @is_wanted(car) and @are_waiting_cars_handed_over()
-  claim carries_on(old self, self) and @now == old @now and @are_waiting_cars_handed_over()
+  claim carries_on(old self, self, :routine)
+    and @now == old @now
+    and @are_waiting_cars_handed_over()
 
   var poses = drive(moves)
   seconds_driven = poses.size - 1

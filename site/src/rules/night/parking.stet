@@ -74,7 +74,7 @@ pub fn Night.park(edit self, car: Int, space: Int) -> Bool {
     identical(self, old self)
   }
 
-  claim carries_on_moving(old self, self, car) and @now == old @now
+  claim carries_on(old self, self, :order(car)) and @now == old @now
   claim if result { @has_every_jam_marked() and @has_request_marked() }
 
   option = @options(car).first_where(option => option.space == space) else return false
@@ -96,7 +96,7 @@ fn Night.move(edit self, car: Int, space: Int, moves: [Move]) {
   // Guests outside come first, and only the car that was asked for goes up to wait at the curb.
   proved require space != lot.curb_space
     or (@asked_for() == car and every other in 0..@guests.size { not @is_wanted(other) })
-  claim carries_on_moving(old self, self, car) and @now == old @now
+  claim carries_on(old self, self, :order(car)) and @now == old @now
   claim @space_of(car) == space and @asked_for() != car and identical(@jams, old @jams)
 
   poses = drive(moves)

@@ -22,7 +22,7 @@ pub fn Night.ask_for(edit self, car: Int) -> Bool {
     identical(self, old self)
   }
 
-  claim carries_on_moving(old self, self, car) and @now == old @now
+  claim carries_on(old self, self, :order(car)) and @now == old @now
 
   if not @can_ask_for(car) { return false }
   @request = Jam { car, blockers: [] }
@@ -42,7 +42,7 @@ pub fn Night.cancel_request(edit self) {
 fn Night.fetch_asked_car(edit self) {
   proved require @has_every_jam_marked()
   claim @has_every_jam_marked() and @has_request_marked()
-  claim carries_on(old self, self) and @now == old @now
+  claim carries_on(old self, self, :routine) and @now == old @now
 
   car = @asked_for() else return
   if not @can_ask_for(car) { return @cancel_request() }

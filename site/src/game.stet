@@ -51,7 +51,7 @@ fn option_for(space: Int?) -> Option? { (try @hand).option_for(try space) }
 
 live next_event = @night.next_event()
 live last_move = @night.last_move()
-pub live standing_calls = calls_at(@night, @second)
+pub live standing_calls = calls_at(@night.guests, @night.tickets, @second)
 
 pub live holdups = @night.holdups()
 pub live has_blocked_car = @holdups.any(jam => not jam.blockers.is_empty())

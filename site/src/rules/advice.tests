@@ -421,7 +421,8 @@ fn is_curb_needed(night: Night, car: Int, from: Int, to: Int) -> Bool {
 fn expect_fair_reply(before: Night, car: Int, reply: CoffeeReply, after: Night) {
   guest = before.guests[car]
   later = guest.leaves_at + 600
-  is_offered = call_from(before, car, before.now) is not none and guest.coffee_at is none
+  is_offered = call_from(before.guests, before.tickets, car, before.now) is not none
+    and guest.coffee_at is none
   expect (reply == :not_on_offer) == not is_offered
   expect (reply == :cannot_stay) == (is_offered and not guest.remark.span.has(later))
   if reply == :curb_is_needed {

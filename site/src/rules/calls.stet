@@ -1,7 +1,8 @@
 // Guests who ring down to say when they're coming out. A call changes nothing in the night, so
-// calls are worked out from its record, for any moment of it.
+// calls are worked out from its guests and their tickets, for any moment of it.
 import ./evening { minute }
-import ./night { Night }
+import ./guests { Guest }
+import ./tickets { TicketBook }
 
 // How long before coming out a guest rings, unless a coffee makes it longer.
 pub const notice = 15 * minute
@@ -11,22 +12,22 @@ const tickets_per_caller = 3
 // `named` is the first second of the minute that the guest named.
 pub data Call { car: Int, named: Int }
 
-pub fn will_ring(night: Night, guest: Int) -> Bool {
-  night.tickets.ticket_for(guest) is some(ticket) and ticket % tickets_per_caller == 0
+pub fn will_ring(tickets: TicketBook, guest: Int) -> Bool {
+  tickets.ticket_for(guest) is some(ticket) and ticket % tickets_per_caller == 0
 }
 
 // Each guest will have one ticket, so this is known before anyone has come.
-pub fn caller_count(night: Night) -> Int { night.guests.size / tickets_per_caller }
+pub fn caller_count(guests: [Guest]) -> Int { guests.size / tickets_per_caller }
 
-pub fn rings_at(night: Night, guest: Int) -> Int? {
-  if will_ring(night, guest) { night.guests[guest].would_leave_at - notice } else { none }
+pub fn rings_at(guests: [Guest], tickets: TicketBook, guest: Int) -> Int? {
+  if will_ring(tickets, guest) { guests[guest].would_leave_at - notice } else { none }
 }
 
 // A call stands from the second of ringing until the guest comes out.
-pub fn call_from(night: Night, guest: Int, time: Int) -> Call? {
-  spec caller = night.guests[guest]
+pub fn call_from(guests: [Guest], tickets: TicketBook, guest: Int, time: Int) -> Call? {
+  spec caller = guests[guest]
   claim (result is not none)
-    == (night.tickets.ticket_for(guest) is some(ticket)
+    == (tickets.ticket_for(guest) is some(ticket)
       and ticket % 3 == 0
       and caller.would_leave_at - 15 * 60 <= time < caller.leaves_at)
 
@@ -39,22 +40,22 @@ pub fn call_from(night: Night, guest: Int, time: Int) -> Call? {
       and call.named + added <= caller.leaves_at < call.named + added + 60
   }
 
-  due = night.guests[guest].due_as_of(time)
-  if time < (try rings_at(night, guest)) or time >= due { return none }
+  due = guests[guest].due_as_of(time)
+  if time < (try rings_at(guests, tickets, guest)) or time >= due { return none }
   Call { car: guest, named: due - due.floor_mod(minute) }
 }
 
 // The calls that stand at this time, soonest first.
-pub fn calls_at(night: Night, time: Int) -> List<Call> {
-  claim every call in result { call_from(night, call.car, time) == call }
-  claim every guest in 0..night.guests.size {
-    if call_from(night, guest, time) is some(call) { result.has(call) }
+pub fn calls_at(guests: [Guest], tickets: TicketBook, time: Int) -> List<Call> {
+  claim every call in result { call_from(guests, tickets, call.car, time) == call }
+  claim every guest in 0..guests.size {
+    if call_from(guests, tickets, guest, time) is some(call) { result.has(call) }
   }
 
   claim every i in 1..result.size { result[i - 1].named <= result[i].named }
 
   List
-    .filled_by(night.guests.size, guest => guest)
-    .filter_map(guest => call_from(night, guest, time))
+    .filled_by(guests.size, guest => guest)
+    .filter_map(guest => call_from(guests, tickets, guest, time))
     .sorted_by(call => call.named)
 }

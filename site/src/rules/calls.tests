@@ -8,19 +8,22 @@ import ./strolls { hall_door, whereabouts }
 
 test "Mrs. Farouk rings at 8:14 for 8:29, and Uncle Mort never rings" {
   night = left_to_the_valets(:dinner, 7, at(8, 14))
-  expect calls_at(night, at(8, 14) - 1) == []
-  expect calls_at(night, at(8, 14)) == [Call { car: farouk, named: at(8, 29) }]
+  expect calls_at(night.guests, night.tickets, at(8, 14) - 1) == []
+  expect calls_at(night.guests, night.tickets, at(8, 14))
+    == [Call { car: farouk, named: at(8, 29) }]
   expect night.guests[farouk].name == "Mrs. Farouk" and night.tickets.ticket_for(farouk) == 12
-  expect calls_at(night, at(8, 29) - 1).size == 1 and calls_at(night, at(8, 29)) == []
-  expect night.guests[mort].name == "Uncle Mort" and rings_at(night, mort) is none
+  expect calls_at(night.guests, night.tickets, at(8, 29) - 1).size == 1
+    and calls_at(night.guests, night.tickets, at(8, 29)) == []
+  expect night.guests[mort].name == "Uncle Mort"
+    and rings_at(night.guests, night.tickets, mort) is none
 }
 
 test "calls are listed soonest first, and name the minute that the guest's second is in" {
   leavings = [at(9, 10) + 59, at(9, 2) + 1, at(9, 10)]
   var night = night_of(List.filled_by(9, car => (at(6, car), leavings[car / 3])))
   night.advance_to(at(8, 0))
-  expect calls_at(night, at(8, 55) + 58).map(call => call.car) == [5, 8]
-  expect calls_at(night, at(8, 55) + 59).map(call => (call.car, call.named))
+  expect calls_at(night.guests, night.tickets, at(8, 55) + 58).map(call => call.car) == [5, 8]
+  expect calls_at(night.guests, night.tickets, at(8, 55) + 59).map(call => (call.car, call.named))
     == [(5, at(9, 2)), (2, at(9, 10)), (8, at(9, 10))]
 }
 
@@ -30,7 +33,7 @@ test "every caller has a ticket in time to ring, and the callers are counted bef
 ) {
   night = new_night(occasion, seed)
   expect night.guests.all(guest => guest.arrives_at < guest.leaves_at - notice)
-  expect caller_count(night) == [5, 8, 11][Int(occasion)]
+  expect caller_count(night.guests) == [5, 8, 11][Int(occasion)]
 }
 
 test "a coffee keeps Mr. Fontaine in for ten more minutes, even in his last second, and only once" {
@@ -46,11 +49,12 @@ test "a coffee keeps Mr. Fontaine in for ten more minutes, even in his last seco
   expect whereabouts(night, fontaine, at(9, 14) + 8) == :waiting(hall_door)
 
   // It's all one call, and the record still has the minute that he named first.
-  expect rings_at(night, fontaine) == at(8, 49) + 8
+  expect rings_at(night.guests, night.tickets, fontaine) == at(8, 49) + 8
   for second in at(8, 40)..at(9, 20) {
     named = if second < time { at(9, 4) } else { at(9, 14) }
     is_listed = at(8, 49) + 8 <= second < at(9, 14) + 8
-    expect call_from(night, fontaine, second)?.named == if is_listed { named } else { none }
+    expect call_from(night.guests, night.tickets, fontaine, second)?.named
+      == if is_listed { named } else { none }
   }
 }
 

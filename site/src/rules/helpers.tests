@@ -123,7 +123,8 @@ pub fn serve_at_random(
   while night.next_event() is some(event) {
     night.advance_to(min(night.now + rng.between(20, 200), event))
     if rng.chance(0.7) { advice.leave_it_to_the_valets(edit night) }
-    if rng.chance(0.3) and rng.choice(calls_at(night, night.now)) is some(call) {
+    if rng.chance(0.3)
+        and rng.choice(calls_at(night.guests, night.tickets, night.now)) is some(call) {
       _ = night.ask_for(call.car)
     }
 

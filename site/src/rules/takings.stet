@@ -208,7 +208,9 @@ pub fn possible_tips(night: Night) -> Int {
 }
 
 // What the stars go by. A bonus from a guest who didn't ring can take a night past it.
-pub fn par(night: Night) -> Int { possible_tips(night) + ready_bonus * caller_count(night) }
+pub fn par(night: Night) -> Int {
+  possible_tips(night) + ready_bonus * caller_count(night.guests)
+}
 
 // The share of par that earns each star, in percent. A small lot forgives
 // careless parking, so it asks for more.

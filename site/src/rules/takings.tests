@@ -149,7 +149,7 @@ test "a dinner with nothing asked for takes home what it did, and its stars coun
 
 test "the gala's stars are at $170, $246 and $302" {
   night = new_night(:gala, 7)
-  expect (caller_count(night), possible_tips(night)) == (11, 322)
+  expect (caller_count(night.guests), possible_tips(night)) == (11, 322)
   expect [169, 170, 245, 246, 301, 302].map(total => stars(:gala, total, par(night)))
     == [0, 1, 1, 2, 2, 3]
 }
@@ -296,12 +296,14 @@ test "at the fifteenth gala, Capt. Vance's car stops at the curb at 9:19:32, and
 
 test "Mrs. Ivanova's coffee puts her call after Mr. Thackeray's, and her tip goes from $7 to $10" {
   var night = left_to_the_valets(:dinner, 100, at(7, 53))
-  [hers, his] = calls_at(night, night.now) else panic("there aren't two calls")
+  [hers, his] =
+    calls_at(night.guests, night.tickets, night.now) else panic("there aren't two calls")
   expect [hers, his].map(call => (night.guests[call.car].name, call.named))
     == [("Mrs. Ivanova", at(8, 0)), ("Mr. Thackeray", at(8, 7))]
   var without = copy night
   expect night.offer_coffee(hers.car) == :taken
-  expect calls_at(night, night.now) == [his, Call { car: hers.car, named: at(8, 10) }]
+  expect calls_at(night.guests, night.tickets, night.now)
+    == [his, Call { car: hers.car, named: at(8, 10) }]
 
   _ = finish(edit night)
   _ = finish(edit without)
@@ -326,7 +328,7 @@ test "Uncle Mort's car stands at the curb through his coffee, is fined for it, a
   var night = left_to_the_valets(:dinner, 5, at(10, 7))
   car = night.tickets.car_for(15) else panic("there's no such ticket")
   expect night.guests[car].name == "Uncle Mort"
-    and call_from(night, car, night.now)?.named == at(10, 21)
+    and call_from(night.guests, night.tickets, car, night.now)?.named == at(10, 21)
   expect night.ask_for(car) and night.traffic.free_from(car) - 1 == at(10, 13) + 40
   leave_to_the_valets_until(edit night, at(10, 15))
   expect night.offer_coffee(car) == :taken

@@ -83,7 +83,7 @@ fn stub_of(number: Int) -> Stub {
     name: guest.name,
     remark: guest.remark.words,
     meant: guest.remark.span.from,
-    rang: rings_at(game.night, number),
+    rang: rings_at(game.night.guests, game.night.tickets, number),
     coffee: guest.coffee_at,
     left: guest.leaves_at,
     waited: wait_of(game.night, number, end),

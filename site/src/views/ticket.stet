@@ -24,7 +24,7 @@ pub view Ticket(hand: Hand) {
         <span class="serial">"No. {@number.zero_pad(3)}"</span>
         if named_time(hand.car) is some(named) {
           <span class="stamp">"Rang for {clock(named)}"</span>
-        } else if will_ring(game.night, hand.car) {
+        } else if will_ring(game.night.tickets, hand.car) {
           <span class="stamp">"Will ring down"</span>
         }
         <h2>{@guest.name}</h2>

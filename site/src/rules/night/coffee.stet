@@ -34,7 +34,7 @@ pub fn Night.offer_coffee(edit self, guest: Int) -> CoffeeReply {
   claim every other, theirs in old @guests { other == guest or @guests[other] == theirs }
   claim carries_on(old self, self, :coffee(guest)) and @now == old @now
 
-  if call_from(self, guest, @now) is none or @guests[guest].coffee_at is not none {
+  if call_from(@guests, @tickets, guest, @now) is none or @guests[guest].coffee_at is not none {
     return :not_on_offer
   }
 

@@ -44,16 +44,14 @@ fn Night.is_too_late_to_move(self, car: Int, space: Int, moves: [Move]) -> Bool 
   @guests[car].leaves_at < moves_off
 }
 
-// Books the drive home for a car that's at the curb or bound there, which takes no valet. It's
-// handed over in the first second that it and its guest are both there.
+// Books the drive home for a car that's at the curb or bound there, which takes no valet.
 fn Night.leave_for_guest(edit self, car: Int) {
   proved require @space_of(car) == lot.curb_space
   claim identical(self, Night { ..old self, traffic: @traffic, berths: @berths })
   claim @berths[car] is :left_for_guest(_)
   claim every other, berth in old @berths { other == car or @berths[other] == berth }
 
-  stops = @traffic.tracks[car].last()?.end() else panic("a car got to the curb without a drive")
-  handed_over = max(@guests[car].leaves_at, stops)
+  handed_over = @handover_time(car, @guests[car].leaves_at)
   _ = @book_soonest(car, drive_off(handed_over))
   @berths[car] = :left_for_guest(handed_over)
 }
@@ -82,11 +80,17 @@ fn Night.keep_at_curb(edit self, car: Int, leaves_at: Int) -> Bool {
     return true
   }
 
-  [.., up, _] = @traffic.tracks[car] else panic("a car got to the curb without a drive")
-  handed_over = max(leaves_at, up.end())
+  handed_over = @handover_time(car, leaves_at)
   if not @traffic.rebook(car, drive_off(handed_over)) { return false }
   @berths[car] = :left_for_guest(handed_over)
   true
+}
+
+// The first second that a car which was brought up and its guest are both at the curb.
+fn Night.handover_time(self, car: Int, leaves_at: Int) -> Int {
+  up = @traffic.tracks[car].last_where(leg => not leg.is_farewell)
+    else panic("a car got to the curb without a drive")
+  max(leaves_at, up.end())
 }
 
 fn drive_off(handed_over: Int) -> Leg {

@@ -19,6 +19,7 @@
 //   12   Mrs. Farouk   gold sedan      F1     8:00–8:30     8:29:00
 import test_tabs { BrowserTab, becomes_true, css, open_blank_tab, role, wait }
 import ./rules/guests { Occasion }
+import ./rules/numbers { numbers_below }
 
 pub const upright = (390, 800)
 
@@ -163,5 +164,7 @@ pub fn labels_of(tab: BrowserTab, ticket: Int) -> (List<Text>, List<Text>) {
 }
 
 pub fn crossed_tickets(tab: BrowserTab) -> List<Int> {
-  List.filled_by(16, i => i + 1).filter(ticket => tab.count(css("{tag_of(ticket)} .cross")) == 1)
+  numbers_below(16)
+    .map(car => car + 1)
+    .filter(ticket => tab.count(css("{tag_of(ticket)} .cross")) == 1)
 }

@@ -8,6 +8,7 @@ import ./helpers {
   mort_leaves_at, new_night, night_of, packed_night, serve_at_random, space_named, spaces_of, xiang,
 }
 import ./night { CoffeeReply }
+import ./numbers { numbers_below }
 import ./strolls { hall_door, whereabouts }
 
 test "a blocker comes before an arrival, and the outer blocker before the inner one" {
@@ -449,7 +450,7 @@ test "and so does one who offers a coffee to anyone at any time" {
   var seen = Set<(CoffeeReply, Bool, Bool)>()
 
   // At dinner 378, a car comes through the curb while the one before it is still driving off.
-  for seed in List.filled_by(12, it => it) + [378] {
+  for seed in numbers_below(12) + [378] {
     occasion: Occasion = if seed is 8..=11 { Occasion.all[1 + seed % 2] } else { :dinner }
     night = serve_at_random(occasion, seed, (before, car, reply, after) => {
       expect_fair_reply(before, car, reply, after)

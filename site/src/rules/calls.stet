@@ -2,6 +2,7 @@
 // calls are worked out from its guests and their tickets, for any moment of it.
 import ./evening { minute }
 import ./guests { Guest }
+import ./numbers { numbers_below }
 import ./tickets { TicketBook }
 
 // How long before coming out a guest rings, unless a coffee makes it longer.
@@ -54,8 +55,7 @@ pub fn calls_at(guests: [Guest], tickets: TicketBook, time: Int) -> List<Call> {
 
   claim every i in 1..result.size { result[i - 1].named <= result[i].named }
 
-  List
-    .filled_by(guests.size, guest => guest)
+  numbers_below(guests.size)
     .filter_map(guest => call_from(guests, tickets, guest, time))
     .sorted_by(call => call.named)
 }

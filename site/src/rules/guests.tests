@@ -1,6 +1,7 @@
 import codec
 import sha256
 import ./evening { Span, at, clock }
+import ./numbers { numbers_below }
 
 expect clock(at(9, 5) + 59) == "9:05"
 expect clock(at(12, 30)) == "12:30"
@@ -56,7 +57,7 @@ test "the drummer arrives before the band starts" {
 }
 
 fn fingerprint(occasion: Occasion, except: [Int]) -> Text {
-  seeds = List.filled_by(120, seed => seed).filter(seed => not except.has(seed))
+  seeds = numbers_below(120).filter(seed => not except.has(seed))
   lines = seeds
     .flat_map(seed => guest_list(occasion, seed))
     .map(it => "{it.name} {it.car.words()} {it.remark.words} {it.arrives_at} {it.leaves_at}")

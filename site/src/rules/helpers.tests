@@ -6,6 +6,7 @@ import ./evening { Span, at }
 import ./guests { Car, Guest, Occasion, guest_list }
 import ./lot { Layout }
 import ./night { CoffeeReply, Night }
+import ./numbers { numbers_below }
 import ./remarks { Remark }
 
 const small_lot = Layout { rows: 3, west_depth: 1, east_depth: 3 }
@@ -91,7 +92,7 @@ pub fn ask_at_random(
       before = copy night
       night.advance_to(time)
       if rng.chance(diligence) { advice.leave_it_to_the_valets(edit night) }
-      inside = List.filled_by(night.guests.size, car => car).filter(car => night.can_ask_for(car))
+      inside = numbers_below(night.guests.size).filter(car => night.can_ask_for(car))
       soonest = inside.min_by(car => night.guests[car].leaves_at)
       match rng.below(8) {
         0 | 1 | 2 => if soonest is some(car) { expect night.ask_for(car) }

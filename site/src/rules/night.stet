@@ -13,6 +13,7 @@ import ./crew { Job, Valet }
 import ./guests { Guest }
 import ./line
 import ./lot { Layout, Space }
+import ./numbers { numbers_below }
 import ./roads { RoadMap, Way, end_of }
 import ./routes { Route, Routes, is_open_way, is_reachable }
 import ./steering { Move, Node, drive }

@@ -111,7 +111,7 @@ test "a night turns out the same in one step as in many" {
 // Some of the lot's spaces, in any order: anything from a fifth of them to nearly all.
 fn draw_spaces(layout: Layout, edit rng: Rng) -> List<Int> {
   count = layout.spaces().size
-  rng.sample(List.filled_by(count, space => space), rng.between(count / 5, count - 1))
+  rng.sample(numbers_below(count), rng.between(count / 5, count - 1))
 }
 
 // The lot at seven o'clock, with car 0 standing in the first of these spaces, and so on. Each car
@@ -157,7 +157,7 @@ test "on any lot, a space is refused only if there's no clear way, and its marke
   night = night_with_cars_in(occasion.layout, taken, _ => at(11, 0))
   reached = reachable_from(night.map, taken[0], taken)
   options = night.options(0)
-  free = List.filled_by(night.spaces().size, space => space).filter(space => not taken.has(space))
+  free = numbers_below(night.spaces().size).filter(space => not taken.has(space))
   expect options.map(option => option.space)
     == free.filter(space => space != lot.stand_space and space != lot.curb_space)
 
@@ -263,7 +263,7 @@ test "on any lot, with any cars wanted, the marked cars are enough and none of t
     }
 
     // They're still enough with a car in every space that the player is told is out of the way.
-    others = List.filled_by(night.spaces().size, it => it).filter(it => not jam.crosses.has(it))
+    others = numbers_below(night.spaces().size).filter(it => not jam.crosses.has(it))
     expect can_all_drive_out(night.map, taken + others, marked, wanted)
     expect jam.crosses.all(it => it == wanted or marked.has(it) or not taken.has(it))
     expect jam.moves.first()?.from == night.spaces()[wanted].node

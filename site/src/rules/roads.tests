@@ -1,4 +1,5 @@
 import ./guests { Occasion }
+import ./numbers { numbers_below }
 
 test "a sweep has every cell that a look at each centimeter finds" {
   sweep = sweeps[each(0..56)]
@@ -37,8 +38,7 @@ test "the map has every move that fits, and knows just which spaces the body cro
         move = Move { from, maneuver, gear }
         poses = List.filled_by(41, i => move.pose_after(maneuver.length() * F64(i) / 40.0))
         if forbidden.any(area => poses.any(pose => not are_apart(pose, area))) { continue }
-        crossed = List
-          .filled_by(spaces.size, space => space)
+        crossed = numbers_below(spaces.size)
           .filter(space => poses.any(pose => not are_apart(pose, spaces[space])))
         fitting.push((move, crossed))
       }

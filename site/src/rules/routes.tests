@@ -1,6 +1,7 @@
 import ./box { are_apart }
 import ./guests { Occasion }
 import ./lot { Layout }
+import ./numbers { numbers_below }
 import ./steering { drive }
 
 const layout = Layout { rows: 4, west_depth: 3, east_depth: 4 }
@@ -42,10 +43,8 @@ test "a car in the aisle blocks the lane behind it, but not the one across from 
 test "the lot can be filled to its last aisle space" {
   map = RoadMap(layout)
   var is_taken = map.spaces.map(_ => false)
-  order = List
-    .filled_by(map.spaces.size, i => i)[1..]
-    .reversed()
-    .sorted_by(i => map.spaces[i].kind != :stall)
+  order =
+    numbers_below(map.spaces.size)[1..].reversed().sorted_by(i => map.spaces[i].kind != :stall)
   for space in order.filter(i => map.spaces[i].kind != :fire_lane) {
     expect Routes(map, lot.stand_space, is_taken).to(map, map.spaces[space].node).is_clear()
     is_taken[space] = true

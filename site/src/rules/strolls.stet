@@ -4,6 +4,7 @@ import ./evening { minute }
 import ./footpath { Walk, drivers_door }
 import ./lot
 import ./night { Night }
+import ./numbers { numbers_below }
 import ./steering { cell }
 
 pub const hall_door = Point { x: lot.aisle_middle * cell, y: 4 * cell }
@@ -101,7 +102,7 @@ fn Wait.goes_on_at(self, time: Int) -> Bool { @until is not some(end) or time < 
 
 // A car that's sent for later comes later too, so no order changes a spot that has been taken.
 fn spot_of(night: Night, guest: Int) -> Int {
-  turns = List.filled_by(night.guests.size, it => it).sorted_by(it => night.guests[it].leaves_at)
+  turns = numbers_below(night.guests.size).sorted_by(it => night.guests[it].leaves_at)
   turn = turns.find(guest) else panic("the guest has no turn")
   waits = turns[..turn + 1].map(it => Wait {
     from: night.guests[it].leaves_at,

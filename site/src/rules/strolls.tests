@@ -75,7 +75,7 @@ test "guests keep their spots, and hide each other's tips only if all ten were t
   expect sightings.all(((guest, point)) => point == spots[guest])
 
   for guest, leaves_at in leavings {
-    crowd = List.filled_by(spots.size, it => it).filter(it => is_waiting_at(night, it, leaves_at))
+    crowd = numbers_below(spots.size).filter(it => is_waiting_at(night, it, leaves_at))
     is_hiding = crowd.any(it => it != guest and spots[it].blocks_to(spots[guest]) < bubble_width)
     expect not is_hiding or Set.of(crowd.map(it => spots[it])).size == 10
   }

@@ -6,6 +6,7 @@ import ./evening { minute }
 import ./guests { Occasion }
 import ./lot
 import ./night { Night }
+import ./numbers { numbers_below }
 import ./steering { cell }
 
 // A tip is whole up to the first of these waits, and has melted away by the second.
@@ -194,13 +195,11 @@ pub fn is_in_street(pose: Box) -> Bool { pose.center.x < lot.street_east * cell 
 
 // This counts the cars that are still rolling up it, and those further down than the picture shows.
 pub fn cars_in_street(night: Night, time: Int) -> List<Int> {
-  List
-    .filled_by(night.guests.size, car => car)
-    .filter(car => if night.traffic.pose_of(car, time) is some(pose) {
-      is_in_street(pose)
-    } else {
-      night.guests[car].arrives_at <= time and not has_tipped(night, car, time)
-    })
+  numbers_below(night.guests.size).filter(car => if night.traffic.pose_of(car, time) is some(pose) {
+    is_in_street(pose)
+  } else {
+    night.guests[car].arrives_at <= time and not has_tipped(night, car, time)
+  })
 }
 
 pub fn possible_tips(night: Night) -> Int {

@@ -231,14 +231,12 @@ test "at every second of a night of bets, the curb's fine and the bonuses are a 
 fn watch_the_curb(night: Night) -> (Int, Int) {
   var stood = night.guests.map(_ => 0), overstayed = 0, bonuses = 0
   for time in at(6, 0)..night.last_move() + 60 {
-    standing = List
-      .filled_by(stood.size, car => car)
-      .filter(
-        car => night.traffic.pose_of(car, time) == lot.curb.pose()
-          and not night.traffic.tracks[car].any(
-            leg => leg.start <= time < leg.end() and not leg.is_farewell
-          )
-      )
+    standing = numbers_below(stood.size).filter(
+      car => night.traffic.pose_of(car, time) == lot.curb.pose()
+        and not night.traffic.tracks[car].any(
+          leg => leg.start <= time < leg.end() and not leg.is_farewell
+        )
+    )
     bonuses += 5 * standing.count(car => night.guests[car].leaves_at == time)
     takings = takings_at(night, time)
     expect (takings.curb_fines, takings.bonuses) == (overstayed / 300, bonuses)

@@ -5,6 +5,7 @@ import ../rules/crew { Valet }
 import ../rules/evening { clock, minute }
 import ../rules/lot
 import ../rules/night { CoffeeReply, Jam }
+import ../rules/numbers { numbers_below }
 import ../rules/takings { has_tipped, tip_of, wait_of }
 import ./ticket { CarPicture, Ticket, car_list }
 
@@ -149,8 +150,7 @@ view LeftForGuests() {
 }
 
 view Curb() {
-  live waiting = List
-    .filled_by(game.night.guests.size, guest => guest)
+  live waiting = numbers_below(game.night.guests.size)
     .filter(
       guest => game.night.guests[guest].has_left(game.second)
         and not has_tipped(game.night, guest, game.second)

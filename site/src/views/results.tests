@@ -2,6 +2,7 @@ import test_tabs { BrowserTab, becomes_true, css, wait }
 import ../helpers {
   car_of, finish_night, minutes_of, park_arrivals, place_of, start_night, time_on,
 }
+import ../rules/numbers { numbers_below }
 
 with test_tabs
 
@@ -22,7 +23,8 @@ fn stub(tab: BrowserTab, row: Int) -> List<Text> {
 // There's one stub for each ticket and each guest, and everyone left within the span beside it.
 fn expect_stubs_keep_the_rules(tab: BrowserTab) {
   stubs = List.filled_by(16, row => stub(tab, row + 1))
-  expect stubs.filter_map(cells => cells[0].to_int()).sorted() == List.filled_by(16, i => i + 1)
+  expect stubs.filter_map(cells => cells[0].to_int()).sorted()
+    == numbers_below(16).map(car => car + 1)
   expect Set.of(stubs.map(cells => cells[1])).size == 16
   for cells in stubs {
     is_caller = (cells[0].to_int() else 1) % 3 == 0

@@ -23,8 +23,7 @@ pub fn Night.line(self) -> List<Int> {
     }
   }
 
-  List
-    .filled_by(@guests.size, car => car)
+  numbers_below(@guests.size)
     .filter(car => @berths[car] is :in_line(_) or @berths[car] == :in_space(lot.stand_space))
 }
 

@@ -20,8 +20,7 @@ fn Night.fetch_cars(edit self) {
 
 // The tickets of the guests whose cars haven't been sent for, starting with the longest wait.
 fn Night.tickets_handed_in(self) -> List<Ticket> {
-  List
-    .filled_by(@guests.size, guest => guest)
+  numbers_below(@guests.size)
     .filter(guest => @guests[guest].has_left(@now) and @berths[guest] is not :sent_home(_))
     .sorted_by(guest => @guests[guest].leaves_at)
     .filter_map(guest => @tickets.ticket_for(guest))

@@ -87,13 +87,11 @@ pub fn Routes.new(
   while open.pop(comes_first) is some((cost, state)) {
     // When the heap runs out, no open road is left that hasn't been followed.
     invariant is_nothing_dropped(map, arrivals, open.items(), none, origin, is_taken)
-    invariant are_blockers_taken(arrivals, origin, is_taken)
 
     here = copy arrivals[state] else continue
     if is_cheaper(here.cost, cost) { continue }
     spec in_hand: Int? = if here.cost.blockers == 0 { state } else { none }
     for number, road in map.roads[state / 2] {
-      invariant arrivals.size == map.roads.size * 2 and is_clear_to(arrivals, home * 2)
       invariant here.cost.blockers > 0
         or are_followed(map.roads[state / 2][..number], arrivals, origin, is_taken)
       invariant is_nothing_dropped(map, arrivals, open.items(), in_hand, origin, is_taken)

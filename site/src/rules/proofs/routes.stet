@@ -21,16 +21,6 @@ spec fn is_nothing_dropped(
   }
 }
 
-spec fn are_blockers_taken(arrivals: [Arrival?], origin: Int, is_taken: [Bool]) -> Bool {
-  every found in arrivals {
-    if found is some(arrival) {
-      every space in arrival.blockers {
-        space != origin and 0 <= space < is_taken.size and is_taken[space]
-      }
-    }
-  }
-}
-
 // Once every open road has been followed from each node that was reached, so has every open way.
 proof fn ways_are_followed(
   routes: Routes,

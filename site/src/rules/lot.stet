@@ -20,6 +20,20 @@ pub const curb = Node { x: 29, y: 8, heading: :east }
 pub const stand_space = 0
 pub const curb_space = 1
 
+// The fire lane runs along the drive's south edge.
+const fire_lane_y = drive_south - 1
+
+const curb_pose = curb.pose()
+
+pub fn is_in_street(pose: Box) -> Bool { pose.center.x < street_east * cell }
+
+// These three are for a car that has stopped. One that's driving may pass over any of this ground.
+pub fn is_at_curb(pose: Box) -> Bool { pose == curb_pose }
+
+pub fn is_level_with_stand(pose: Box) -> Bool { pose.center.y == stand.y * cell }
+
+pub fn is_in_fire_lane(pose: Box) -> Bool { pose.center.y == fire_lane_y * cell }
+
 // The way out, from the curb until the car is out of sight.
 pub const way_home: List<Move> = course(curb, List.filled(18, Maneuver.straight))
 
@@ -166,7 +180,7 @@ fn fire_lane() -> List<Space> {
 
   var spaces = List<Space>()
   for x in [10, 14, 29, 33] {
-    node = Node { x, y: drive_south - 1, heading: :east }
+    node = Node { x, y: fire_lane_y, heading: :east }
     spaces.push(Space { name: "fire lane {spaces.size + 1}", kind: :fire_lane, node })
   }
 

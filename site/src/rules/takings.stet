@@ -6,8 +6,6 @@ import ./evening { minute }
 import ./guests { Occasion }
 import ./lot
 import ./night { Night }
-import ./numbers { numbers_below }
-import ./steering { cell }
 
 // A tip is whole up to the first of these waits, and has melted away by the second.
 pub const prompt_wait = 6 * minute
@@ -182,24 +180,12 @@ fn fined_stays(night: Night, car: Int, time: Int) -> List<Stay> {
   stays
 }
 
+// The curb is on the same straight as the stand, so it has to be told from the drive first.
 fn fined_place_at(pose: Box) -> FinedPlace? {
-  if is_in_street(pose) { return :street }
-  if pose.center.y == lot.stand.y * cell {
-    return if pose.center.x > lot.curb.x * cell { :curb } else { :drive }
-  }
-
-  if pose.center.y == (lot.drive_south - 1) * cell { :fire_lane } else { none }
-}
-
-pub fn is_in_street(pose: Box) -> Bool { pose.center.x < lot.street_east * cell }
-
-// This counts the cars that are still rolling up it, and those further down than the picture shows.
-pub fn cars_in_street(night: Night, time: Int) -> List<Int> {
-  numbers_below(night.guests.size).filter(car => if night.traffic.pose_of(car, time) is some(pose) {
-    is_in_street(pose)
-  } else {
-    night.guests[car].arrives_at <= time and not has_tipped(night, car, time)
-  })
+  if lot.is_in_street(pose) { return :street }
+  if lot.is_at_curb(pose) { return :curb }
+  if lot.is_level_with_stand(pose) { return :drive }
+  if lot.is_in_fire_lane(pose) { :fire_lane } else { none }
 }
 
 pub fn possible_tips(night: Night) -> Int {

@@ -7,6 +7,7 @@ import ./helpers {
   abara, ask_at_random, chaudhry, farouk, fontaine, leave_to_the_valets_until, left_to_the_valets,
   mort, mort_leaves_at, new_night, night_of, packed_night, serve_at_random, space_named, spaces_of,
 }
+import ./numbers { numbers_below }
 
 expect [0, 6, 13, 19, 20].map(minutes => tip_after(minutes * 60, 10)) == [10, 10, 5, 1, 0]
 expect [44, 45, 64, 65, 79, 80].map(total => stars(:gala, total, 100)) == [0, 1, 1, 2, 2, 3]
@@ -125,18 +126,6 @@ test "at every second of a careless night, the fines are those that a watcher wo
   }
 
   expect in_drive > 300
-}
-
-test "a car is in the street from the second that it arrives until it turns into the drive" {
-  var night = night_of(List.filled_by(9, car => (at(6, 5 * car), at(9, 0))))
-  night.advance_to(at(11, 0))
-  expect cars_in_street(night, at(6, 0) - 1) == [] and cars_in_street(night, at(6, 0)) == [0]
-  expect cars_in_street(night, at(6, 15) - 1) == []
-  expect cars_in_street(night, at(7, 0)) == [3, 4, 5, 6, 7, 8]
-  expect night.traffic.pose_of(7, at(7, 0)) is none
-
-  // The cars that have gone home are out of sight too.
-  expect night.is_over_at(night.now) and cars_in_street(night, night.now) == []
 }
 
 test "a dinner with nothing asked for takes home what it did, and its stars count the callers" {

@@ -1,13 +1,25 @@
 import test_tabs { css, wait }
 import ../helpers { hurry_until, start_night, upright }
+import ../rules/evening { at }
 import ../rules/guests { Occasion }
-import ../rules/lot
-
-with test_tabs
+import ../rules/helpers as nights { night_of }
 
 const sign = css(".street-sign")
 
-test "on a phone, a sign counts the cars in the street, and shows when some are wanted or in the way" {
+test "a car is in the street from the second that it arrives until it turns into the drive" {
+  var night = night_of(List.filled_by(9, car => (at(6, 5 * car), at(9, 0))))
+  night.advance_to(at(11, 0))
+  expect cars_in_street(night, at(6, 0) - 1) == [] and cars_in_street(night, at(6, 0)) == [0]
+  expect cars_in_street(night, at(6, 15) - 1) == []
+  expect cars_in_street(night, at(7, 0)) == [3, 4, 5, 6, 7, 8]
+  expect night.traffic.pose_of(7, at(7, 0)) is none
+
+  // The cars that have gone home are out of sight too.
+  expect night.is_over_at(night.now) and cars_in_street(night, night.now) == []
+}
+
+test "on a phone, a sign counts the cars in the street, and shows when some are wanted or in the way"
+    with test_tabs {
   set_time_limit(120s)
   tab = start_night(:gala, 7, phone: upright)
   hurry_until(tab, "5:20")
@@ -28,7 +40,7 @@ test "on a phone, a sign counts the cars in the street, and shows when some are 
   }
 }
 
-test "the sign has no cross while only cars in the drive are in the way" {
+test "the sign has no cross while only cars in the drive are in the way" with test_tabs {
   set_time_limit(120s)
   tab = start_night(:dinner, 7, phone: upright)
 
@@ -37,7 +49,8 @@ test "the sign has no cross while only cars in the drive are in the way" {
   expect tab.count(css(".tag .cross")) == 3 and tab.texts(css(".street-sign li")) == ["WANTED"]
 }
 
-test "the sign is at the picture's street edge, and clear of all the ground that a car can be on" {
+test "the sign is at the picture's street edge, and clear of all the ground that a car can be on"
+    with test_tabs {
   set_time_limit(120s)
   occasion = Occasion.all[each(0..3)]
   tab = start_night(occasion, 7, phone: upright)

@@ -216,10 +216,16 @@ pub fn choose(space: Int) {
   }
 }
 
+// An order takes effect at the night's own time, which lags behind the clock between events. So the
+// night is brought up to the clock first, or a drive could be booked in the past.
+fn give_order<T>(order: fn(edit Night) -> T) -> T {
+  @night.advance_to(@second)
+  order(edit @night)
+}
+
 fn park_in(space: Int) {
   car = @hand?.car else return
-  @night.advance_to(@second)
-  is_parked = @night.park(car, space)
+  is_parked = give_order(it => it.park(car, space))
   @refused_space = if is_parked { none } else { space }
   if is_parked { put_down() }
 }
@@ -228,18 +234,17 @@ pub live can_bring_up = @hand is some(held) and @night.can_ask_for(held.car)
 
 pub fn bring_up() {
   car = @hand?.car else return
-  @night.advance_to(@second)
-  if @night.ask_for(car) { put_down() }
+  if give_order(it => it.ask_for(car)) { put_down() }
 }
 
+// This books no drive and records no time, so it doesn't matter that the night lags behind.
 pub fn leave_parked() {
   @night.cancel_request()
   hold(next_hand(@night, @hand))
 }
 
 pub fn offer_coffee(guest: Int) -> CoffeeReply {
-  @night.advance_to(@second)
-  reply = @night.offer_coffee(guest)
+  reply = give_order(it => it.offer_coffee(guest))
   hold(same_hand(@night, @hand))
   reply
 }

@@ -3,6 +3,7 @@
 import ../game
 import ../rules/advice
 import ../rules/lot { Space }
+import ./double_clicks
 import ./grounds { Patch }
 
 type Offer = nothing | open | in_the_way | cut_off | pick_up | car(Int)
@@ -39,34 +40,16 @@ table class_of(offer: Offer) -> Literal {
   :car(_)     => "taken"
 }
 
-// An order puts the next car in hand at once, so the rest of a double click would be an order for
-// that one. These are real milliseconds, which a pause doesn't stop.
-const double_click_time = 500.0
-
-// How many pixels a finger may slip between two taps that were meant for one spot.
-const finger_slip = 16.0
-
-data Click { space: Int, at: F64, finger: (F64, F64)? }
-
-// The last half second's clicks that gave an order, or were on the pick-up.
-var first_clicks: List<Click> = []
-
 fn click(space: Int, event: PointerEvent) {
-  finger: (F64, F64)? = if event.touch { (event.client_x, event.client_y) } else { none }
-  @first_clicks.retain(first => event.time_stamp - first.at <= double_click_time)
-  for first in @first_clicks {
-    if first.space == space or event.click_count > 1 or are_close(first.finger, finger) { return }
-  }
-
-  if space == lot.curb_space or offer_at(space) is :open | :in_the_way {
-    @first_clicks.push(Click { space, at: event.time_stamp, finger })
-  }
-
+  if double_clicks.is_repeat(space, event) { return }
+  if is_guarded(space) { double_clicks.watch_for_repeat(space, event) }
   game.choose(space)
 }
 
-fn are_close(first: (F64, F64)?, second: (F64, F64)?) -> Bool {
-  first is some(a) and second is some(b) and (a.0 - b.0).hypot(a.1 - b.1) <= finger_slip
+// Whether a click here has its repeat dropped. That's so for one that gives an order, and for any
+// at the curb, where the rule is that a quick second click does nothing, whatever the first did.
+fn is_guarded(space: Int) -> Bool {
+  offer_at(space) is :open | :in_the_way or space == lot.curb_space
 }
 
 pub view Spaces() {

@@ -7,3 +7,5 @@
 .tail-lamps { stroke: #8d1f1f; stroke-width: 12; stroke-linecap: round }
 .tail-lamps.forward { stroke: #ff4438; stroke-width: 16 }
 .tail-lamps.backward { stroke: #fff; stroke-width: 18 }
+
+.car-picture { flex: none; height: auto }

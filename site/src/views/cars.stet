@@ -95,3 +95,8 @@ view Top(car: Car, from: Int, to: Int) {
   }
   if car.model == :wagon { <path class="creases" d="M -170 -44 h 210 M -170 44 h 210"/> }
 }
+
+// A car by itself, for the ticket and the desk.
+pub view CarPicture(car: Car) {
+  <svg class="car-picture" viewBox="-250 -110 500 220" aria-hidden="true"><CarBody car={car}/></svg>
+}

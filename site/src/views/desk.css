@@ -9,7 +9,7 @@ q { font: italic 0.92rem/1.25 var(--font-heading) }
 .curb li, .line li, .caller, .request { display: flex; align-items: center; gap: 10px; padding: 7px 10px; background: var(--panel); border-radius: 8px }
 .curb li.jammed { background: #45191d; box-shadow: inset 3px 0 #ff5548 }
 .curb li.jammed small { color: #f6c9c4 }
-li :global(.car-picture), .request :global(.car-picture) { flex: none; width: 48px }
+li :global(.car-picture), .request :global(.car-picture) { width: 48px }
 .meter { margin-inline-start: auto; text-align: end; white-space: nowrap; font-variant-numeric: tabular-nums }
 
 .calls li { display: grid; grid-template-columns: minmax(0, 1fr) 4rem; align-items: center; background: var(--panel); border-radius: 8px }

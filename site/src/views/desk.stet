@@ -7,7 +7,9 @@ import ../rules/lot
 import ../rules/night { CoffeeReply, Jam }
 import ../rules/numbers { numbers_below }
 import ../rules/takings { has_tipped, tip_of, wait_of }
-import ./ticket { CarPicture, Ticket, car_list }
+import ./car_names { car_list }
+import ./cars { CarPicture }
+import ./ticket { Ticket }
 
 pub view Desk() {
   if game.hand is some(hand) {

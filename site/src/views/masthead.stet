@@ -4,7 +4,8 @@ import widgets/dialog
 import ../game
 import ../rules/evening { Highlight, Span, at, clock }
 import ../rules/takings { takings_at }
-import ./tags { hue_of, is_time_known }
+import ./car_status { is_time_known }
+import ./hues { hue_of }
 
 // Nobody leaves before eight, so the hours up to then are squeezed into a fifth of the strip.
 fn percent(time: Int) -> F64 {

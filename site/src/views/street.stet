@@ -4,7 +4,7 @@ import ../rules/lot
 import ../rules/night { Night }
 import ../rules/numbers { numbers_below }
 import ../rules/takings { has_tipped }
-import ./tags { is_blocker, is_wanted }
+import ./car_status { is_blocker, is_wanted }
 
 // This counts the cars that are still rolling up it, and those further down than the picture shows.
 fn cars_in_street(night: Night, time: Int) -> List<Int> {

@@ -1,38 +1,17 @@
 // What's written and drawn on top of the cars. It stays upright, however they turn.
 import ../game
-import ../rules/evening { Span, at, clock, minute }
+import ../rules/evening { Span, clock, minute }
 import ../rules/lot
-import ../saved
+import ./car_status { is_blocker, is_time_known, is_wanted, named_time }
 import ./cars { Placement, placed_at, placement_at }
-
-// Early times are warm, and late ones are cool.
-pub fn hue_of(time: Int) -> Int { 10 + ((time - at(8, 0)) / minute).clamp(0, 225) }
+import ./hues { hue_of }
 
 // The earliest that the owner will leave, with a plus if it could be much later.
 fn shorthand(span: Span) -> Text {
   if span.to - span.from > 45 * minute { "{clock(span.from)}+" } else { clock(span.from) }
 }
 
-// The valets pencil in the time once a car has been given a space.
-pub fn is_time_known(car: Int) -> Bool {
-  saved.shows_times
-    or game.night.is_brought_up(car)
-    or (game.night.space_of(car) else lot.stand_space) != lot.stand_space
-}
-
-// The minute that the car's guest has rung down for.
-pub fn named_time(car: Int) -> Int? {
-  game.standing_calls.first_where(call => call.car == car)?.named
-}
-
 type Mark = plain | in_hand | wanted | asked | blocker
-
-pub fn is_wanted(car: Int) -> Bool { game.night.jams.any(jam => jam.car == car) }
-
-pub fn is_blocker(car: Int) -> Bool {
-  game.holdups.any(jam => jam.blockers.has(car))
-    or (game.previewed is some(option) and option.blockers.has(car))
-}
 
 fn mark_of(car: Int) -> Mark {
   if game.hand?.car == car { return :in_hand }

@@ -15,7 +15,7 @@ h2 { font-size: 1.2rem; color: inherit; margin: 0 }
 small { color: #65543f }
 .serial { font: 700 0.8rem ui-monospace, monospace; letter-spacing: 0.1em; color: #b3262f }
 .stamp { margin-inline-start: 8px; padding: 1px 8px; font-size: 0.75rem; font-weight: 700; white-space: nowrap; color: #fff; background: #10131f; border-radius: 1em }
-.car-picture { width: 76px; height: auto; flex: none }
+header :global(.car-picture) { width: 76px }
 
 blockquote { margin: 0; padding: 10px 16px 12px; border: 0; color: inherit; font: italic 1.2rem/1.3 var(--font-heading) }
 .pencil { margin: -4px 0 0; padding: 0 16px 10px; font-weight: 700; color: #27508f }
@@ -33,7 +33,7 @@ button:focus-visible { outline: 2px solid #27508f }
   header { gap: 4px; padding: 4px 10px 0; line-height: 1.25 }
   h2 { font-size: 1rem }
   small { font-size: 0.75rem }
-  .car-picture { width: 52px }
+  header :global(.car-picture) { width: 52px }
   blockquote { padding: 6px 10px; font-size: 1rem; line-height: 1.2 }
   .pencil { padding: 0 10px 4px; font-size: 0.88rem }
   footer { gap: 6px; padding: 6px 10px 8px; font-size: 0.82rem; line-height: 1.25 }

@@ -3,15 +3,11 @@ import ../game
 import ../rules/advice
 import ../rules/calls { will_ring }
 import ../rules/evening { clock }
-import ../rules/guests { Car }
 import ../rules/hand { Hand }
 import ../rules/lot
-import ./cars { CarBody }
-import ./tags { is_time_known, named_time }
-
-pub view CarPicture(car: Car) {
-  <svg class="car-picture" viewBox="-250 -110 500 220" aria-hidden="true"><CarBody car={car}/></svg>
-}
+import ./car_names { car_list }
+import ./car_status { is_time_known, named_time }
+import ./cars { CarPicture }
 
 pub view Ticket(hand: Hand) {
   live guest = game.night.guests[hand.car]
@@ -88,11 +84,4 @@ fn refusal(hand: Hand) -> Text? {
   option = try hand.option_for(try game.refused_space)
   if option.blockers.is_empty() { return none }
   "No way through to {game.night.spaces()[option.space].name}, because of {car_list(option.blockers)}."
-}
-
-// "the red sedan, the blue wagon and the gold pickup"
-pub fn car_list(cars: [Int]) -> Text {
-  names = cars.map(car => "the {game.night.guests[car].car.words()}")
-  if names.size < 2 { return names.join("") }
-  "{names[..names.size - 1].join(", ")} and {names[names.size - 1]}"
 }

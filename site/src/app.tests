@@ -138,7 +138,7 @@ test "a buried car is dug out by moving its marked blockers, outermost first" {
   set_time_limit(120s)
   tab = start_night(:dinner, 1)
   reach_first_jam(tab)
-  expect tab.texts(css(".curb li"))
+  expect tab.texts(css(".waiting li"))
     == ["Ms. Pemberton Blocked by the green wagon and the black hatchback $6 0 min"]
   expect crossed_tickets(tab) == [4, 5]
   expect tab.is_visible("It's blocking Ms. Pemberton. Choose a space out of the way.")
@@ -147,7 +147,7 @@ test "a buried car is dug out by moving its marked blockers, outermost first" {
   expect crossed_tickets(tab) == [4] and tab.texts(css(".ticket h2")) == ["Mrs. Farouk"]
   expect tab.is_visible("Park in D1, in the way of a wanted car")
   tab.click("Park in fire lane 3")
-  expect crossed_tickets(tab) == [] and tab.has_text(css(".curb li"), "On its way")
+  expect crossed_tickets(tab) == [] and tab.has_text(css(".waiting li"), "On its way")
 }
 
 test "with two guests blocked in at once, both are flagged and both sets of blockers are marked" {

@@ -22,10 +22,10 @@ pub fn set_shows_times(is_on: Bool) { @saved.change(it => it.shows_times = is_on
 
 pub fn best_at(occasion: Occasion) -> Best? { @saved.value.bests.get(occasion.name) }
 
-pub fn record(occasion: Occasion, night: Best) {
+pub fn record(occasion: Occasion, earned: Best) {
   @saved.change(it => {
-    edit best = it.bests.get_or_insert(occasion.name, night)
-    best.dollars = max(best.dollars, night.dollars)
-    best.stars = max(best.stars, night.stars)
+    edit best = it.bests.get_or_insert(occasion.name, earned)
+    best.dollars = max(best.dollars, earned.dollars)
+    best.stars = max(best.stars, earned.stars)
   })
 }

@@ -41,7 +41,7 @@ pub fn valets_choice(night: Night, car: Int) -> Int? {
   claim result != lot.curb_space
 
   jams = night.holdups()
-  best = try useful_options(night, car).min_by(option => {
+  chosen = try useful_options(night, car).min_by(option => {
     space = night.spaces()[option.space]
     depth = if space.kind == :stall {
       (space.node.x - lot.aisle_middle).abs()
@@ -52,7 +52,7 @@ pub fn valets_choice(night: Night, car: Int) -> Int? {
     (is_in_the_way(jams, car, option.space), Int(space.kind), -depth)
   })
 
-  best.space
+  chosen.space
 }
 
 // Makes every choice that can be made now. The limit is for two jams that undo each other's work.

@@ -14,7 +14,7 @@ pub table Occasion | title: Str              | layout: Layout                   
 // There are always more cars than fit with the aisle clear.
 claim every occasion: Occasion { occasion.early > occasion.layout.stall_count() }
 
-pub table Model | label: Str    | best_tip: u8 {
+pub table Model | label: Str    | whole_tip: u8 {
   hatchback     | "hatchback"   | 6
   wagon         | "wagon"       | 8
   pickup        | "pickup"      | 8

@@ -28,17 +28,19 @@ pub const ready_bonus = 5
 
 pub const coffee_price = 2
 
-pub fn tip_after(wait: Int, best_tip: u8) -> Int {
-  claim 0 <= result <= best_tip
-  claim if wait <= prompt_wait { result == best_tip }
+pub fn tip_after(wait: Int, whole_tip: u8) -> Int {
+  claim 0 <= result <= whole_tip
+  claim if wait <= prompt_wait { result == whole_tip }
   claim if wait >= hopeless_wait { result == 0 }
 
   left = hopeless_wait - wait.clamp(prompt_wait, hopeless_wait)
-  (best_tip * left).ceil_div(hopeless_wait - prompt_wait)
+  (whole_tip * left).ceil_div(hopeless_wait - prompt_wait)
 }
 
-pub proof fn dawdling_never_pays(shorter: Int, longer: Int, best_tip: u8) {
-  claim if shorter <= longer { tip_after(shorter, best_tip) >= tip_after(longer, best_tip) }
+pub proof fn dawdling_never_pays(shorter: Int, longer: Int, whole_tip: u8) {
+  claim if shorter <= longer {
+    tip_after(shorter, whole_tip) >= tip_after(longer, whole_tip)
+  }
 }
 
 // How long the guest has stood at the curb, which stops growing once the car has come.
@@ -48,7 +50,7 @@ pub fn wait_of(night: Night, guest: Int, time: Int) -> Int {
 
 // What the guest gave, or would give if the car came now.
 pub fn tip_of(night: Night, guest: Int, time: Int) -> Int {
-  tip_after(wait_of(night, guest, time), night.guests[guest].car.model.best_tip)
+  tip_after(wait_of(night, guest, time), night.guests[guest].car.model.whole_tip)
 }
 
 pub fn has_tipped(night: Night, guest: Int, time: Int) -> Bool {
@@ -63,7 +65,7 @@ pub fn bonus_of(night: Night, guest: Int, time: Int) -> Int {
     or (result == 5
       and night.traffic.pose_of(guest, night.guests[guest].leaves_at) == lot.curb.pose()
       and has_tipped(night, guest, time)
-      and tip_of(night, guest, time) == night.guests[guest].car.model.best_tip)
+      and tip_of(night, guest, time) == night.guests[guest].car.model.whole_tip)
 
   leaves_at = night.guests[guest].leaves_at
   if night.handed_over_at(guest) == leaves_at and leaves_at <= time { ready_bonus } else { 0 }
@@ -189,7 +191,7 @@ fn fined_place_at(pose: Box) -> FinedPlace? {
 }
 
 pub fn possible_tips(night: Night) -> Int {
-  night.guests.sum(guest => Int(guest.car.model.best_tip))
+  night.guests.sum(guest => Int(guest.car.model.whole_tip))
 }
 
 // What the stars go by. A bonus from a guest who didn't ring can take a night past it.
@@ -205,6 +207,6 @@ pub table star_marks(occasion: Occasion) -> [Int; 3] {
   :gala    => [45, 65, 80]
 }
 
-pub fn stars(occasion: Occasion, total: Int, best: Int) -> Int {
-  star_marks(occasion).count(mark => total * 100 >= best * mark)
+pub fn stars(occasion: Occasion, total: Int, par_dollars: Int) -> Int {
+  star_marks(occasion).count(mark => total * 100 >= par_dollars * mark)
 }

@@ -6,9 +6,9 @@ q { font: italic 0.92rem/1.25 var(--font-heading) }
 
 .lull { display: grid; place-content: center; min-height: 9rem; margin: 0; padding: 16px 24px; text-align: center; color: var(--muted-foreground); border: 2px dashed #fff2; border-radius: 10px }
 
-.curb li, .line li, .caller, .request { display: flex; align-items: center; gap: 10px; padding: 7px 10px; background: var(--panel); border-radius: 8px }
-.curb li.jammed { background: #45191d; box-shadow: inset 3px 0 #ff5548 }
-.curb li.jammed small { color: #f6c9c4 }
+.waiting li, .line li, .caller, .request { display: flex; align-items: center; gap: 10px; padding: 7px 10px; background: var(--panel); border-radius: 8px }
+.waiting li.jammed { background: #45191d; box-shadow: inset 3px 0 #ff5548 }
+.waiting li.jammed small { color: #f6c9c4 }
 li :global(.car-picture), .request :global(.car-picture) { width: 48px }
 .meter { margin-inline-start: auto; text-align: end; white-space: nowrap; font-variant-numeric: tabular-nums }
 

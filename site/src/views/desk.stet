@@ -28,7 +28,7 @@ pub view Desk() {
   <Calls/>
   if game.night.request is some(request) { <Request request={request}/> }
   <LeftForGuests/>
-  <Curb/>
+  <WaitingGuests/>
   <Line/>
   <section aria-label="Valets">
     <h2>"Valets"</h2>
@@ -151,7 +151,7 @@ view LeftForGuests() {
   }
 }
 
-view Curb() {
+view WaitingGuests() {
   live waiting = numbers_below(game.night.guests.size)
     .filter(
       guest => game.night.guests[guest].has_left(game.second)
@@ -162,14 +162,14 @@ view Curb() {
   if not @waiting.is_empty() {
     <section aria-label="At the curb">
       <h2>"At the curb"</h2>
-      <ul class="curb">
-        for guest in @waiting { <Waiting guest={guest}/> }
+      <ul class="waiting">
+        for guest in @waiting { <WaitingGuest guest={guest}/> }
       </ul>
     </section>
   }
 }
 
-view Waiting(guest: Int) {
+view WaitingGuest(guest: Int) {
   live jam = game.night.jams.first_where(jam => jam.car == guest)
   live minutes = wait_of(game.night, guest, game.second) / minute
 

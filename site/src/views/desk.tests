@@ -50,7 +50,7 @@ test "a call is listed and put on its car, slows the clock, and fetches nothing"
   leave_to_valets_until(tab, "8:28")
   expect tab.texts(call) == ["Mrs. Farouk In F1 8:29"]
   leave_to_valets_until(tab, "8:29")
-  expect tab.count(call) == 0 and tab.has_text(css(".curb"), "Mrs. Farouk")
+  expect tab.count(call) == 0 and tab.has_text(css(".waiting"), "Mrs. Farouk")
 }
 
 test "a call for a car that can't be picked up leaves the hand as it was" {
@@ -84,7 +84,7 @@ test "a caller's car is brought up by B, earns its bonus, and shows in the recei
   expect tab.texts(css(".tips")) == ["$5"] and not tab.has_text(css(".valets"), "gold sedan")
   leave_to_valets_until(tab, "8:29")
   expect tab.texts(css(".tips")) == ["$20"] and tab.texts(css(".thanks")) == ["+$15"]
-  expect place_of(tab, car_of(12)) == at_the_curb and tab.count(css(".curb li, .bubble")) == 0
+  expect place_of(tab, car_of(12)) == at_the_curb and tab.count(css(".waiting li, .bubble")) == 0
 
   leave_to_valets_until(tab, "11:44")
   tab.click("Hurry")
@@ -192,7 +192,7 @@ test "on a phone, a gala's caller is pressed, brought up, picked up at the curb 
   tab = night_at(:gala, 7, "8:54", phone: upright)
   expect tab.texts(call) == ["Mrs. Rossi In aisle 6 9:08"] and not tab.overflows_horizontally(call)
   tap_on_phone(tab, ".caller")
-  tap_on_phone(tab, ".space.pick-up")
+  tap_on_phone(tab, ".space.bring-up")
   leave_to_valets_until(tab, "9:00")
   expect place_of(tab, car_of(30)) == at_the_curb
 
@@ -223,7 +223,7 @@ test "a coffee is charged, moves the minute and leaves the hand, and shows when 
   leave_to_valets_until(tab, "9:13")
   expect tab.texts(call).has("Mr. Fontaine In B1 9:14")
   leave_to_valets_until(tab, "9:15")
-  expect tab.has_text(css(".curb"), "Mr. Fontaine") and labels_of(tab, 12) == ([], [])
+  expect tab.has_text(css(".waiting"), "Mr. Fontaine") and labels_of(tab, 12) == ([], [])
 
   leave_to_valets_until(tab, "11:30")
   tab.click("Hurry")
@@ -270,7 +270,7 @@ test "a guest who can't stay for a coffee says so, and nothing else changes" {
     == ["Mrs. Farouk In F1 8:29 Coffee “No coffee, thank you. I can't stay that long.”"]
   expect tab.texts(css(".fines")) == fines
   leave_to_valets_until(tab, "8:29")
-  expect tab.count(css(".calls li")) == 0 and tab.has_text(css(".curb"), "Mrs. Farouk")
+  expect tab.count(css(".calls li")) == 0 and tab.has_text(css(".waiting"), "Mrs. Farouk")
 }
 
 const mort = css(".caller", showing: "Uncle Mort")
@@ -337,7 +337,7 @@ test "on a phone, a call can be read, and a tap or Tab and Enter offers its coff
 test "the desk says when each car that's been sent for is due, and how long each valet is busy" {
   set_time_limit(120s)
   tab = night_at(:gala, 15, "8:50")
-  expect tab.texts(css(".curb li > div:not(.meter) > *")) == [
+  expect tab.texts(css(".waiting li > div:not(.meter) > *")) == [
     "Mrs. Farouk", "On its way, due 8:58", "Col. Hastings", "On its way, due 9:01", "Ms. Halloran",
     "On its way, due 9:08", "Ms. Pemberton", "On its way, due 9:16", "Capt. Vance",
     "On its way, due 9:19",
@@ -375,7 +375,7 @@ test "all through a rush, each car comes and each valet finishes in the minute t
 
     let_valets_choose(tab)
     busy = tab.texts(css(".valets li")).map(line => minute_after(", busy until ", line))
-    rows = tab.texts(css(".curb li"))
+    rows = tab.texts(css(".waiting li"))
     for car, guest in guests {
       row = rows.first_where(it => it.starts_with("{guest.name} "))
       due = minute_after("On its way, due ", row else "")

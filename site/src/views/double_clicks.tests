@@ -4,7 +4,7 @@ import ../helpers { idle_until, leave_to_valets_until, night_at, upright }
 
 with test_tabs
 
-const pick_up = css(".space[aria-label$='the curb']")
+const curb = css(".space[aria-label$='the curb']")
 
 // His car is behind two others, and Mrs. Whitlock's, which is offered first, has a clear way out.
 fn pick_adeyemis_car(tab: BrowserTab) {
@@ -19,11 +19,11 @@ fn expect_just_his_car_asked_for(tab: BrowserTab) {
   expect tab.texts(css(".valets li")) == ["Mo is free", "Pia is free", "Sam is free"]
 }
 
-test "a double click on the pick-up asks for the car in hand, and not for its blocker" {
+test "a double click on the curb asks for the car in hand, and not for its blocker" {
   set_time_limit(120s)
   tab = night_at(:dinner, 100, "8:50")
   pick_adeyemis_car(tab)
-  tab.double_click(pick_up)
+  tab.double_click(curb)
   expect_just_his_car_asked_for(tab)
 }
 
@@ -31,9 +31,9 @@ test "so do two quick taps on a phone" {
   set_time_limit(120s)
   tab = night_at(:dinner, 100, "8:50", phone: upright)
   pick_adeyemis_car(tab)
-  tab.tap(pick_up)
+  tab.tap(curb)
   wait(200ms)
-  tab.tap(pick_up)
+  tab.tap(curb)
   expect_just_his_car_asked_for(tab)
 }
 
@@ -43,11 +43,11 @@ test "a click a second later is a new order, and so is a second press of a key" 
   pick_adeyemis_car(tab)
   match each("click", "b", "enter") {
     "click" => {
-      tab.click(pick_up)
+      tab.click(curb)
       wait(1s)
-      tab.click(pick_up)
+      tab.click(curb)
     }
-    key => for _ in 0..2 { tab.press_in(pick_up, key) }
+    key => for _ in 0..2 { tab.press_in(curb, key) }
   }
 
   expect tab.count(css(".request")) == 0
@@ -59,12 +59,12 @@ test "the half second is counted from the first click, whether or not the clock 
   tab = night_at(:dinner, 100, "8:50")
   pick_adeyemis_car(tab)
   if each(true, false) { tab.press("p") }
-  tab.click(pick_up)
+  tab.click(curb)
   wait(490ms)
-  tab.click(pick_up)
+  tab.click(curb)
   expect_just_his_car_asked_for(tab)
   wait(20ms)
-  tab.click(pick_up)
+  tab.click(curb)
   expect tab.has_text(css(".valets"), "Sam is getting the red convertible")
 }
 
@@ -73,7 +73,7 @@ test "a double tap gives one order, even if the finger slips over the edge of th
   tab = night_at(:dinner, 100, "8:50", phone: upright)
   pick_adeyemis_car(tab)
 
-  // These are six pixels apart, on the pick-up and then on fire lane 3.
+  // These are six pixels apart, on the curb and then on fire lane 3.
   for y in [1130.0, 1200.0] {
     tab.finger_down(css("svg.action"), 3900.0, y)
     tab.finger_up()

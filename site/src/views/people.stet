@@ -48,7 +48,7 @@ view Figure(guest: Int, at: Point) {
 // What the tip would be if the car came now.
 view TipBubble(guest: Int, at: Point) {
   live tip = tip_of(game.night, guest, game.second)
-  live is_melting = @tip < game.night.guests[guest].car.model.best_tip
+  live is_melting = @tip < game.night.guests[guest].car.model.whole_tip
 
   <g class="bubble" class.melting={@is_melting} transform="translate({at.x} {at.y - 112})">
     <path d="M -56 -50 h 112 q 24 0 24 24 v 52 q 0 24 -24 24 h -34 l -22 26 l -22 -26 h -34 q -24 0 -24 -24 v -52 q 0 -24 24 -24"/>

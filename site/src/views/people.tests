@@ -33,7 +33,7 @@ test "a guest who has waited too long gives no tip, and the lot says so" {
 
   // Capt. Vance came out at 8:37, and his car comes at 9:19.
   tab = night_at(:gala, 15, "9:19")
-  expect tab.has_text(css(".curb"), "Capt. Vance") and tab.texts(css(".tips")) == ["$15"]
+  expect tab.has_text(css(".waiting"), "Capt. Vance") and tab.texts(css(".tips")) == ["$15"]
   leave_to_valets_until(tab, "9:20")
   expect not tab.has_text(css(".desk"), "Capt. Vance") and tab.texts(css(".tips")) == ["$15"]
   expect tab.texts(css(".thanks")) == ["No tip!"]

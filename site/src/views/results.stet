@@ -23,8 +23,8 @@ pub view Stars(count: Int) {
 
 pub view Receipt() {
   live takings = takings_at(game.night, game.night.last_move())
-  live best = par(game.night)
-  live star_count = stars(game.occasion, @takings.total(), @best)
+  live par_dollars = par(game.night)
+  live star_count = stars(game.occasion, @takings.total(), @par_dollars)
 
   <article class="receipt" aria-label="Receipt">
     <h2>{game.occasion.title}</h2>
@@ -46,7 +46,7 @@ pub view Receipt() {
       <div class="total"><dt>"Take-home"</dt><dd>"${@takings.total()}"</dd></div>
     </dl>
     if star_marks(game.occasion).get(@star_count) is some(mark) {
-      <p class="next-star">"The next star is at ${(@best * mark).ceil_div(100)}."</p>
+      <p class="next-star">"The next star is at ${(@par_dollars * mark).ceil_div(100)}."</p>
     }
   </article>
   <div class="again">
@@ -126,8 +126,8 @@ pub view Stubs() {
           "coffee" => if stub.coffee is some(time) { "{clock(time)}" } else { "—" }
           "left" => "{clock(stub.left)}"
           "waited" => "{stub.waited / minute} min"
-          "tip" => <span class.short={stub.tip < guest.car.model.best_tip}>
-            "${stub.tip} of ${guest.car.model.best_tip}"
+          "tip" => <span class.short={stub.tip < guest.car.model.whole_tip}>
+            "${stub.tip} of ${guest.car.model.whole_tip}"
           </span>
           "bonus" => if stub.bonus > 0 { "${stub.bonus}" } else { "—" }
           else => "{@table.cell_text(stub, field)}"

@@ -6,14 +6,15 @@ import ../rules/lot { Space }
 import ./double_clicks
 import ./grounds { Patch }
 
-type Offer = nothing | open | in_the_way | cut_off | pick_up | car(Int)
+// What a click on a space would do. `bring_up` is the empty curb, which the lot calls the pick-up.
+type Offer = nothing | open | in_the_way | cut_off | bring_up | car(Int)
 
 fn offer_at(space: Int) -> Offer {
   if game.night.car_in(space) is some(car) {
     return if game.can_pick(car) { :car(car) } else { :nothing }
   }
 
-  if space == lot.curb_space and game.can_bring_up { return :pick_up }
+  if space == lot.curb_space and game.can_bring_up { return :bring_up }
   hand = game.hand else return :nothing
   option = hand.option_for(space) else return :nothing
   if not option.route.is_clear() { return :cut_off }
@@ -26,7 +27,7 @@ fn label_of(offer: Offer, space: Space) -> Text {
     :open => "Park in {space.name}"
     :in_the_way => "Park in {space.name}, in the way of a wanted car"
     :cut_off => "Park in {space.name}, which is cut off"
-    :pick_up => "Bring it up to {space.name}"
+    :bring_up => "Bring it up to {space.name}"
     :car(car) => "Move the {game.night.guests[car].car.words()} from {space.name}"
   }
 }
@@ -36,7 +37,7 @@ table class_of(offer: Offer) -> Literal {
   :open       => "open"
   :in_the_way => "in-the-way"
   :cut_off    => "cut-off"
-  :pick_up    => "pick-up"
+  :bring_up   => "bring-up"
   :car(_)     => "taken"
 }
 

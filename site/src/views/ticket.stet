@@ -24,7 +24,7 @@ pub view Ticket(hand: Hand) {
           <span class="stamp">"Will ring down"</span>
         }
         <h2>{@guest.name}</h2>
-        <small>"{@guest.car.words()}, tips up to ${@guest.car.model.best_tip}"</small>
+        <small>"{@guest.car.words()}, tips up to ${@guest.car.model.whole_tip}"</small>
       </div>
       <CarPicture car={@guest.car}/>
     </header>

@@ -20,7 +20,7 @@ const idle_pace = 200.0
 const hurried_pace = 320.0
 const replay_pace = 480.0
 
-// The screens that style.css lays out as a phone that's held sideways.
+// This has to be the query that layouts.css calls sideways.
 const sideways_phone = "(orientation: landscape) and (max-width: 980px) and (max-height: 500px)"
 
 const sample_occasion = Occasion.wedding

@@ -25,31 +25,3 @@ dd { margin: 0; font: 700 1.7rem/1.15 var(--font-heading); font-variant-numeric:
 
 .controls { display: flex; gap: 6px }
 button[aria-pressed="true"] { color: #1a1406; background: var(--gold) }
-
-@media (max-width: 600px) {
-  hgroup { display: flex; flex: 1 0 100%; align-items: baseline; justify-content: space-between }
-  hgroup p { font-size: 1.6rem }
-  .program { margin-left: 6px }
-}
-
-@media (max-width: 600px), (orientation: landscape) and (max-width: 980px) and (max-height: 500px) {
-  li:first-child { display: none }
-  li { font-size: 0.62rem }
-  li:nth-child(6) { translate: -64% }
-  li:nth-child(7) { translate: -30% }
-  li::after { display: none }
-}
-
-@media (orientation: landscape) and (max-width: 980px) and (max-height: 500px) {
-  .masthead { gap: 0 8px }
-  hgroup { flex: 0 0 3.9rem }
-  h1 { position: absolute; clip-path: inset(50%) }
-  hgroup p { font-size: 1.4rem }
-  .program { flex-basis: 260px; height: 50px; margin-top: -3px }
-  li { gap: 10px }
-  .till { gap: 4px }
-  dl { gap: 10px }
-  dt { font-size: 0.62rem }
-  dd { font-size: 1.1rem }
-  .controls { gap: 4px }
-}

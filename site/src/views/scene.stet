@@ -17,7 +17,7 @@ pub view Scene() {
   live dusk = F64(game.second - at(6, 0)) / F64(at(8, 0) - at(6, 0))
   live darkness = (@dusk.clamp(0.0, 1.0) * 40.0).round() / 40.0
 
-  // A phone shows only these columns of cells, which have all the spaces in them.
+  // The crop in layouts.css shows only these columns of cells, which have all the spaces in them.
   live first_column = min(game.night.layout.lanes().left, 9) - 1
   live columns = max(game.night.layout.lanes().right, 37) + 1 - @first_column
 

@@ -1,24 +1,20 @@
-.street-sign { display: none }
-
-/* These are the sizes at which scene.css crops the street off. The sign stands on the lawn below
-   the west lanes, and is measured by the picture's width so that it stays there at any size. */
-@media (max-width: 600px), (max-width: 720px) and (max-height: 500px) {
-  .street-sign {
-    position: absolute;
-    inset: auto auto 1.5cqw 0;
-    display: grid;
-    gap: 0.6cqw;
-    max-width: 35cqw;
-    overflow: clip;
-    padding: 1cqw 2cqw 1cqw 1.2cqw;
-    font: 600 3.3cqw/1.2 var(--font-sans);
-    white-space: nowrap;
-    background: #0e111eee;
-    border: 1px solid var(--gold);
-    border-left: 0;
-    border-radius: 0 2cqw 2cqw 0;
-    pointer-events: none;
-  }
+/* layouts.css shows the sign where it crops the street off. It stands on the lawn below the west
+   lanes, and is measured by the picture's width so that it stays there at any size. */
+.street-sign {
+  position: absolute;
+  inset: auto auto 1.5cqw 0;
+  display: none;
+  gap: 0.6cqw;
+  max-width: 35cqw;
+  overflow: clip;
+  padding: 1cqw 2cqw 1cqw 1.2cqw;
+  font: 600 3.3cqw/1.2 var(--font-sans);
+  white-space: nowrap;
+  background: #0e111eee;
+  border: 1px solid var(--gold);
+  border-left: 0;
+  border-radius: 0 2cqw 2cqw 0;
+  pointer-events: none;
 }
 
 p, ul, li { margin: 0; padding: 0 }

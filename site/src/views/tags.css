@@ -16,7 +16,3 @@ text.asked { fill: #fff; font-size: 46px }
 
 .cross circle { fill: #e0362f; stroke: #fff; stroke-width: 7 }
 .cross path { stroke: #fff; stroke-width: 14; stroke-linecap: round }
-
-@media (max-width: 600px), (orientation: landscape) and (max-width: 980px) and (max-height: 500px) {
-  .label, text { scale: 1.45 }
-}

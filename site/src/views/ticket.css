@@ -27,16 +27,3 @@ footer p { margin: 0 }
 button { padding-inline: 9px; color: #2b2118; background: #fffaf0; border: 1px solid #8f7c58 }
 button:hover:enabled { background: #fff }
 button:focus-visible { outline: 2px solid #27508f }
-
-/* The buttons come before the instruction, so that a long one can't push them out of view. */
-@media (orientation: landscape) and (max-width: 980px) and (max-height: 500px) {
-  header { gap: 4px; padding: 4px 10px 0; line-height: 1.25 }
-  h2 { font-size: 1rem }
-  small { font-size: 0.75rem }
-  header :global(.car-picture) { width: 52px }
-  blockquote { padding: 6px 10px; font-size: 1rem; line-height: 1.2 }
-  .pencil { padding: 0 10px 4px; font-size: 0.88rem }
-  footer { gap: 6px; padding: 6px 10px 8px; font-size: 0.82rem; line-height: 1.25 }
-  .row { order: -1; gap: 4px }
-  button { padding-inline: 4px; font-size: 0.75rem; flex: auto }
-}

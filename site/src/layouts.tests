@@ -1,6 +1,6 @@
 import test_tabs { BrowserTab, css, role, wait }
-import ../helpers { start_night }
-import ../rules/guests { Occasion }
+import ./helpers { start_night, upright }
+import ./rules/guests { Occasion }
 
 with test_tabs
 
@@ -78,4 +78,9 @@ test "an upright phone has the ticket below the lot, and a desktop has it beside
   } else {
     ticket.x >= picture.x + picture.width and ticket.width == 320.0
   }
+}
+
+test "on an upright phone, a night starts wherever the menu was scrolled to" {
+  tab = start_night(:gala, 15, phone: upright)
+  expect tab.bounding_box(role(:timer)).y < 0.0
 }

@@ -66,7 +66,7 @@ fn fingerprint(occasion: Occasion, except: [Int]) -> Text {
 }
 
 // Players keep and share these numbers. The ones that are left out once had a late drummer.
-test "a guests' number brings the guests that it always has" {
+test "each guests' number brings its recorded guests" {
   expect fingerprint(:dinner, [109, 115]) == "be3da860379c"
   expect fingerprint(:wedding, [22, 25, 81, 100, 118]) == "53e50e171e40"
   expect fingerprint(:gala, [20, 37, 106, 117]) == "5aea89d2bc34"

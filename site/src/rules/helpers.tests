@@ -149,3 +149,14 @@ pub fn serve_at_random(
   night.advance_to(night.last_move())
   night
 }
+
+pub fn marked_for_request(night: Night) -> List<Text> {
+  spaces_of(night, (night.request else panic("no car is asked for")).blockers)
+}
+
+// The second that the car's last drive ends, which has to be at the curb.
+pub fn stops_at_curb(night: Night, car: Int) -> Int {
+  time = night.traffic.free_from(car) - 1
+  expect night.is_brought_up(car) and night.traffic.pose_of(car, time) == lot.curb.pose()
+  time
+}

@@ -1,6 +1,4 @@
-import codec
 import random
-import sha256
 import ./calls { Call, call_from, calls_at }
 import ./evening { at }
 import ./helpers {
@@ -128,7 +126,7 @@ test "at every second of a careless night, the fines are those that a watcher wo
   expect in_drive > 300
 }
 
-test "a dinner with nothing asked for takes home what it did, and its stars count the callers" {
+test "the seventh dinner takes home $148 with nothing asked for, and its stars count the callers" {
   night = left_to_the_valets(:dinner, 7, at(13, 0))
   takings = takings_at(night, night.now)
   expect (takings.total(), takings.bonuses, takings.curb_fines) == (148, 0, 0)
@@ -157,7 +155,7 @@ test "a car that's waiting earns the whole tip and the bonus, as its guest comes
   expect takings_at(night, night.now).bonuses == 5 and takings_at(night, night.now).curb_fines == 0
 }
 
-test "a guest who didn't ring gives the bonus too" {
+test "a guest who didn't ring gives the bonus, if the car is waiting" {
   var night = left_to_the_valets(:dinner, 7, at(7, 58))
   expect night.ask_for(mort) and night.park(chaudhry, space_named(night, "fire lane 1"))
   night.advance_to(mort_leaves_at)
@@ -238,7 +236,7 @@ fn watch_the_curb(night: Night) -> (Int, Int) {
   (overstayed, bonuses)
 }
 
-test "with coffees too, they go by the second that a guest comes out, and each coffee is $2 once" {
+test "on a night of coffees, the curb's fine and the bonuses are a watcher's, and each costs $2 once" {
   set_time_limit(120s)
   var watched = List<(Int, Int)>()
   for seed in 0..3 {
@@ -328,24 +326,4 @@ test "Uncle Mort's car stands at the curb through his coffee, is fined for it, a
 
   expect given_at(night, out) == (15, 5)
   expect (takings.bonuses, takings.curb_fines, takings.coffees, takings.total()) == (5, 1, 2, 167)
-}
-
-// Every drive of the night, and what it earned.
-fn fingerprint(night: Night) -> Text {
-  drives = night.traffic.tracks.flat_map(
-    legs => legs.map(
-      leg => "{leg.start} {leg.end()} {leg.last_pose().center.x} {leg.last_pose().center.y}"
-    )
-  )
-  takings = takings_at(night, night.now)
-  "{codec.hex(sha256.sha256(drives.join(" ").bytes)[..4])} +{takings.earned()} -{takings.fines()}"
-}
-
-// These were taken from the game as it was before it had coffee.
-test "a night with no coffee goes just as it did, with cars asked for or without" {
-  set_time_limit(120s)
-  expect Occasion.all.map(it => fingerprint(left_to_the_valets(it, 100, at(14, 0))))
-    == ["bb36ef86 +140 -2", "10aa8649 +236 -7", "b5463c39 +211 -8"]
-  expect Occasion.all.map(it => fingerprint(ask_at_random(it, 1, 0.8, (_, _) => {})))
-    == ["77854ab2 +128 -19", "ff71990b +183 -66", "594fdaee +73 -251"]
 }

@@ -137,6 +137,33 @@ pub fn finish_night(tab: BrowserTab) {
   }
 }
 
+// Parks the first three cars where nothing can block them, and leaves the rest in the line.
+pub fn finish_lazily() -> BrowserTab {
+  tab = start_night(:dinner, 1)
+  park_arrivals(tab, [("Prof. Okafor", "A1"), ("Mrs. Ivanova", "B1"), ("Ms. Pemberton", "C1")])
+  tab.click("Hurry")
+  wait(60s)
+  expect becomes_true(30s, () => tab.is_visible("Take-home"))
+  tab
+}
+
+// At the seventh dinner, Mrs. Farouk's car is brought up at 8:16, in time for her at 8:29.
+pub fn finish_with_a_bonus() -> BrowserTab {
+  tab = night_at(:dinner, 7, "8:16")
+  tab.click(css(".caller"))
+  tab.press("b")
+  finish_night(tab)
+  tab
+}
+
+// At the hundredth dinner, Mr. Fontaine takes a coffee at 8:50.
+pub fn finish_with_a_coffee() -> BrowserTab {
+  tab = night_at(:dinner, 100, "8:50")
+  tab.click("Coffee for Mr. Fontaine")
+  finish_night(tab)
+  tab
+}
+
 pub fn time_on(tab: BrowserTab) -> Text { tab.texts(role(:timer)).join("") }
 
 // The minutes since noon, for a time as the page prints it.

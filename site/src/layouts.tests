@@ -1,4 +1,4 @@
-import test_tabs { BrowserTab, css, role, wait }
+import test_tabs { BrowserTab, css, open_tab, role, wait }
 import ./helpers { start_night, upright }
 import ./rules/guests { Occasion }
 
@@ -29,7 +29,7 @@ test "a phone that's held sideways shows the clock, the lot and the ticket at on
 // The last two are phones whose browser's bar is showing.
 const sideways_sizes = [(844, 390), (667, 375), (956, 440), (568, 320), (844, 340), (667, 331)]
 
-test "so does any sideways phone, from the start of any night" {
+test "every sideways size has the clock, the lot and the ticket in view as any night starts" {
   set_time_limit(120s)
   size = sideways_sizes[each(0..6)]
   tab = start_night(Occasion.all[each(0..3)], 15, phone: size)
@@ -37,7 +37,7 @@ test "so does any sideways phone, from the start of any night" {
   expect_all_in_view(tab, size)
 }
 
-test "and it goes on doing so, whatever is on the ticket" {
+test "every sideways size keeps the clock, the lot and the ticket in view, whatever is on the ticket" {
   set_time_limit(240s)
   tab = start_night(:gala, 15, phone: sideways_sizes[0])
   wait(1s)
@@ -83,4 +83,14 @@ test "an upright phone has the ticket below the lot, and a desktop has it beside
 test "on an upright phone, a night starts wherever the menu was scrolled to" {
   tab = start_night(:gala, 15, phone: upright)
   expect tab.bounding_box(role(:timer)).y < 0.0
+}
+
+test "on a phone, the page doesn't scroll sideways and every space is on the screen" {
+  tab = open_tab("/")
+  tab.resize(360, 740)
+  tab.click(each("The Retirement Dinner", "The Mayor's Gala"))
+  expect not tab.overflows_horizontally(css("html"))
+  spaces = tab.bounding_boxes(css(".space .target"))
+  expect spaces.size > 20
+    and spaces.all(space => space.x >= 10.0 and space.x + space.width <= 350.0)
 }

@@ -41,7 +41,7 @@ test "a best that no night could have earned is ignored" {
   expect tab.count(css(".best")) == 0 and tab.is_visible("The Wedding")
 }
 
-test "a best from before the stars counted callers is kept" {
+test "a saved best keeps its stars, even if its dollars would earn fewer" {
   tab = open_tab("/")
   tab.store(:local, "valet", `{"bests": {"dinner": {"dollars": 148, "stars": 2}}}`)
   tab.reload()

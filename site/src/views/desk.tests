@@ -4,7 +4,6 @@ import ../rules/guests { Occasion, guest_list }
 import ../helpers {
   at_the_curb, car_of, crossed_tickets, idle_until, labels_of, leave_to_valets_until,
   let_valets_choose, minutes_of, night_at, park_arrivals, place_of, start_night, time_on, upright,
-  wait_for_ticket,
 }
 
 with test_tabs
@@ -16,15 +15,6 @@ fn minutes_gone(tab: BrowserTab) -> Int {
   from = minutes_of(time_on(tab))
   wait(2s)
   minutes_of(time_on(tab)) - from
-}
-
-test "every third ticket says that its guest will ring down" {
-  tab = start_night(:dinner, 1)
-  for name in ["Prof. Okafor", "Mrs. Ivanova", "Ms. Pemberton", "Mrs. Farouk"] {
-    wait_for_ticket(tab, name)
-    expect tab.is_visible("Will ring down") == (name == "Ms. Pemberton")
-    tab.press("v")
-  }
 }
 
 test "a call is listed and put on its car, slows the clock, and fetches nothing" {
@@ -68,7 +58,7 @@ test "a call for a car that can't be picked up leaves the hand as it was" {
   expect tab.texts(css(".ticket h2")) == ["Mrs. Ivanova"]
 }
 
-test "a caller's car is brought up by B, earns its bonus, and shows in the receipt and the replay" {
+test "a caller's car is brought up by B, and earns its bonus as its guest comes out" {
   set_time_limit(240s)
   tab = night_at(:dinner, 7, "8:16")
   tab.click(call)
@@ -85,20 +75,6 @@ test "a caller's car is brought up by B, earns its bonus, and shows in the recei
   leave_to_valets_until(tab, "8:29")
   expect tab.texts(css(".tips")) == ["$20"] and tab.texts(css(".thanks")) == ["+$15"]
   expect place_of(tab, car_of(12)) == at_the_curb and tab.count(css(".waiting li, .bubble")) == 0
-
-  leave_to_valets_until(tab, "11:44")
-  tab.click("Hurry")
-  expect becomes_true(1m, () => tab.is_visible("Take-home"))
-  lines = tab.texts(css(".receipt dl div"))
-  expect lines.has("Ready and waiting $5") and lines.has("Standing at the curb $0")
-  expect tab.is_visible("Tips, of a possible $167") and tab.is_visible("The next star is at $164.")
-  stub = tab.texts(css("tbody tr:nth-of-type(2) td"))
-  expect stub[1] == "Mrs. Farouk"
-    and stub[4..] == ["8:14", "—", "8:29", "0 min", "$10 of $10", "$5"]
-  expect tab.texts(css("tbody td:last-child")).count(bonus => bonus != "—") == 1
-
-  tab.type("Time in the replay", "{8 * 60 + 25}")
-  expect place_of(tab, car_of(12)) == at_the_curb and tab.texts(css(".tips")) == ["$5"]
 }
 
 test "a blocked car that's asked for is marked, can be replaced or cancelled, and goes up by itself" {
@@ -202,7 +178,7 @@ test "on a phone, a gala's caller is pressed, brought up, picked up at the curb 
   expect tab.texts(call) == ["Mrs. Rossi On its way to fire lane 4 9:08"]
 }
 
-test "a coffee is charged, moves the minute and leaves the hand, and shows when the night is over" {
+test "a coffee is charged, moves the call's minute, and leaves the hand as it was" {
   set_time_limit(240s)
   tab = night_at(:dinner, 100, "8:50")
   tab.press("p")
@@ -224,20 +200,6 @@ test "a coffee is charged, moves the minute and leaves the hand, and shows when 
   expect tab.texts(call).has("Mr. Fontaine In B1 9:14")
   leave_to_valets_until(tab, "9:15")
   expect tab.has_text(css(".waiting"), "Mr. Fontaine") and labels_of(tab, 12) == ([], [])
-
-  leave_to_valets_until(tab, "11:30")
-  tab.click("Hurry")
-  expect becomes_true(1m, () => tab.is_visible("Take-home"))
-  lines = tab.texts(css(".receipt dl div"))
-  expect lines.has("Coffees −$2") and lines.has("Take-home $136")
-  stubs = List.filled_by(16, row => tab.texts(css("tbody tr:nth-of-type({row + 1}) td")))
-  expect stubs.filter(it => it[5] != "—").map(it => [it[1], it[4], it[5], it[6]])
-    == [["Mr. Fontaine", "8:49", "8:50", "9:14"]]
-
-  tab.type("Time in the replay", "{8 * 60 + 49}")
-  expect tab.texts(css(".fines")) == ["$2"]
-  tab.type("Time in the replay", "{8 * 60 + 51}")
-  expect tab.texts(css(".fines")) == ["$4"]
 }
 
 test "a call takes its new place in the list, and a double click or a held key buys one coffee" {
@@ -332,6 +294,22 @@ test "on a phone, a call can be read, and a tap or Tab and Enter offers its coff
 
   expect tab.texts(judge)[0].ends_with(" 8:26") and tab.is_visible("Having coffee")
   expect tab.count(css(".ticket")) == 0 and not tab.overflows_horizontally(judge)
+}
+
+test "the desk lists the line's next remarks, and what each valet is doing" {
+  tab = start_night(:dinner, 1)
+  wait(5s)
+  tab.click("Park in E3")
+  expect tab.texts(css(".valets li"))
+    == ["Mo is free", "Pia is free", "Sam is getting the red sedan, busy until 6:24"]
+  wait(2s)
+  expect tab.texts(css(".valets li"))[2] == "Sam is parking in E3, busy until 6:24"
+
+  expect becomes_true(1m, () => tab.is_visible("In line: 4"))
+  expect tab.texts(css(".line q")) == [
+    "I came for the dinner. I will not sit through speeches.",
+    "I'm on call from eight. It could be any minute, or not all night.",
+  ]
 }
 
 test "the desk says when each car that's been sent for is due, and how long each valet is busy" {

@@ -1,6 +1,8 @@
 import random
 import test_tabs { BrowserTab, css, wait }
-import ../helpers { idle_until, leave_to_valets_until, night_at, upright }
+import ../helpers {
+  idle_until, leave_to_valets_until, night_at, park_arrivals, start_night, upright,
+}
 
 with test_tabs
 
@@ -19,6 +21,14 @@ fn expect_just_his_car_asked_for(tab: BrowserTab) {
   expect tab.texts(css(".valets li")) == ["Mo is free", "Pia is free", "Sam is free"]
 }
 
+test "a double click parks one car, and leaves the next in hand" {
+  tab = start_night(:dinner, 1)
+  park_arrivals(tab, [("Prof. Okafor", "A1")])
+  wait(30s)
+  tab.double_click("Park in E3")
+  expect tab.texts(css(".ticket h2")) == ["Ms. Pemberton"]
+}
+
 test "a double click on the curb asks for the car in hand, and not for its blocker" {
   set_time_limit(120s)
   tab = night_at(:dinner, 100, "8:50")
@@ -27,7 +37,7 @@ test "a double click on the curb asks for the car in hand, and not for its block
   expect_just_his_car_asked_for(tab)
 }
 
-test "so do two quick taps on a phone" {
+test "two quick taps on the curb ask for the car in hand, and not for its blocker" {
   set_time_limit(120s)
   tab = night_at(:dinner, 100, "8:50", phone: upright)
   pick_adeyemis_car(tab)
@@ -37,7 +47,7 @@ test "so do two quick taps on a phone" {
   expect_just_his_car_asked_for(tab)
 }
 
-test "a click a second later is a new order, and so is a second press of a key" {
+test "two clicks on the curb a second apart are two orders, and so are two presses of a key" {
   set_time_limit(120s)
   tab = night_at(:dinner, 100, "8:50")
   pick_adeyemis_car(tab)
@@ -54,7 +64,7 @@ test "a click a second later is a new order, and so is a second press of a key" 
   expect tab.texts(css(".valets li"))[2].starts_with("Sam is getting the red convertible")
 }
 
-test "the half second is counted from the first click, whether or not the clock is paused" {
+test "a double click's half second runs from its first click, whether or not the clock is paused" {
   set_time_limit(120s)
   tab = night_at(:dinner, 100, "8:50")
   pick_adeyemis_car(tab)

@@ -1,5 +1,7 @@
-import test_tabs { BrowserTab, becomes_true, css, role, wait }
-import ../helpers { leave_to_valets_until, night_at, park_arrivals, start_night, time_on }
+import test_tabs { BrowserTab, becomes_true, css, wait }
+import ../helpers {
+  labels_of, leave_to_valets_until, night_at, park_arrivals, reach_first_jam, start_night, time_on,
+}
 import ./hall { seat_of }
 
 with test_tabs
@@ -38,4 +40,18 @@ test "a guest who has waited too long gives no tip, and the lot says so" {
   expect not tab.has_text(css(".desk"), "Capt. Vance") and tab.texts(css(".tips")) == ["$15"]
   expect tab.texts(css(".thanks")) == ["No tip!"]
   expect tab.texts(css(".valets li"))[0] == "Mo is driving to the curb, busy until 9:45"
+}
+
+test "a blocked guest's car is flagged with its way out, and her tip melts as she waits" {
+  set_time_limit(120s)
+  tab = start_night(:dinner, 1)
+  reach_first_jam(tab)
+  expect labels_of(tab, 3) == (["WANTED"], []) and tab.count(css(".call")) == 1
+  way = tab.attribute(css(".wanted-way"), "points") else ""
+  expect way.starts_with("4550,1690 ") and way.ends_with(" 3900,1040")
+  expect tab.texts(css(".bubble")) == ["$6"] and tab.count(css(".melting")) == 0
+
+  // Thirteen minutes is halfway from six to twenty. Aunt Bea has come and gone by then.
+  expect becomes_true(1m, () => tab.has_text(css(".jammed"), "13 min"))
+  expect tab.texts(css(".jammed .meter b")) == ["$3"] and tab.texts(css(".melting")) == ["$3"]
 }

@@ -40,7 +40,7 @@ test "on a phone, a sign counts the cars in the street, and shows when some are 
   }
 }
 
-test "the sign has no cross while only cars in the drive are in the way" with test_tabs {
+test "the street's sign has no cross while only cars in the drive are in the way" with test_tabs {
   set_time_limit(120s)
   tab = start_night(:dinner, 7, phone: upright)
 
@@ -49,7 +49,7 @@ test "the sign has no cross while only cars in the drive are in the way" with te
   expect tab.count(css(".tag .cross")) == 3 and tab.texts(css(".street-sign li")) == ["WANTED"]
 }
 
-test "the sign is at the picture's street edge, and clear of all the ground that a car can be on"
+test "the street's sign is at the picture's edge, and clear of all the ground that a car can be on"
     with test_tabs {
   set_time_limit(120s)
   occasion = Occasion.all[each(0..3)]

@@ -1,12 +1,27 @@
 import test_tabs { BrowserTab, css, wait }
 import ../helpers {
-  car_of, labels_of, leave_to_valets_until, let_valets_choose, minutes_of, night_at, place_of,
-  tag_of, time_on,
+  car_of, labels_of, leave_to_valets_until, let_valets_choose, minutes_of, night_at, park_arrivals,
+  place_of, start_night, tag_of, time_on,
 }
 import ../rules/guests { Occasion, guest_list }
 import ../rules/lot { Space }
 
 with test_tabs
+
+test "a car's time is penciled in once it's parked, or at once for a player who asks" {
+  tab = start_night(:dinner, 1)
+  wait(5s)
+  expect tab.count(css(".tag text")) == 0
+  park_arrivals(tab, [
+    ("Prof. Okafor", "A1"), ("Mrs. Ivanova", "B1"), ("Ms. Pemberton", "C1"), ("Mrs. Farouk", "D3"),
+  ])
+  expect tab.texts(css(".tag text")) == ["8:30", "11:30", "8:00", "8:00+"]
+
+  tab.reload()
+  tab.click("Tell me what each remark means")
+  tab.click("The Retirement Dinner")
+  expect tab.texts(css(".pencil")) == ["Leaves 8:30–9:00"]
+}
 
 // How the transform of anything that's drawn in this space begins.
 fn spot_of(space: Space) -> Text {

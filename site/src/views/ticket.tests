@@ -1,5 +1,5 @@
 import test_tabs { BrowserTab, css }
-import ../helpers { idle_until, night_at }
+import ../helpers { idle_until, night_at, park_arrivals, start_night, wait_for_ticket }
 
 with test_tabs
 
@@ -54,4 +54,24 @@ test "a ticket names all three cars in the way of a space, where the desk only c
   tab.press("b")
   expect tab.texts(css(".request :is(b, small)"))
     == ["Col. Hastings's green sedan", "Blocked by 3 cars"]
+}
+
+test "every third ticket says that its guest will ring down" {
+  tab = start_night(:dinner, 1)
+  for name in ["Prof. Okafor", "Mrs. Ivanova", "Ms. Pemberton", "Mrs. Farouk"] {
+    wait_for_ticket(tab, name)
+    expect tab.is_visible("Will ring down") == (name == "Ms. Pemberton")
+    tab.press("v")
+  }
+}
+
+test "a space that's cut off names what's in the way, and the car stays in hand" {
+  tab = start_night(:dinner, 1)
+  park_arrivals(tab, [("Prof. Okafor", "aisle 1")])
+  wait_for_ticket(tab, "Mrs. Ivanova")
+  tab.click("Park in B1, which is cut off")
+  expect tab.is_visible("No way through to B1, because of the red sedan.")
+  tab.click("Park in F3")
+  wait_for_ticket(tab, "Ms. Pemberton")
+  expect tab.is_visible("When will they leave? Choose a space.")
 }

@@ -1,6 +1,7 @@
 import test_tabs { becomes_true, css, open_tab, wait }
 import ./helpers {
-  car_of, crossed_tickets, labels_of, park_arrivals, place_of, reach_first_jam, start_night,
+  car_of, crossed_tickets, idle_until, labels_of, let_valets_choose, park_arrivals, place_of,
+  reach_first_jam, start_night, wait_for_ticket,
 }
 
 with test_tabs
@@ -90,4 +91,32 @@ test "clicking about at random breaks nothing" {
   wait(8s)
   tab.run_random_steps(80)
   expect tab.is_visible("The Valet's Packed Lot")
+}
+
+test "the example in README.md runs as it's shown, for a quick player or a slow one" {
+  set_time_limit(120s)
+  thinking_time = each(0s, 5s)
+  tab = start_night(:dinner, 1)
+  for (name, remark, space) in [
+    ("Prof. Okafor", "Kickoff's at ten past nine, and I mean to be on my sofa.", "A1"),
+    ("Mrs. Ivanova", "I'm the drummer. Then I have to pack the drums.", "D3"),
+    ("Ms. Pemberton", "I came for the dinner. I will not sit through speeches.", "B1"),
+  ] {
+    wait_for_ticket(tab, name)
+    wait(thinking_time)
+    expect tab.texts(css(".ticket blockquote")) == ["“{remark}”"]
+    tab.click("Park in {space}")
+  }
+
+  expect tab.texts(css(".tag text")) == ["8:30", "11:30", "8:00"]
+  while tab.count(css(".caller")) == 0 {
+    wait(250ms + thinking_time)
+    let_valets_choose(tab)
+  }
+
+  expect tab.texts(css(".caller")) == ["Ms. Pemberton In B1 8:09"]
+  tab.click(css(".caller"))
+  tab.press("b")
+  idle_until(tab, "8:10")
+  expect tab.texts(css(".tips")) == ["$11"]
 }

@@ -105,7 +105,7 @@ fn is_in_order_of_arrival(guests: [Guest]) -> Bool {
 }
 
 // Why the night has changed. What the clock and the valets do by themselves is `routine`.
-type Step = routine | order(car: Int) | coffee(guest: Int)
+spec type Step = routine | order(car: Int) | coffee(guest: Int)
 
 // What no step can change: the lot, which car a ticket is for, and when a car was handed over.
 spec fn carries_on(before: Night, after: Night, step: Step) -> Bool {
